@@ -1,0 +1,112 @@
+// Reads and writes the standard messages of FT8 and FT4.
+
+// A call sign in upper case, such as S59ABC or 9A/S51A/P.
+pub type Call = Text where is_call(it)
+
+// A Maidenhead square, such as JN76.
+pub type Square = Text where is_square(it)
+
+// How well a signal was received, in decibels. The mode can't carry any other value.
+pub type Report = Int where -50 <= it <= 49
+
+// What one station says to another.
+pub type Payload =
+  | calling(Square?)
+  | report(Report)
+  | roger_report(Report)  // "I have your report, and here is mine."
+  | roger                 // "I have your report." This is RRR or RR73.
+  | goodbye               // 73
+
+// The audience is a word such as DX or EU, which says who should answer.
+pub data Cq { from: Call, audience: Text? = none, square: Square? = none }
+pub data Directed { to: Call, from: Call, payload: Payload }
+pub type Message = cq(Cq) | directed(Directed)
+
+const max_call_size = 11
+
+fn is_call(word: [u8]) -> Bool {
+  3 <= word.size <= max_call_size
+    and word.all(c => c is 'A'..='Z' | '0'..='9' | '/')
+    and word.any(c => c.is_letter())
+    and word.any(c => c.is_digit())
+    and not looks_like_square(word)
+}
+
+// RR73 would be a square in the Arctic Ocean, but the mode uses it as an acknowledgment.
+fn is_square(word: [u8]) -> Bool { looks_like_square(word) and word != "RR73".bytes }
+
+fn looks_like_square(word: [u8]) -> Bool { word is ['A'..='R', 'A'..='R', '0'..='9', '0'..='9'] }
+
+// A decoder puts angle brackets around a call sign that was sent as a hash.
+pub fn parse_call(word: [u8]) -> Call? {
+  bare = if word is ['<', .., '>'] { word[1..word.size - 1] } else { word }
+  Call.of(try bare.upper_ascii().into_text())
+}
+
+pub fn parse_square(word: [u8]) -> Square? { Square.of(try word.upper_ascii().into_text()) }
+
+fn parse_report(word: [u8]) -> Report? {
+  if word is not ['+' | '-', '0'..='9', '0'..='9'] { return none }
+  Report.of(try word.to_int())
+}
+
+fn parse_payload(word: Str) -> Payload? {
+  if word is "RRR" | "RR73" { return :roger }
+  if word == "73" { return :goodbye }
+  if parse_square(word) is some(square) { return :calling(square) }
+  if word.strip_prefix("R") is some(rest) { return :roger_report(try parse_report(rest)) }
+  :report(try parse_report(word))
+}
+
+// Returns none for anything but a standard message, such as free text or a contest exchange.
+pub fn parse(decoded: [u8]) -> Message? {
+  text = try decoded.upper_ascii().into_text()
+  words = text.words().list()
+  match words {
+    ["CQ", ..] => :cq(try parse_cq(words[1..]))
+    [to, from] => directed(to, from, :calling(none))
+    [to, from, payload] => directed(to, from, try parse_payload(payload))
+    else => none
+  }
+}
+
+fn parse_cq(words: [Str]) -> Cq? {
+  first = try words.first()
+  has_audience = parse_call(first) is none
+  audience: Text? = if has_audience { first } else { none }
+  match if has_audience { words[1..] } else { words } {
+    [from] => Cq { from: try parse_call(from), audience }
+    [from, square] => Cq { from: try parse_call(from), audience, square: try parse_square(square) }
+    else => none
+  }
+}
+
+fn directed(to: Str, from: Str, take payload: Payload) -> Message? {
+  :directed(Directed { to: try parse_call(to), from: try parse_call(from), payload })
+}
+
+pub fn Message.text(self) -> Text {
+  match self {
+    :cq(cq) => "CQ{optional_word(cq.audience)} {cq.from}{optional_word(cq.square)}"
+    :directed(message) => "{message.to} {message.from}{optional_word(message.payload.word())}"
+  }
+}
+
+fn optional_word(word: Str?) -> Text {
+  if word is some(text) { " {text}" } else { "" }
+}
+
+fn Payload.word(self) -> Text? {
+  match self {
+    :calling(square) => square
+    :report(report) => signed(report)
+    :roger_report(report) => "R{signed(report)}"
+    :roger => "RR73"
+    :goodbye => "73"
+  }
+}
+
+fn signed(report: Report) -> Text {
+  sign = if report < 0 { "-" } else { "+" }
+  "{sign}{report.abs().zero_pad(2)}"
+}
