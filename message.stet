@@ -17,6 +17,13 @@ pub type Payload =
   | roger                 // "I have your report." This is RRR or RR73.
   | goodbye               // 73
 
+pub fn Payload.report_given(self) -> Report? {
+  if self is :report(report) | :roger_report(report) { report } else { none }
+}
+
+// A bare 73 doesn't count, since a station that gives up sends it too.
+pub fn Payload.acknowledges(self) -> Bool { self is :roger_report(_) | :roger }
+
 // The audience is a word such as DX or EU, which says who should answer.
 pub data Cq { from: Call, audience: Text? = none, square: Square? = none }
 pub data Directed { to: Call, from: Call, payload: Payload }
