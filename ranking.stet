@@ -1,0 +1,59 @@
+// Decides which of several stations gets our next slot.
+
+import ./message { Call, Payload }
+
+// Something that we could send.
+pub data Candidate {
+  to: Call,
+  payload: Payload,
+  is_new_region: Bool,
+  // The station has been sent this as often as the settings allow, and still hasn't got it.
+  is_stalled: Bool,
+  tries: u8,
+  heard_in: u32,
+  snr: i32,
+}
+
+// How close a message brings a contact to its end. Calling and reporting both open one, so they're
+// equal here, and the region decides between them. A 73 is only a courtesy, so it waits for the
+// messages that someone needs for their log.
+table closeness(payload: Payload) -> Int {
+  :roger                    => 3
+  :roger_report(_)          => 2
+  :goodbye                  => 1
+  :calling(_) or :report(_) => 0
+}
+
+// An earlier item outweighs all the later ones.
+fn rank(candidate: Candidate) -> (Bool, Int, Bool, Bool, Int, u32, i32) {
+  has_called_us = candidate.payload is not :calling(_)
+  (
+    not candidate.is_stalled,
+    closeness(candidate.payload),
+    candidate.is_new_region,
+    has_called_us,
+    -Int(candidate.tries),
+    candidate.heard_in,
+    candidate.snr,
+  )
+}
+
+pub fn best(candidates: [Candidate]) -> Candidate? {
+  claim (result is none) == candidates.is_empty()
+  claim if result is some(chosen) { candidates.has(chosen) }
+  claim if result is some(chosen) {
+    every other in candidates { not deserves_it_more(other, chosen) }
+  }
+
+  candidates.max_by(rank)
+}
+
+spec fn opens(payload: Payload) -> Bool { payload is :calling(_) | :report(_) }
+
+spec fn deserves_it_more(a: Candidate, b: Candidate) -> Bool {
+  not a.is_stalled
+    and (b.is_stalled
+      or (a.payload is :roger and b.payload is not :roger)
+      or (not opens(a.payload) and opens(b.payload))
+      or (opens(b.payload) and a.is_new_region and not b.is_new_region))
+}

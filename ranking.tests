@@ -1,0 +1,33 @@
+const caller = Candidate {
+  to: "K1ABC",
+  payload: :report(-10),
+  is_new_region: false,
+  is_stalled: false,
+  tries: 0,
+  heard_in: 9,
+  snr: -10,
+}
+
+test "each candidate beats all those after it, in either order" {
+  in_order = [
+    Candidate { ..caller, payload: :roger, tries: 2 },
+    Candidate { ..caller, payload: :roger_report(-10), is_new_region: true },
+    Candidate { ..caller, payload: :roger_report(-10) },
+    Candidate { ..caller, payload: :goodbye },
+    Candidate { ..caller, is_new_region: true, tries: 2 },
+    Candidate { ..caller, payload: :calling(none), is_new_region: true },
+    Candidate { ..caller, snr: -9 },
+    caller,
+    Candidate { ..caller, heard_in: 7, snr: 20 },
+    Candidate { ..caller, tries: 1, snr: 20 },
+    Candidate { ..caller, payload: :calling(none), snr: 20 },
+    Candidate { ..caller, payload: :roger, is_new_region: true, is_stalled: true, tries: 3 },
+  ]
+  for at, winner in in_order {
+    for loser in in_order[at + 1..] {
+      expect best([winner, loser]) == winner and best([loser, winner]) == winner
+    }
+  }
+}
+
+expect best([]) is none
