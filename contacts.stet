@@ -1,0 +1,121 @@
+// Keeps the half-finished contacts, and moves each into the log when it's complete.
+
+import ./exchange { Exchange }
+import ./logbook { Logbook }
+import ./message { Call, Directed, Payload, Report, Square }
+import ./ranking { Candidate }
+
+// A finished contact, for the station's log.
+pub data LogEntry {
+  call: Call,
+  square: Square?,
+  report_sent: Report,
+  report_received: Report,
+  // The slot in which the station first addressed us.
+  first_slot: u32,
+  // The slot that completed the contact.
+  last_slot: u32,
+}
+
+type Contact {
+  exchange: Exchange,
+  first_heard_in: u32,
+  heard_in: u32,
+  snr: i32,
+  reply: Payload? = none,
+  // The station has spoken since we last sent it the reply.
+  is_owed: Bool = false,
+  // How often the reply has been sent, counted no further than the limit.
+  tries: u8 = 0,
+}
+
+fn Contact.new(slot: u32, snr: i32) -> Contact {
+  Contact { exchange: Exchange(snr), first_heard_in: slot, heard_in: slot, snr }
+}
+
+fn Contact.hear(edit self, payload: Payload, slot: u32, snr: i32, is_logged: Bool) {
+  @exchange.hear(payload)
+  reply = @exchange.reply(payload, is_logged)
+  if reply != @reply { @tries = 0 }
+  @reply = reply
+  @is_owed = true
+  @heard_in = slot
+  @snr = snr
+}
+
+fn Contact.note_sent(edit self, payload: Payload, max_tries: u8) {
+  @exchange.note_sent(payload)
+
+  // A late decode may have changed the reply while the earlier one was on the air.
+  if @reply != payload { return }
+  @is_owed = false
+  if @tries < max_tries { @tries += 1 }
+}
+
+// A station that has gone quiet is sent the reply again only while we still need its answer.
+fn Contact.reply_due(self, is_logged: Bool, max_tries: u8) -> Payload? {
+  if @is_owed or (not is_logged and @tries < max_tries) { @reply } else { none }
+}
+
+pub type Contacts {
+  pub readonly own_call: Call,
+  max_tries: u8,
+  open: Map<Call, Contact> = Map(),
+  pub readonly logbook: Logbook = Logbook(),
+}
+
+pub fn Contacts.new(own_call: Call, max_tries: u8) -> Contacts { Contacts { own_call, max_tries } }
+
+// Takes in a message from another station, and returns the contact that it completes.
+pub fn Contacts.hear(edit self, message: Directed, slot: u32, snr: i32) -> LogEntry? {
+  if message.to != @own_call or message.from == @own_call { return none }
+
+  is_logged = @logbook.calls.has(message.from)
+  edit contact = @open.get_or_insert(message.from, Contact(slot, snr))
+  contact.hear(message.payload, slot, snr, is_logged)
+  @log_if_complete(message.from, slot)
+}
+
+// Takes in a message that we sent, and returns the contact that it completes.
+pub fn Contacts.note_sent(edit self, to: Call, payload: Payload, slot: u32) -> LogEntry? {
+  edit contact = try @open.get(to)
+  contact.note_sent(payload, @max_tries)
+  @log_if_complete(to, slot)
+}
+
+fn Contacts.log_if_complete(edit self, call: Call, slot: u32) -> LogEntry? {
+  contact = try @open.get(call)
+  report_received = try contact.exchange.confirmed_report()
+  if not @logbook.enter(call) { return none }
+
+  LogEntry {
+    call,
+    square: @logbook.square_of(call),
+    report_sent: contact.exchange.ours,
+    report_received,
+    first_slot: contact.first_heard_in,
+    last_slot: slot,
+  }
+}
+
+pub fn Contacts.forget_before(edit self, slot: Int) {
+  @open.retain((_, contact) => contact.heard_in >= slot)
+}
+
+pub fn Contacts.candidates(self) -> List<Candidate> {
+  @open.filter_map((call, contact) => @candidate(call, contact))
+}
+
+fn Contacts.candidate(self, call: Call, contact: Contact) -> Candidate? {
+  Candidate {
+    to: call,
+    payload: try contact.reply_due(@logbook.calls.has(call), @max_tries),
+    is_new_region: @logbook.is_in_new_region(call),
+    is_stalled: contact.tries >= @max_tries,
+    tries: contact.tries,
+    heard_in: contact.heard_in,
+    snr: contact.snr,
+  }
+}
+
+pub fn Contacts.locate(edit self, call: Call, square: Square) { @logbook.locate(call, square) }
