@@ -29,6 +29,21 @@ pub data Cq { from: Call, audience: Text? = none, square: Square? = none }
 pub data Directed { to: Call, from: Call, payload: Payload }
 pub type Message = cq(Cq) | directed(Directed)
 
+pub fn Message.sender(self) -> Call {
+  match self {
+    :cq(cq) => cq.from
+    :directed(message) => message.from
+  }
+}
+
+// Returns the sender's square, if the message gives it.
+pub fn Message.square(self) -> Square? {
+  match self {
+    :cq(cq) => cq.square
+    :directed(message) => if message.payload is :calling(square) { square } else { none }
+  }
+}
+
 const max_call_size = 11
 
 fn is_call(word: [u8]) -> Bool {

@@ -1,0 +1,126 @@
+// The club's station, which sends in even slots, with its operator active in slot 0.
+fn club(settings: Settings = Settings {}) -> Sequencer {
+  var sequencer = Sequencer("S59ABC", "JN76", settings)
+  sequencer.operator_active(0)
+  sequencer
+}
+
+// Hears some messages, and returns the calls that were logged.
+fn Sequencer.hear_texts(edit self, slot: u32, texts: [Str]) -> List<Text> {
+  decodes = texts.map(text => Decode { text: text.bytes, snr: -10, hz: 700 })
+  @hear(slot, decodes).map(entry => "{entry.call}")
+}
+
+// Plans a slot and sends it. Returns the text, marked if it completed a contact, or why it held.
+fn Sequencer.transmit(edit self, slot: u32) -> Text {
+  match @plan(slot) {
+    :hold(reason) => "({reason})"
+    :send(transmission) => transmission.text + if @sent(slot) is none { "" } else { " (logged)" }
+  }
+}
+
+// Hears some messages that complete nothing, and transmits in the next slot.
+fn Sequencer.answer(edit self, slot: u32, texts: [Str]) -> Text {
+  expect @hear_texts(slot, texts).is_empty()
+  @transmit(slot + 1)
+}
+
+test "a caller is logged at our first RR73, and gets another each time it repeats itself" {
+  var station = club()
+  expect station.answer(1, ["S59ABC K1ABC FN42"]) == "K1ABC S59ABC -10"
+  expect station.answer(3, ["S59ABC K1ABC FN42"]) == "K1ABC S59ABC -10"
+  expect station.answer(5, ["S59ABC K1ABC R-03"]) == "K1ABC S59ABC RR73 (logged)"
+  for slot in 7..19 by 2 {
+    expect station.answer(u32(slot), ["S59ABC K1ABC R-03"]) == "K1ABC S59ABC RR73"
+  }
+
+  expect station.answer(19, ["S59ABC K1ABC 73"]) == "(nothing_to_say)"
+}
+
+test "a station that reports first is logged at its first RR73" {
+  var station = club()
+  expect station.answer(1, ["S59ABC K1ABC -03"]) == "K1ABC S59ABC R-10"
+  expect station.hear_texts(3, ["S59ABC K1ABC RR73", "S59ABC K1ABC RR73"]) == ["K1ABC"]
+  expect station.transmit(4) == "K1ABC S59ABC 73"
+  expect station.answer(5, ["S59ABC K1ABC RR73"]) == "K1ABC S59ABC 73"
+  expect station.answer(7, []) == "(nothing_to_say)"
+}
+
+test "a logged station that comes back much later is answered, and not logged again" {
+  var station = club(Settings { watchdog_slots: 1000 })
+  _ = station.answer(1, ["S59ABC K1ABC FN42"])
+  expect station.answer(3, ["S59ABC K1ABC R-03"]) == "K1ABC S59ABC RR73 (logged)"
+  expect station.answer(101, ["S59ABC K1ABC R-03"]) == "K1ABC S59ABC RR73"
+  expect station.answer(201, ["S59ABC K1ABC FN42"]) == "K1ABC S59ABC -10"
+  expect station.answer(203, ["S59ABC K1ABC R-05"]) == "K1ABC S59ABC RR73"
+}
+
+test "a second caller is served while the first fades, and both are finished" {
+  var station = club()
+  expect station.answer(1, ["S59ABC K1ABC FN42"]) == "K1ABC S59ABC -10"
+  expect station.answer(3, ["S59ABC JA1XYZ PM95"]) == "JA1XYZ S59ABC -10"
+  expect station.answer(5, ["S59ABC K1ABC R-20"]) == "K1ABC S59ABC RR73 (logged)"
+  expect station.answer(7, []) == "JA1XYZ S59ABC -10"
+  expect station.answer(9, ["S59ABC JA1XYZ R-15"]) == "JA1XYZ S59ABC RR73 (logged)"
+}
+
+test "a half-finished contact is kept for exactly as long as the settings say" {
+  (slot, reply) = each((5, "K1ABC S59ABC RR73 (logged)"), (7, "K1ABC S59ABC R-10"))
+  var station = club(Settings { forget_after_slots: 4 })
+  _ = station.answer(1, ["S59ABC K1ABC FN42"])
+  expect station.answer(u32(slot), ["S59ABC K1ABC R-03"]) == reply
+}
+
+test "an RR73 that didn't go out logs nothing, and stays due" {
+  var station = club()
+  _ = station.answer(1, ["S59ABC K1ABC FN42"])
+  _ = station.hear_texts(3, ["S59ABC K1ABC R-03"])
+  expect station.plan(4) is :send(_)
+  expect station.answer(5, []) == "K1ABC S59ABC RR73 (logged)"
+}
+
+test "the watchdog stops transmission until the operator is back, whatever is heard" {
+  var station = club(Settings { watchdog_slots: 4 })
+  expect station.answer(3, ["S59ABC K1ABC FN42"]) == "K1ABC S59ABC -10"
+  expect station.answer(5, ["S59ABC K1ABC R-03"]) == "(no_operator)"
+  station.operator_active(7)
+  expect station.transmit(8) == "K1ABC S59ABC RR73 (logged)"
+  expect station.answer(11, ["S59ABC K1ABC R-03"]) == "(no_operator)"
+}
+
+test "nothing is sent before any activity, after a halt, or on activity in the future" {
+  var station = Sequencer("S59ABC", "JN76", Settings {})
+  expect station.answer(1, ["S59ABC K1ABC FN42"]) == "(no_operator)"
+  station.operator_active(1)
+  station.halt()
+  expect station.transmit(2) == "(no_operator)"
+  station.operator_active(u32.max_value())
+  expect station.transmit(2) == "(no_operator)"
+}
+
+test "we send only in our own slots, and only to stations in the others" {
+  var station = club(Settings { sends_in: :odd })
+  expect station.answer(1, ["S59ABC W1XYZ FN42"]) == "(not_our_slot)"
+  expect station.transmit(3) == "(nothing_to_say)"
+  expect station.answer(4, ["S59ABC K1ABC FN42"]) == "K1ABC S59ABC -10"
+}
+
+test "calls that are out of order are refused" {
+  var station = club()
+  expect station.sent(0) fails :not_planned
+  _ = station.answer(1, ["S59ABC K1ABC FN42"])
+  expect station.sent(2) fails :not_planned
+  expect station.plan(2) == :hold(:slot_is_over)
+  expect station.hear_texts(1, ["S59ABC K1ABC R-03"]) fails :out_of_order
+  expect station.plan(4) is :send(_)
+  expect station.sent(6) fails :not_planned
+  _ = station.hear_texts(5, [])
+  expect station.sent(4) fails :out_of_order
+}
+
+test "bad settings are refused" {
+  expect Sequencer("CLUB", "JN76", Settings {}) fails :call
+  expect Sequencer("S59ABC", "JN76TB", Settings {}) fails :square
+  expect club(Settings { max_tries: 0 }) fails :max_tries
+  expect club(Settings { forget_after_slots: 1 }) fails :forget_after_slots
+}

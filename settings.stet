@@ -1,0 +1,29 @@
+// What the operator chooses. The fields are plain numbers, so that a bad one from C is refused
+// with a reason and doesn't stop the process.
+
+pub type Parity = even | odd
+
+// The defaults suit FT8, whose slots last 15 seconds.
+pub data Settings {
+  // We send in slots with these numbers, and hear our contacts in the others.
+  sends_in: Parity = :even,
+  // Nothing is sent more than this many slots after the operator's last activity.
+  watchdog_slots: u32 = 24,
+  // How often a message is sent to a station that doesn't answer. At least 1.
+  max_tries: u8 = 3,
+  // A half-finished contact is dropped after this many slots of silence. At least 2.
+  forget_after_slots: u32 = 20,
+  // The audio frequency to send on.
+  preferred_hz: u16 = 1500,
+}
+
+pub type BadSetting = call | square | max_tries | forget_after_slots
+
+pub fn Settings.check(self) fails BadSetting {
+  if @max_tries == 0 { fail :max_tries }
+
+  // An answer to our reply comes two slots after the message that we replied to.
+  if @forget_after_slots < 2 { fail :forget_after_slots }
+}
+
+pub fn Settings.is_our_slot(self, slot: u32) -> Bool { (slot % 2 == 0) == (@sends_in is :even) }
