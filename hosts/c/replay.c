@@ -1,0 +1,101 @@
+// A small caller, which runs the sequencer on a recording in place of a radio.
+//
+//     replay CALL SQUARE < recording
+//
+// Each line of the recording begins with a slot's number, and those never go down:
+//
+//     7 -12 1450 S59ABC K1ABC FN42    a decode, with its SNR and its frequency
+//     7 operator                      the operator did something
+//     9                               nothing happened, but time has passed
+//     # a comment
+#include <inttypes.h>
+#include <stdio.h>
+#include <stdlib.h>
+#include <string.h>
+
+#include "sequencer.h"
+
+static void die(const char *why, const char *detail) {
+  fprintf(stderr, "replay: %s%s\n", why, detail);
+  exit(1);
+}
+
+static sequencer_Bytes bytes(const char *text) {
+  return (sequencer_Bytes){(const uint8_t *)text, strlen(text)};
+}
+
+// The library's texts have no zero byte after them, so they're printed with their size.
+static void write_log(const sequencer_LogEntry *entry) {
+  printf("%3" PRIu32 " LOG %.*s", entry->last_slot, (int)entry->call.size, entry->call.data);
+  if (entry->square.is_some) printf(" in %.*s", (int)entry->square.value.size, entry->square.value.data);
+  printf(", sent %+03d, received %+03d\n", (int)entry->report_sent, (int)entry->report_received);
+}
+
+static void hear(sequencer_Sequencer *station, uint32_t slot, sequencer_DecodeSlice decodes) {
+  sequencer_LogEntryListOrRefusal heard = sequencer_Sequencer_hear(station, slot, decodes);
+  if (heard.kind != sequencer_LogEntryListOrRefusal_ok) die("the decodes were refused", "");
+  for (size_t i = 0; i < heard.ok.size; i++) write_log(&heard.ok.data[i]);
+  sequencer_drop_LogEntryList(&heard.ok);
+}
+
+// Returns whether we transmitted.
+static bool begin_slot(sequencer_Sequencer *station, uint32_t slot) {
+  sequencer_Plan plan = sequencer_Sequencer_plan(station, slot);
+  if (plan.kind != sequencer_Plan_send) return false;
+
+  // A real station keys its transmitter here, and calls `sent` when the message is out.
+  printf("%3" PRIu32 " TX  %4d Hz  %.*s\n", slot, plan.send.hz, (int)plan.send.text.size, plan.send.text.data);
+  sequencer_drop_Plan(&plan);
+
+  sequencer_LogEntryOrNoneOrRefusal sent = sequencer_Sequencer_sent(station, slot);
+  if (sent.kind != sequencer_LogEntryOrNoneOrRefusal_ok) die("the transmission was refused", "");
+  if (sent.ok.is_some) write_log(&sent.ok.value);
+  sequencer_drop_LogEntryOrNone(&sent.ok);
+  return true;
+}
+
+static void replay(sequencer_Sequencer *station) {
+  bool has_begun = false, is_transmitting = false;
+  uint32_t now = 0;
+  char line[256];
+  while (fgets(line, sizeof line, stdin)) {
+    if (!strchr(line, '\n') && !feof(stdin)) die("a line is too long", "");
+    line[strcspn(line, "\r\n")] = 0;
+    if (line[0] == '#' || line[0] == 0) continue;
+
+    char *rest;
+    long long slot = strtoll(line, &rest, 10);
+    if (rest == line || slot < now || slot > UINT32_MAX) die("bad slot: ", line);
+    if (!has_begun) now = (uint32_t)slot;
+    has_begun = true;
+
+    while (now < slot) {
+      // A slot in which nothing was heard is passed on too.
+      if (!is_transmitting) hear(station, now, (sequencer_DecodeSlice){NULL, 0});
+      is_transmitting = begin_slot(station, ++now);
+    }
+
+    int snr, hz, text_at;
+    if (sscanf(rest, "%9d %9d %n", &snr, &hz, &text_at) == 2) {
+      if (is_transmitting) continue;  // The receiver is off.
+      printf("%3" PRIu32 " RX  %4d Hz  %s\n", now, hz, rest + text_at);
+      sequencer_Decode decode = {.text = bytes(rest + text_at), .snr = snr, .hz = hz};
+      hear(station, now, (sequencer_DecodeSlice){&decode, 1});
+    } else if (strcmp(rest, " operator") == 0) {
+      sequencer_Sequencer_operator_active(station, now);
+    } else if (*rest) {
+      die("bad line: ", line);
+    }
+  }
+}
+
+int main(int argc, char **argv) {
+  if (argc != 3) die("usage: replay CALL SQUARE < recording", "");
+
+  sequencer_Settings settings = sequencer_default_settings();
+  sequencer_SequencerOrBadSetting made = sequencer_Sequencer_new(bytes(argv[1]), bytes(argv[2]), &settings);
+  if (made.kind != sequencer_SequencerOrBadSetting_ok) die("bad call sign or square", "");
+
+  replay(&made.ok);
+  sequencer_drop_Sequencer(&made.ok);
+}
