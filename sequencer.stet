@@ -4,6 +4,7 @@
 // The caller numbers the slots in order, for FT8 as Unix time / 15. It passes on what was decoded
 // with `hear`, asks what to send with `plan`, and reports a finished transmission with `sent`.
 
+import ./band { Band, Survey }
 import ./contacts { Contacts, LogEntry }
 import ./message { Directed, Message, Square }
 import ./ranking
@@ -15,7 +16,7 @@ pub data Decode { text: [u8], snr: i32, hz: i32 }
 pub data Transmission { text: Text, hz: u16 }
 
 // Why nothing is to be sent.
-pub type Hold = no_operator | slot_is_over | not_our_slot | nothing_to_say
+pub type Hold = no_operator | slot_is_over | not_our_slot | nothing_to_say | no_clear_frequency
 
 pub type Plan = send(Transmission) | hold(Hold)
 
@@ -29,11 +30,15 @@ pub type Sequencer {
   settings: Settings,
   own_square: Square,
   contacts: Contacts,
+  band: Band = Band {},
+  hz: u16? = none,
   operator_seen_in: u32? = none,
   // The last slot that was passed to `hear` or `sent`.
   latest_slot: u32? = none,
   // What `plan` last chose, until `sent` confirms it.
   planned: Planned? = none,
+  // The last slot with a transmission planned, in which the receiver may have been off.
+  keyed_slot: u32? = none,
 }
 
 export fn default_settings() -> Settings { Settings {} }
@@ -67,17 +72,28 @@ export fn Sequencer.halt(edit self) {
 
 // Takes in what was decoded in a slot, and returns the contacts to log. Call it again with the same
 // slot for each later pass of the decoder, until a later slot has been passed to `hear` or `sent`.
+// Call it for a slot in which nothing was decoded too, since that's how a frequency becomes clear.
 export fn Sequencer.hear(edit self, slot: u32, decodes: [Decode]) -> List<LogEntry> fails Refusal {
   @advance_to(slot)
   @forget_silent_stations(slot)
 
+  if @keyed_slot != slot { @survey_of(slot).begin_slot(slot) }
+
   var entries = List<LogEntry>()
   for decode in decodes {
-    heard = message.parse(decode.text) else continue
+    parsed = message.parse(decode.text)
+    if parsed?.sender() == @contacts.own_call { continue }  // The decoder heard our own signal.
+
+    @survey_of(slot).add(decode.hz)
+    heard = parsed else continue
     if @take_in(heard, slot, decode.snr) is some(entry) { entries.push(entry) }
   }
 
   entries
+}
+
+fn Sequencer.survey_of(self, slot: u32) -> edit Survey {
+  if @settings.is_our_slot(slot) { @band.our_slots } else { @band.their_slots }
 }
 
 fn Sequencer.take_in(edit self, heard: Message, slot: u32, snr: i32) -> LogEntry? {
@@ -98,8 +114,11 @@ export fn Sequencer.plan(edit self, slot: u32) -> Plan {
 
   @forget_silent_stations(slot)
   chosen = @choose_message() else return :hold(:nothing_to_say)
+  hz = @band.choose(@hz, @settings) else return :hold(:no_clear_frequency)
+  @hz = hz
+  @keyed_slot = slot
   @planned = Planned { slot, message: chosen }
-  :send(Transmission { text: chosen.text(), hz: @settings.preferred_hz })
+  :send(Transmission { text: chosen.text(), hz })
 }
 
 fn Sequencer.reason_to_hold(self, slot: u32) -> Hold? {

@@ -105,6 +105,45 @@ test "we send only in our own slots, and only to stations in the others" {
   expect station.answer(4, ["S59ABC K1ABC FN42"]) == "K1ABC S59ABC -10"
 }
 
+fn Sequencer.hear_signal(edit self, slot: u32, hz: i32, text: Str = "TNX BOB GL") {
+  expect @hear(slot, [Decode { text: text.bytes, snr: -10, hz }]).is_empty()
+}
+
+fn Sequencer.planned_hz(edit self, slot: u32) -> u16? {
+  if @plan(slot) is :send(transmission) { transmission.hz } else { none }
+}
+
+test "a signal in our slots is avoided for as long as we send over our chance to hear it" {
+  var station = club(Settings { lowest_hz: 1400, highest_hz: 1500 })
+  station.hear_signal(0, 1500)
+  for slot in 1..11 by 2 {
+    station.hear_signal(u32(slot), 1440, "S59ABC K1ABC FN42")
+    expect station.planned_hz(u32(slot + 1)) == 1440
+    _ = station.hear(u32(slot + 1), [])
+    _ = station.sent(u32(slot + 1))
+  }
+
+  expect not station.band.our_slots.newer.is_empty()
+}
+
+test "our own signal doesn't drive us away" {
+  var station = club()
+  _ = station.answer(1, ["S59ABC K1ABC FN42"])
+  station.hear_signal(2, 1500, "K1ABC S59ABC -10")
+  expect station.planned_hz(4) == 1500
+}
+
+test "with no clear frequency we listen, and the reply waits" {
+  var station = club(Settings { lowest_hz: 1500, highest_hz: 1500 })
+  station.hear_signal(0, 1520)
+  for slot in [u32(1), 3] {
+    expect station.answer(slot, ["S59ABC K1ABC FN42"]) == "(no_clear_frequency)"
+    _ = station.hear(slot + 1, [])
+  }
+
+  expect station.transmit(6) == "K1ABC S59ABC -10"
+}
+
 test "calls that are out of order are refused" {
   var station = club()
   expect station.sent(0) fails :not_planned
@@ -123,4 +162,6 @@ test "bad settings are refused" {
   expect Sequencer("S59ABC", "JN76TB", Settings {}) fails :square
   expect club(Settings { max_tries: 0 }) fails :max_tries
   expect club(Settings { forget_after_slots: 1 }) fails :forget_after_slots
+  expect club(Settings { preferred_hz: each(299, 2701) }) fails :frequencies
+  expect club(Settings { spacing_hz: 0 }) fails :frequencies
 }

@@ -13,17 +13,22 @@ pub data Settings {
   max_tries: u8 = 3,
   // A half-finished contact is dropped after this many slots of silence. At least 2.
   forget_after_slots: u32 = 20,
-  // The audio frequency to send on.
+  // The audio frequencies that we may send on, each measured at the signal's lowest tone.
+  lowest_hz: u16 = 300,
   preferred_hz: u16 = 1500,
+  highest_hz: u16 = 2700,
+  // The least distance from another signal, which is a signal's width and a margin. At least 1.
+  spacing_hz: u16 = 60,
 }
 
-pub type BadSetting = call | square | max_tries | forget_after_slots
+pub type BadSetting = call | square | max_tries | forget_after_slots | frequencies
 
 pub fn Settings.check(self) fails BadSetting {
   if @max_tries == 0 { fail :max_tries }
 
   // An answer to our reply comes two slots after the message that we replied to.
   if @forget_after_slots < 2 { fail :forget_after_slots }
+  if not @lowest_hz <= @preferred_hz <= @highest_hz or @spacing_hz == 0 { fail :frequencies }
 }
 
 pub fn Settings.is_our_slot(self, slot: u32) -> Bool { (slot % 2 == 0) == (@sends_in is :even) }

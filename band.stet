@@ -1,0 +1,67 @@
+// Remembers where signals were heard, and finds a clear frequency.
+
+import ./settings { Settings }
+
+// The signals in the last two slots that were listened to, out of every second slot. One isn't
+// enough, since a station may fade or pause for a turn. These age by listening and not by the
+// clock, because we learn nothing about our own slots while we send in them.
+pub type Survey {
+  slot: u32? = none,
+  pub readonly newer: List<i32> = [],
+  pub readonly older: List<i32> = [],
+}
+
+pub fn Survey.new() -> Survey { Survey {} }
+
+pub fn Survey.begin_slot(edit self, slot: u32) {
+  if @slot == slot { return }
+  @slot = slot
+  @older = replace(edit @newer, [])
+}
+
+pub fn Survey.add(edit self, hz: i32) { @newer.push(hz) }
+
+fn Survey.is_clear(self, hz: u16, spacing: u16) -> Bool {
+  claim result == @leaves_room(hz, spacing)
+
+  is_apart(hz, @newer, spacing) and is_apart(hz, @older, spacing)
+}
+
+fn is_apart(hz: u16, signals: [i32], spacing: u16) -> Bool {
+  signals.all(signal => (Int(signal) - hz).abs() >= spacing)
+}
+
+pub spec fn Survey.leaves_room(self, hz: Int, spacing: Int) -> Bool {
+  every signal in @newer + @older { signal <= hz - spacing or hz + spacing <= signal }
+}
+
+pub data Band { our_slots: Survey = Survey(), their_slots: Survey = Survey() }
+
+// Only a signal in our own slots can collide with ours. So we stay put when a station answers on
+// our frequency. But a new frequency avoids their slots too if it can, since a signal there draws
+// answers in ours.
+pub fn Band.choose(self, current: u16?, settings: Settings) -> u16? {
+  claim if result is some(hz) {
+    settings.lowest_hz <= hz <= settings.highest_hz
+      and @our_slots.leaves_room(hz, settings.spacing_hz)
+  }
+
+  claim if result is none {
+    every hz in settings.lowest_hz..=settings.highest_hz {
+      not @our_slots.leaves_room(hz, settings.spacing_hz)
+    }
+  }
+
+  var usable = List<u16>()
+  for hz in settings.lowest_hz..=settings.highest_hz {
+    if @our_slots.is_clear(hz, settings.spacing_hz) { usable.push(hz) }
+  }
+
+  if current is some(hz) and usable.has(hz) { return hz }
+  usable.min_by(
+    hz => (
+      not @their_slots.is_clear(hz, settings.spacing_hz),
+      (Int(hz) - settings.preferred_hz).abs(),
+    )
+  )
+}
