@@ -6,7 +6,7 @@
 
 import ./band { Band, Survey }
 import ./contacts { Contacts, LogEntry }
-import ./message { Directed, Message, Square }
+import ./message { Cq, Directed, Message, Square }
 import ./ranking
 import ./settings { BadSetting, Settings }
 
@@ -25,6 +25,13 @@ pub type Refusal = out_of_order | not_planned
 
 type Planned { slot: u32, message: Message }
 
+// CQs that were sent in consecutive slots of ours.
+type CqRun { last_slot: u32 = 0, count: u8 = 0 }
+
+fn CqRun.count_before(self, slot: u32) -> u8 {
+  if Int(slot) - @last_slot == 2 { @count } else { 0 }
+}
+
 // One station's contacts on one band, for one session.
 pub type Sequencer {
   settings: Settings,
@@ -32,6 +39,7 @@ pub type Sequencer {
   contacts: Contacts,
   band: Band = Band {},
   hz: u16? = none,
+  cq_run: CqRun = CqRun {},
   operator_seen_in: u32? = none,
   // The last slot that was passed to `hear` or `sent`.
   latest_slot: u32? = none,
@@ -113,7 +121,7 @@ export fn Sequencer.plan(edit self, slot: u32) -> Plan {
   if @reason_to_hold(slot) is some(reason) { return :hold(reason) }
 
   @forget_silent_stations(slot)
-  chosen = @choose_message() else return :hold(:nothing_to_say)
+  chosen = @choose_message(slot) else return :hold(:nothing_to_say)
   hz = @band.choose(@hz, @settings) else return :hold(:no_clear_frequency)
   @hz = hz
   @keyed_slot = slot
@@ -133,9 +141,14 @@ fn Sequencer.is_attended(self, slot: u32) -> Bool {
   @operator_seen_in is some(seen) and seen <= slot and slot - seen <= @settings.watchdog_slots
 }
 
-fn Sequencer.choose_message(self) -> Message? {
-  chosen = try ranking.best(@contacts.candidates())
-  :directed(Directed { to: chosen.to, from: @contacts.own_call, payload: chosen.payload })
+fn Sequencer.choose_message(self, slot: u32) -> Message? {
+  from = @contacts.own_call
+  if ranking.best(@contacts.candidates()) is some(chosen) {
+    return :directed(Directed { to: chosen.to, from, payload: chosen.payload })
+  }
+
+  if @cq_run.count_before(slot) >= @settings.cqs_in_a_row { return none }
+  :cq(Cq { from, square: @own_square })
 }
 
 // Reports that the slot's last plan went out in full, and returns the contact to log, if any. If
@@ -146,8 +159,13 @@ export fn Sequencer.sent(edit self, slot: u32) -> LogEntry? fails Refusal {
   @advance_to(slot)
   @planned = none
 
-  :directed(directed) = planned.message else return none
-  @contacts.note_sent(directed.to, directed.payload, slot)
+  match planned.message {
+    :directed(directed) => @contacts.note_sent(directed.to, directed.payload, slot)
+    :cq(_) => {
+      @cq_run = CqRun { last_slot: slot, count: @cq_run.count_before(slot) + 1 }
+      none
+    }
+  }
 }
 
 fn Sequencer.advance_to(edit self, slot: u32) fails Refusal {

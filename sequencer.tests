@@ -1,3 +1,5 @@
+const cq = "CQ S59ABC JN76"
+
 // The club's station, which sends in even slots, with its operator active in slot 0.
 fn club(settings: Settings = Settings {}) -> Sequencer {
   var sequencer = Sequencer("S59ABC", "JN76", settings)
@@ -34,7 +36,7 @@ test "a caller is logged at our first RR73, and gets another each time it repeat
     expect station.answer(u32(slot), ["S59ABC K1ABC R-03"]) == "K1ABC S59ABC RR73"
   }
 
-  expect station.answer(19, ["S59ABC K1ABC 73"]) == "(nothing_to_say)"
+  expect station.answer(19, ["S59ABC K1ABC 73"]) == cq
 }
 
 test "a station that reports first is logged at its first RR73" {
@@ -43,7 +45,7 @@ test "a station that reports first is logged at its first RR73" {
   expect station.hear_texts(3, ["S59ABC K1ABC RR73", "S59ABC K1ABC RR73"]) == ["K1ABC"]
   expect station.transmit(4) == "K1ABC S59ABC 73"
   expect station.answer(5, ["S59ABC K1ABC RR73"]) == "K1ABC S59ABC 73"
-  expect station.answer(7, []) == "(nothing_to_say)"
+  expect station.answer(7, []) == cq
 }
 
 test "a logged station that comes back much later is answered, and not logged again" {
@@ -101,8 +103,22 @@ test "nothing is sent before any activity, after a halt, or on activity in the f
 test "we send only in our own slots, and only to stations in the others" {
   var station = club(Settings { sends_in: :odd })
   expect station.answer(1, ["S59ABC W1XYZ FN42"]) == "(not_our_slot)"
-  expect station.transmit(3) == "(nothing_to_say)"
+  expect station.transmit(3) == cq
   expect station.answer(4, ["S59ABC K1ABC FN42"]) == "K1ABC S59ABC -10"
+}
+
+test "with nobody to answer we call CQ, and pause now and then to listen" {
+  var station = club(Settings { cqs_in_a_row: 2 })
+  for at, text in [cq, cq, "(nothing_to_say)", cq, cq] {
+    expect station.transmit(u32(2 * at + 2)) == text
+  }
+
+  expect station.answer(11, ["S59ABC K1ABC FN42"]) == "K1ABC S59ABC -10"
+}
+
+test "CQs can be turned off" {
+  var station = club(Settings { cqs_in_a_row: 0 })
+  expect station.transmit(2) == "(nothing_to_say)"
 }
 
 fn Sequencer.hear_signal(edit self, slot: u32, hz: i32, text: Str = "TNX BOB GL") {

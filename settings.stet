@@ -13,6 +13,9 @@ pub data Settings {
   max_tries: u8 = 3,
   // A half-finished contact is dropped after this many slots of silence. At least 2.
   forget_after_slots: u32 = 20,
+  // With nobody to answer, we call CQ this many times, and then listen for one of our slots to see
+  // whether the frequency is still clear. With 0 we never call CQ.
+  cqs_in_a_row: u8 = 4,
   // The audio frequencies that we may send on, each measured at the signal's lowest tone.
   lowest_hz: u16 = 300,
   preferred_hz: u16 = 1500,
