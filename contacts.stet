@@ -118,4 +118,8 @@ fn Contacts.candidate(self, call: Call, contact: Contact) -> Candidate? {
   }
 }
 
+pub fn Contacts.is_open_or_logged(self, call: Call) -> Bool {
+  @open.has(call) or @logbook.calls.has(call)
+}
+
 pub fn Contacts.locate(edit self, call: Call, square: Square) { @logbook.locate(call, square) }

@@ -6,6 +6,7 @@
 
 import ./band { Band, Survey }
 import ./contacts { Contacts, LogEntry }
+import ./leads { Leads }
 import ./message { Cq, Directed, Message, Square }
 import ./ranking
 import ./settings { BadSetting, Settings }
@@ -37,6 +38,7 @@ pub type Sequencer {
   settings: Settings,
   own_square: Square,
   contacts: Contacts,
+  leads: Leads,
   band: Band = Band {},
   hz: u16? = none,
   cq_run: CqRun = CqRun {},
@@ -61,8 +63,16 @@ export fn Sequencer.new(call: [u8], square: [u8], settings: Settings) -> Sequenc
   own_call = message.parse_call(call) else fail :call
   own_square = message.parse_square(square) else fail :square
   settings.check()
-  Sequencer { settings, own_square, contacts: Contacts(own_call, settings.max_tries) }
+  Sequencer {
+    settings,
+    own_square,
+    contacts: Contacts(own_call, settings.max_tries),
+    leads: Leads(own_square, settings.max_tries),
+  }
 }
+
+// Answers CQs that are directed to this word, such as EU or POTA. No other directed CQ is answered.
+export fn Sequencer.answer_cqs_to(edit self, audience: [u8]) { @leads.join_audience(audience) }
 
 // Call this with the current slot when a person does something, and never from a timer.
 export fn Sequencer.operator_active(edit self, slot: u32) {
@@ -110,8 +120,13 @@ fn Sequencer.take_in(edit self, heard: Message, slot: u32, snr: i32) -> LogEntry
   // A station that sends when we do can't hear us.
   if @settings.is_our_slot(slot) { return none }
 
-  :directed(directed) = heard else return none
-  @contacts.hear(directed, slot, snr)
+  match heard {
+    :directed(directed) => @contacts.hear(directed, slot, snr)
+    :cq(cq) => {
+      if @settings.answers_cqs { @leads.hear(cq, slot, snr) }
+      none
+    }
+  }
 }
 
 // Says what to send in a slot that's about to begin. Asking again, as after a late decode, replaces
@@ -143,7 +158,8 @@ fn Sequencer.is_attended(self, slot: u32) -> Bool {
 
 fn Sequencer.choose_message(self, slot: u32) -> Message? {
   from = @contacts.own_call
-  if ranking.best(@contacts.candidates()) is some(chosen) {
+  candidates = @contacts.candidates() + @leads.candidates(slot, @contacts)
+  if ranking.best(candidates) is some(chosen) {
     return :directed(Directed { to: chosen.to, from, payload: chosen.payload })
   }
 
@@ -160,7 +176,10 @@ export fn Sequencer.sent(edit self, slot: u32) -> LogEntry? fails Refusal {
   @planned = none
 
   match planned.message {
-    :directed(directed) => @contacts.note_sent(directed.to, directed.payload, slot)
+    :directed(directed) => {
+      if directed.payload is :calling(_) { @leads.note_called(directed.to) }
+      @contacts.note_sent(directed.to, directed.payload, slot)
+    }
     :cq(_) => {
       @cq_run = CqRun { last_slot: slot, count: @cq_run.count_before(slot) + 1 }
       none
@@ -174,5 +193,7 @@ fn Sequencer.advance_to(edit self, slot: u32) fails Refusal {
 }
 
 fn Sequencer.forget_silent_stations(edit self, slot: u32) {
-  @contacts.forget_before(Int(slot) - @settings.forget_after_slots)
+  oldest = Int(slot) - @settings.forget_after_slots
+  @contacts.forget_before(oldest)
+  @leads.forget_before(oldest)
 }

@@ -116,9 +116,47 @@ test "with nobody to answer we call CQ, and pause now and then to listen" {
   expect station.answer(11, ["S59ABC K1ABC FN42"]) == "K1ABC S59ABC -10"
 }
 
-test "CQs can be turned off" {
-  var station = club(Settings { cqs_in_a_row: 0 })
-  expect station.transmit(2) == "(nothing_to_say)"
+test "calling CQ and answering CQs can be turned off" {
+  var station = club(Settings { cqs_in_a_row: 0, answers_cqs: false })
+  expect station.answer(1, ["CQ K1ABC FN42"]) == "(nothing_to_say)"
+}
+
+test "a CQ is answered, and then neither that station nor its region is new" {
+  var station = club()
+  expect station.answer(1, ["CQ K1ABC FN42"]) == "K1ABC S59ABC JN76"
+  expect station.answer(3, ["S59ABC K1ABC -03"]) == "K1ABC S59ABC R-10"
+  expect station.hear_texts(5, ["S59ABC K1ABC RR73"]) == ["K1ABC"]
+  expect station.transmit(6) == "K1ABC S59ABC 73"
+  station.operator_active(99)
+  expect station.answer(101, ["CQ K1ABC FN42"]) == cq
+  expect station.answer(103, ["S59ABC W1XYZ FN42", "CQ ZS6QQ KG33"]) == "ZS6QQ S59ABC JN76"
+}
+
+test "a station is called only straight after its CQ" {
+  var station = club()
+  expect station.answer(1, ["CQ K1ABC FN42"]) == "K1ABC S59ABC JN76"
+  expect station.answer(3, ["W1XYZ K1ABC -03"]) == cq
+}
+
+test "a station that doesn't hear us is given a rest" {
+  var station = club(Settings { max_tries: 2, forget_after_slots: 6 })
+  call = "K1ABC S59ABC JN76"
+  for at, text in [call, call, cq, cq, cq, call] {
+    expect station.answer(u32(2 * at + 1), ["CQ K1ABC FN42"]) == text
+  }
+}
+
+test "a station that calls CQ after its RR73 was lost is asked for it again" {
+  var station = club()
+  _ = station.answer(1, ["S59ABC K1ABC -03"])
+  expect station.answer(3, ["CQ K1ABC FN42"]) == "K1ABC S59ABC R-10"
+}
+
+test "a directed CQ is answered only if we're in its audience" {
+  var station = club()
+  station.answer_cqs_to("eu")
+  expect station.answer(1, ["CQ NA K1ABC FN42", "CQ DX DL1AAA JO62"]) == cq
+  expect station.answer(3, ["CQ EU K1ABC FN42"]) == "K1ABC S59ABC JN76"
 }
 
 fn Sequencer.hear_signal(edit self, slot: u32, hz: i32, text: Str = "TNX BOB GL") {

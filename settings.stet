@@ -16,6 +16,8 @@ pub data Settings {
   // With nobody to answer, we call CQ this many times, and then listen for one of our slots to see
   // whether the frequency is still clear. With 0 we never call CQ.
   cqs_in_a_row: u8 = 4,
+  // Whether we call stations that call CQ.
+  answers_cqs: Bool = true,
   // The audio frequencies that we may send on, each measured at the signal's lowest tone.
   lowest_hz: u16 = 300,
   preferred_hz: u16 = 1500,

@@ -17,7 +17,7 @@
  14 LOG K1ABC in FN42, sent -08, received -09
  15 RX  1200 Hz  CQ W1XYZ FN42
  15 RX   640 Hz  CQ ZS6QQ KG33
- 16 TX  1450 Hz  CQ S59ABC JN76
+ 16 TX  1450 Hz  ZS6QQ S59ABC JN76
  17 RX   640 Hz  S59ABC ZS6QQ -21
  18 TX  1450 Hz  ZS6QQ S59ABC R-18
  19 RX   640 Hz  S59ABC ZS6QQ RR73
