@@ -122,4 +122,8 @@ pub fn Contacts.is_open_or_logged(self, call: Call) -> Bool {
   @open.has(call) or @logbook.calls.has(call)
 }
 
+pub fn Contacts.add_logged(edit self, call: Call) { _ = @logbook.enter(call) }
+
+pub fn Contacts.add_worked_region(edit self, square: Square) { @logbook.add_worked_region(square) }
+
 pub fn Contacts.locate(edit self, call: Call, square: Square) { @logbook.locate(call, square) }

@@ -71,6 +71,22 @@ export fn Sequencer.new(call: [u8], square: [u8], settings: Settings) -> Sequenc
   }
 }
 
+// Marks a station as logged, so that it's never called or logged again, but is still answered.
+// After a restart, pass each call from this session's log. Returns false if it isn't a call sign.
+export fn Sequencer.add_logged(edit self, call: [u8]) -> Bool {
+  claim result == (message.parse_call(call) is not none)
+  claim if message.parse_call(call) is some(logged) { @contacts.logbook.calls.has(logged) }
+
+  @contacts.add_logged(message.parse_call(call) else return false)
+  true
+}
+
+// Marks a four-character square from an earlier log as not new. Returns false if it isn't one.
+export fn Sequencer.add_worked_region(edit self, square: [u8]) -> Bool {
+  @contacts.add_worked_region(message.parse_square(square) else return false)
+  true
+}
+
 // Answers CQs that are directed to this word, such as EU or POTA. No other directed CQ is answered.
 export fn Sequencer.answer_cqs_to(edit self, audience: [u8]) { @leads.join_audience(audience) }
 

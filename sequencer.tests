@@ -57,6 +57,21 @@ test "a logged station that comes back much later is answered, and not logged ag
   expect station.answer(203, ["S59ABC K1ABC R-05"]) == "K1ABC S59ABC RR73"
 }
 
+test "after a restart, a station from the log gets its reply and no second entry" {
+  var station = club()
+  expect station.add_logged("k1abc") and not station.add_logged("")
+  expect station.answer(1, ["S59ABC K1ABC R-03"]) == "K1ABC S59ABC RR73"
+  expect station.answer(3, ["S59ABC K1ABC -03"]) == "K1ABC S59ABC R-10"
+  expect station.answer(5, ["S59ABC K1ABC RR73"]) == "K1ABC S59ABC 73"
+}
+
+test "a region from an earlier log waits for a new one" {
+  (worked, reply) = each(("FN42", "JA1XYZ S59ABC -10"), ("pm95", "K1ABC S59ABC -10"))
+  var station = club()
+  expect station.add_worked_region(worked) and not station.add_worked_region("FN42AB")
+  expect station.answer(1, ["S59ABC K1ABC FN42", "S59ABC JA1XYZ PM95"]) == reply
+}
+
 test "a second caller is served while the first fades, and both are finished" {
   var station = club()
   expect station.answer(1, ["S59ABC K1ABC FN42"]) == "K1ABC S59ABC -10"
