@@ -37,6 +37,10 @@ pub spec fn Survey.leaves_room(self, hz: Int, spacing: Int) -> Bool {
 
 pub data Band { our_slots: Survey = Survey(), their_slots: Survey = Survey() }
 
+pub fn Band.survey(self, is_our_slot: Bool) -> edit Survey {
+  if is_our_slot { @our_slots } else { @their_slots }
+}
+
 // Only a signal in our own slots can collide with ours. So we stay put when a station answers on
 // our frequency. But a new frequency avoids their slots too if it can, since a signal there draws
 // answers in ours.

@@ -62,10 +62,10 @@ fn looks_like_square(word: [u8]) -> Bool { word is ['A'..='R', 'A'..='R', '0'..=
 // A decoder puts angle brackets around a call sign that was sent as a hash.
 pub fn parse_call(word: [u8]) -> Call? {
   bare = if word is ['<', .., '>'] { word[1..word.size - 1] } else { word }
-  Call.of(try bare.upper_ascii().into_text())
+  Call.of((try bare.utf8()).upper_ascii())
 }
 
-pub fn parse_square(word: [u8]) -> Square? { Square.of(try word.upper_ascii().into_text()) }
+pub fn parse_square(word: [u8]) -> Square? { Square.of((try word.utf8()).upper_ascii()) }
 
 fn parse_report(word: [u8]) -> Report? {
   if word is not ['+' | '-', '0'..='9', '0'..='9'] { return none }

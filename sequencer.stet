@@ -4,7 +4,10 @@
 // The caller numbers the slots in order, for FT8 as Unix time / 15. It passes on what was decoded
 // with `hear`, asks what to send with `plan`, and reports a finished transmission with `sent`.
 
-import ./band { Band, Survey }
+// A panic would stop the C program, perhaps with its transmitter keyed.
+must not panic
+
+import ./band { Band }
 import ./contacts { Contacts, LogEntry }
 import ./leads { Leads }
 import ./message { Cq, Directed, Message, Square }
@@ -27,11 +30,7 @@ pub type Refusal = out_of_order | not_planned
 type Planned { slot: u32, message: Message }
 
 // CQs that were sent in consecutive slots of ours.
-type CqRun { last_slot: u32 = 0, count: u8 = 0 }
-
-fn CqRun.count_before(self, slot: u32) -> u8 {
-  if Int(slot) - @last_slot == 2 { @count } else { 0 }
-}
+type CqRun { first_slot: u32, last_slot: u32 }
 
 // One station's contacts on one band, for one session.
 pub type Sequencer {
@@ -41,7 +40,7 @@ pub type Sequencer {
   leads: Leads,
   band: Band = Band {},
   hz: u16? = none,
-  cq_run: CqRun = CqRun {},
+  cq_run: CqRun? = none,
   operator_seen_in: u32? = none,
   // The last slot that was passed to `hear` or `sent`.
   latest_slot: u32? = none,
@@ -50,6 +49,9 @@ pub type Sequencer {
   // The last slot with a transmission planned, in which the receiver may have been off.
   keyed_slot: u32? = none,
 }
+  // Nothing that's heard or sent counts as operator activity.
+  claim every method except [operator_active, halt] { @operator_seen_in == old @operator_seen_in }
+  claim every method { @settings == old @settings }
 
 export fn default_settings() -> Settings { Settings {} }
 
@@ -77,13 +79,15 @@ export fn Sequencer.add_logged(edit self, call: [u8]) -> Bool {
   claim result == (message.parse_call(call) is not none)
   claim if message.parse_call(call) is some(logged) { @contacts.logbook.calls.has(logged) }
 
-  @contacts.add_logged(message.parse_call(call) else return false)
+  parsed = message.parse_call(call) else return false
+  @contacts.add_logged(parsed)
   true
 }
 
 // Marks a four-character square from an earlier log as not new. Returns false if it isn't one.
 export fn Sequencer.add_worked_region(edit self, square: [u8]) -> Bool {
-  @contacts.add_worked_region(message.parse_square(square) else return false)
+  parsed = message.parse_square(square) else return false
+  @contacts.add_worked_region(parsed)
   true
 }
 
@@ -111,23 +115,20 @@ export fn Sequencer.hear(edit self, slot: u32, decodes: [Decode]) -> List<LogEnt
   @advance_to(slot)
   @forget_silent_stations(slot)
 
-  if @keyed_slot != slot { @survey_of(slot).begin_slot(slot) }
+  is_ours = @settings.is_our_slot(slot)
+  if @keyed_slot != slot { @band.survey(is_ours).begin_slot(slot) }
 
   var entries = List<LogEntry>()
   for decode in decodes {
     parsed = message.parse(decode.text)
     if parsed?.sender() == @contacts.own_call { continue }  // The decoder heard our own signal.
 
-    @survey_of(slot).add(decode.hz)
+    @band.survey(is_ours).add(decode.hz)
     heard = parsed else continue
     if @take_in(heard, slot, decode.snr) is some(entry) { entries.push(entry) }
   }
 
   entries
-}
-
-fn Sequencer.survey_of(self, slot: u32) -> edit Survey {
-  if @settings.is_our_slot(slot) { @band.our_slots } else { @band.their_slots }
 }
 
 fn Sequencer.take_in(edit self, heard: Message, slot: u32, snr: i32) -> LogEntry? {
@@ -148,6 +149,19 @@ fn Sequencer.take_in(edit self, heard: Message, slot: u32, snr: i32) -> LogEntry
 // Says what to send in a slot that's about to begin. Asking again, as after a late decode, replaces
 // the plan.
 export fn Sequencer.plan(edit self, slot: u32) -> Plan {
+  // The watchdog stops us exactly when it should.
+  claim (result is :hold(:no_operator))
+    == not (@operator_seen_in is some(seen) and seen <= slot <= seen + @settings.watchdog_slots)
+
+  // We send in our own slots, inside the passband, and clear of what was heard in those slots.
+  claim if result is :send(transmission) {
+    slot % 2 == (if @settings.sends_in is :even { 0 } else { 1 })
+      and @settings.lowest_hz <= transmission.hz <= @settings.highest_hz
+      and @band.our_slots.leaves_room(transmission.hz, @settings.spacing_hz)
+  }
+
+  claim identical(@band, old @band)
+
   @planned = none
   if @reason_to_hold(slot) is some(reason) { return :hold(reason) }
 
@@ -179,8 +193,14 @@ fn Sequencer.choose_message(self, slot: u32) -> Message? {
     return :directed(Directed { to: chosen.to, from, payload: chosen.payload })
   }
 
-  if @cq_run.count_before(slot) >= @settings.cqs_in_a_row { return none }
+  cqs_so_far = (Int(slot) - @start_of_cq_run(slot)) / 2
+  if cqs_so_far >= @settings.cqs_in_a_row { return none }
   :cq(Cq { from, square: @own_square })
+}
+
+// Returns the first slot of the run that a CQ in this slot would belong to.
+fn Sequencer.start_of_cq_run(self, slot: u32) -> u32 {
+  if @cq_run is some(run) and Int(slot) - run.last_slot == 2 { run.first_slot } else { slot }
 }
 
 // Reports that the slot's last plan went out in full, and returns the contact to log, if any. If
@@ -197,7 +217,7 @@ export fn Sequencer.sent(edit self, slot: u32) -> LogEntry? fails Refusal {
       @contacts.note_sent(directed.to, directed.payload, slot)
     }
     :cq(_) => {
-      @cq_run = CqRun { last_slot: slot, count: @cq_run.count_before(slot) + 1 }
+      @cq_run = CqRun { first_slot: @start_of_cq_run(slot), last_slot: slot }
       none
     }
   }
