@@ -17,7 +17,9 @@ pub fn Logbook.new() -> Logbook { Logbook {} }
 // Returns false if the station was in the log already.
 pub fn Logbook.enter(edit self, call: Call) -> Bool {
   claim result == not (old @calls).has(call)
-  claim @calls.has(call)
+  claim every other: Call {
+    @calls.has(other) == (other == call or (old @calls).has(other))
+  }
 
   if @calls.has(call) { return false }
   @calls.add(call)

@@ -10,7 +10,7 @@ must not panic
 import ./band { Band }
 import ./contacts { Contacts, LogEntry }
 import ./leads { Leads }
-import ./message { Cq, Directed, Message, Square }
+import ./message { Call, Cq, Directed, Message, Square }
 import ./ranking
 import ./settings { BadSetting, Settings }
 
@@ -52,6 +52,14 @@ pub type Sequencer {
   // Nothing that's heard or sent counts as operator activity.
   claim every method except [operator_active, halt] { @operator_seen_in == old @operator_seen_in }
   claim every method { @settings == old @settings }
+  // A station never leaves the log.
+  claim every method {
+    every call in old @contacts.logbook.calls { @contacts.logbook.calls.has(call) }
+  }
+
+spec fn Sequencer.times_logged(self, call: Call) -> Int {
+  if @contacts.logbook.calls.has(call) { 1 } else { 0 }
+}
 
 export fn default_settings() -> Settings { Settings {} }
 
@@ -112,6 +120,17 @@ export fn Sequencer.halt(edit self) {
 // slot for each later pass of the decoder, until a later slot has been passed to `hear` or `sent`.
 // Call it for a slot in which nothing was decoded too, since that's how a frequency becomes clear.
 export fn Sequencer.hear(edit self, slot: u32, decodes: [Decode]) -> List<LogEntry> fails Refusal {
+  claim fails == (old @latest_slot is some(latest) and slot < latest)
+  claim if fails { identical(self, old self) }
+
+  // The result has each station that enters the log, once, and no other.
+  claim if succeeds {
+    every call: Call {
+      result.count(entry => entry.call == call)
+        == @times_logged(call) - (old self).times_logged(call)
+    }
+  }
+
   @advance_to(slot)
   @forget_silent_stations(slot)
 
@@ -120,6 +139,11 @@ export fn Sequencer.hear(edit self, slot: u32, decodes: [Decode]) -> List<LogEnt
 
   var entries = List<LogEntry>()
   for decode in decodes {
+    invariant every call: Call {
+      entries.count(entry => entry.call == call)
+        == @times_logged(call) - (old self).times_logged(call)
+    }
+
     parsed = message.parse(decode.text)
     if parsed?.sender() == @contacts.own_call { continue }  // The decoder heard our own signal.
 
@@ -206,6 +230,15 @@ fn Sequencer.start_of_cq_run(self, slot: u32) -> u32 {
 // Reports that the slot's last plan went out in full, and returns the contact to log, if any. If
 // the transmitter failed or was cut short, leave this call out, and the message stays due.
 export fn Sequencer.sent(edit self, slot: u32) -> LogEntry? fails Refusal {
+  claim if fails { identical(self, old self) }
+
+  // The result is the one station that enters the log, if there is one.
+  claim if succeeds {
+    every call: Call {
+      (result?.call == call) == (@times_logged(call) > (old self).times_logged(call))
+    }
+  }
+
   planned = @planned else fail :not_planned
   if planned.slot != slot { fail :not_planned }
   @advance_to(slot)
