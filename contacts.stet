@@ -1,5 +1,6 @@
 // Keeps the half-finished contacts, and moves each into the log when it's complete.
 
+import ./air { was_acknowledged, was_given }
 import ./exchange { Exchange }
 import ./logbook { Logbook }
 import ./message { Call, Directed, Payload, Report, Square }
@@ -62,12 +63,37 @@ pub type Contacts {
   max_tries: u8,
   open: Map<Call, Contact> = Map(),
   pub readonly logbook: Logbook = Logbook(),
+  // Each message that was passed to `hear` or `note_sent`, in order.
+  pub readonly on_air: ProofOnly<List<Directed>> = proof_only([]),
+}
+  claim every call, contact in @open { is_backed(contact.exchange, @on_air, @own_call, call) }
+
+// All that the exchange believes really happened.
+spec fn is_backed(exchange: Exchange, on_air: [Directed], us: Call, them: Call) -> Bool {
+  (not exchange.is_ours_sent or was_given(on_air, us, them, exchange.ours))
+    and (not exchange.is_ours_acknowledged or was_acknowledged(on_air, us, them, exchange.ours))
+    and if exchange.theirs is some(theirs) {
+      was_given(on_air, them, us, theirs)
+        and (not exchange.is_theirs_acknowledged or was_acknowledged(on_air, them, us, theirs))
+    } else {
+      true
+    }
+}
+
+// Both of the entry's reports were on the air, and each was then acknowledged.
+pub spec fn Contacts.can_vouch_for(self, entry: LogEntry) -> Bool {
+  was_acknowledged(@on_air, @own_call, entry.call, entry.report_sent)
+    and was_acknowledged(@on_air, entry.call, @own_call, entry.report_received)
 }
 
 pub fn Contacts.new(own_call: Call, max_tries: u8) -> Contacts { Contacts { own_call, max_tries } }
 
 // Takes in a message from another station, and returns the contact that it completes.
 pub fn Contacts.hear(edit self, message: Directed, slot: u32, snr: i32) -> LogEntry? {
+  claim @on_air == old @on_air + [message]
+  claim if result is some(entry) { @can_vouch_for(entry) }
+
+  @on_air = proof_only(@on_air + [message])
   if message.to != @own_call or message.from == @own_call { return none }
 
   is_logged = @logbook.calls.has(message.from)
@@ -78,6 +104,10 @@ pub fn Contacts.hear(edit self, message: Directed, slot: u32, snr: i32) -> LogEn
 
 // Takes in a message that we sent, and returns the contact that it completes.
 pub fn Contacts.note_sent(edit self, to: Call, payload: Payload, slot: u32) -> LogEntry? {
+  claim @on_air == old @on_air + [Directed { to, from: @own_call, payload }]
+  claim if result is some(entry) { @can_vouch_for(entry) }
+
+  @on_air = proof_only(@on_air + [Directed { to, from: @own_call, payload }])
   edit contact = try @open.get(to)
   contact.note_sent(payload, @max_tries)
   @log_if_complete(to, slot)

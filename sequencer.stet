@@ -131,6 +131,11 @@ export fn Sequencer.hear(edit self, slot: u32, decodes: [Decode]) -> List<LogEnt
     }
   }
 
+  // Each entry's reports were exchanged and acknowledged.
+  claim if succeeds {
+    every entry in result { @contacts.can_vouch_for(entry) }
+  }
+
   @advance_to(slot)
   @forget_silent_stations(slot)
 
@@ -139,6 +144,7 @@ export fn Sequencer.hear(edit self, slot: u32, decodes: [Decode]) -> List<LogEnt
 
   var entries = List<LogEntry>()
   for decode in decodes {
+    invariant every entry in entries { @contacts.can_vouch_for(entry) }
     invariant every call: Call {
       entries.count(entry => entry.call == call)
         == @times_logged(call) - (old self).times_logged(call)
@@ -238,6 +244,9 @@ export fn Sequencer.sent(edit self, slot: u32) -> LogEntry? fails Refusal {
       (result?.call == call) == (@times_logged(call) > (old self).times_logged(call))
     }
   }
+
+  // Its reports were exchanged and acknowledged.
+  claim if succeeds and result is some(entry) { @contacts.can_vouch_for(entry) }
 
   planned = @planned else fail :not_planned
   if planned.slot != slot { fail :not_planned }
