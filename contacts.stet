@@ -86,12 +86,34 @@ pub spec fn Contacts.can_vouch_for(self, entry: LogEntry) -> Bool {
     and was_acknowledged(@on_air, entry.call, @own_call, entry.report_received)
 }
 
+// An exchange that isn't logged may need a step again, so only its first two replies are fixed. A
+// 73 gets no reply, or two polite stations would never stop.
+spec fn is_matching(heard: Payload, reply: Payload?, is_logged: Bool) -> Bool {
+  match heard {
+    :calling(_) => reply is some(:report(_))
+    :report(_) => reply is some(:roger_report(_))
+    :roger_report(_) => reply is some(:roger) or (not is_logged and reply is some(:roger_report(_)))
+    :roger => not is_logged or reply is some(:goodbye)
+    :goodbye => not is_logged or reply is none
+  }
+}
+
+pub spec fn Contacts.reply_due_to(self, call: Call) -> Payload? {
+  contact = try @open.get(call)
+  contact.reply_due(@logbook.calls.has(call), @max_tries)
+}
+
 pub fn Contacts.new(own_call: Call, max_tries: u8) -> Contacts { Contacts { own_call, max_tries } }
 
 // Takes in a message from another station, and returns the contact that it completes.
 pub fn Contacts.hear(edit self, message: Directed, slot: u32, snr: i32) -> LogEntry? {
   claim @on_air == old @on_air + [message]
   claim if result is some(entry) { @can_vouch_for(entry) }
+
+  // The matching reply falls due, however often the message has been heard before.
+  claim if message.to == @own_call and message.from != @own_call {
+    is_matching(message.payload, @reply_due_to(message.from), @logbook.calls.has(message.from))
+  }
 
   @on_air = proof_only(@on_air + [message])
   if message.to != @own_call or message.from == @own_call { return none }
@@ -133,6 +155,11 @@ pub fn Contacts.forget_before(edit self, slot: Int) {
 }
 
 pub fn Contacts.candidates(self) -> List<Candidate> {
+  claim every candidate in result { @reply_due_to(candidate.to) == candidate.payload }
+  claim every call: Call {
+    @reply_due_to(call) is none or any candidate in result { candidate.to == call }
+  }
+
   @open.filter_map((call, contact) => @candidate(call, contact))
 }
 

@@ -192,6 +192,13 @@ export fn Sequencer.plan(edit self, slot: u32) -> Plan {
 
   claim identical(@band, old @band)
 
+  // The text is that of the message that `sent` will count.
+  claim if result is :send(transmission) {
+    @planned is some(planned)
+      and planned.slot == slot
+      and transmission.text == planned.message.text()
+  }
+
   @planned = none
   if @reason_to_hold(slot) is some(reason) { return :hold(reason) }
 
@@ -217,6 +224,11 @@ fn Sequencer.is_attended(self, slot: u32) -> Bool {
 }
 
 fn Sequencer.choose_message(self, slot: u32) -> Message? {
+  // We neither call CQ nor sit idle while someone is waiting for a reply.
+  claim if result is not some(:directed(_)) {
+    every call: Call { @contacts.reply_due_to(call) is none }
+  }
+
   from = @contacts.own_call
   candidates = @contacts.candidates() + @leads.candidates(slot, @contacts)
   if ranking.best(candidates) is some(chosen) {
