@@ -28,6 +28,7 @@ type Contact {
   is_owed: Bool = false,
   // How often the reply has been sent, counted no further than the limit.
   tries: u8 = 0,
+  last_try_in: u32 = 0,
 }
 
 fn Contact.new(slot: u32, snr: i32) -> Contact {
@@ -44,18 +45,25 @@ fn Contact.hear(edit self, payload: Payload, slot: u32, snr: i32, is_logged: Boo
   @snr = snr
 }
 
-fn Contact.note_sent(edit self, payload: Payload, max_tries: u8) {
+fn Contact.note_sent(edit self, payload: Payload, slot: u32, max_tries: u8) {
   @exchange.note_sent(payload)
 
   // A late decode may have changed the reply while the earlier one was on the air.
   if @reply != payload { return }
   @is_owed = false
+  @last_try_in = slot
   if @tries < max_tries { @tries += 1 }
 }
 
 // A station that has gone quiet is sent the reply again only while we still need its answer.
 fn Contact.reply_due(self, is_logged: Bool, max_tries: u8) -> Payload? {
   if @is_owed or (not is_logged and @tries < max_tries) { @reply } else { none }
+}
+
+// A station that has used up its tries gives way to others, but only for that many of our slots.
+// Otherwise its repeats would never be answered on a busy band.
+fn Contact.is_stalled(self, slot: u32, max_tries: u8) -> Bool {
+  @tries >= max_tries and Int(slot) - @last_try_in <= 2 * Int(max_tries)
 }
 
 pub type Contacts {
@@ -131,7 +139,7 @@ pub fn Contacts.note_sent(edit self, to: Call, payload: Payload, slot: u32) -> L
 
   @on_air = proof_only(@on_air + [Directed { to, from: @own_call, payload }])
   edit contact = try @open.get(to)
-  contact.note_sent(payload, @max_tries)
+  contact.note_sent(payload, slot, @max_tries)
   @log_if_complete(to, slot)
 }
 
@@ -154,21 +162,21 @@ pub fn Contacts.forget_before(edit self, slot: Int) {
   @open.retain((_, contact) => contact.heard_in >= slot)
 }
 
-pub fn Contacts.candidates(self) -> List<Candidate> {
+pub fn Contacts.candidates(self, slot: u32) -> List<Candidate> {
   claim every candidate in result { @reply_due_to(candidate.to) == candidate.payload }
   claim every call: Call {
     @reply_due_to(call) is none or any candidate in result { candidate.to == call }
   }
 
-  @open.filter_map((call, contact) => @candidate(call, contact))
+  @open.filter_map((call, contact) => @candidate(call, contact, slot))
 }
 
-fn Contacts.candidate(self, call: Call, contact: Contact) -> Candidate? {
+fn Contacts.candidate(self, call: Call, contact: Contact, slot: u32) -> Candidate? {
   Candidate {
     to: call,
     payload: try contact.reply_due(@logbook.calls.has(call), @max_tries),
     is_new_region: @logbook.is_in_new_region(call),
-    is_stalled: contact.tries >= @max_tries,
+    is_stalled: contact.is_stalled(slot, @max_tries),
     tries: contact.tries,
     heard_in: contact.heard_in,
     snr: contact.snr,

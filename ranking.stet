@@ -7,7 +7,7 @@ pub data Candidate {
   to: Call,
   payload: Payload,
   is_new_region: Bool,
-  // The station has been sent this as often as the settings allow, and still hasn't got it.
+  // The station has been sent this as often as the settings allow, and has to give way for now.
   is_stalled: Bool,
   tries: u8,
   heard_in: u32,

@@ -230,7 +230,7 @@ fn Sequencer.choose_message(self, slot: u32) -> Message? {
   }
 
   from = @contacts.own_call
-  candidates = @contacts.candidates() + @leads.candidates(slot, @contacts)
+  candidates = @contacts.candidates(slot) + @leads.candidates(slot, @contacts)
   if ranking.best(candidates) is some(chosen) {
     return :directed(Directed { to: chosen.to, from, payload: chosen.payload })
   }

@@ -81,6 +81,15 @@ test "a second caller is served while the first fades, and both are finished" {
   expect station.answer(9, ["S59ABC JA1XYZ R-15"]) == "JA1XYZ S59ABC RR73 (logged)"
 }
 
+test "on a busy band, a station that keeps repeating neither hogs our slots nor goes unanswered" {
+  var station = club(Settings { max_tries: 2 })
+  expect station.add_logged("K1ABC")
+  for turn, to in ["K1ABC", "K1ABC", "W2XYZ", "W3XYZ", "K1ABC", "W5XYZ", "W6XYZ", "K1ABC"] {
+    new_cq = "CQ W{turn}XYZ FN42"
+    expect station.answer(u32(2 * turn + 1), ["S59ABC K1ABC R-03", new_cq]).starts_with(to)
+  }
+}
+
 test "a half-finished contact is kept for exactly as long as the settings say" {
   (slot, reply) = each((5, "K1ABC S59ABC RR73 (logged)"), (7, "K1ABC S59ABC R-10"))
   var station = club(Settings { forget_after_slots: 4 })
