@@ -6,6 +6,7 @@
 - **What is a region?** A four-character Maidenhead square, such as JN76, since that's what the messages carry. It's new until a contact in it has been logged.
 - **Is a bare 73 an acknowledgment?** No, because a station that gives up sends it too. Only R with a report, RRR and RR73 are.
 - **Must our own acknowledgment be confirmed?** No. Someone has to send the last message, so a contact counts once our RR73 has gone out. If it was lost, the other station repeats itself and gets another.
+- **What if no frequency is clear?** We stay silent and listen. But only a signal in our own slots can collide with ours, so on a crowded band we share a frequency with the other slots.
 
 ## Rules that must always hold
 1. No station is logged twice.
@@ -13,4 +14,17 @@
 3. A station that repeats its last message gets the matching reply, even after it was logged.
 4. Nothing is sent once the set number of slots has passed without operator activity.
 5. We send only in our own slots, inside our passband, and never on top of a signal that we last heard in those slots.
-6. A nearly finished exchange comes before a new one, and among new ones, a new region comes first.
+6. A nearly finished exchange comes before a new one, and among new ones, a new region comes first. A station that has used up its tries gives way for a while.
+
+## Other rules
+- Our report to a station is its strength when it first addressed us, kept within -30 and +49. It doesn't change during the exchange.
+- Our next slot goes to an RR73, then to R with a report, then to a 73, and then to a new contact. Ties go to a new region, a station that called us, the fewest tries, the one heard last and the strongest, in that order.
+- A station that has been sent the same message `max_tries` times gets it again only when it speaks, and gives way to all others for `max_tries` of our slots after each time.
+- A logged station is sent nothing unless it speaks, and its 73 gets no reply. A stray RR73 or 73 from an unknown station gets none either.
+- A CQ is answered only in the very next slot, and not if its station is logged or has a contact open. After `max_tries` calls, that station is left alone for `forget_after_slots`.
+- Stations that send in our own slots are never answered, since they can't hear us. Which slots are ours is fixed when the sequencer is made.
+- A signal is remembered until two more slots of its kind, even or odd, have been listened to. We keep our frequency until a signal in our slots comes near it, and then take the clear one that's nearest to the preferred one.
+- Free text, contest exchanges, Fox and Hound's double messages and unresolved hashes (`<...>`) only count as signals to avoid.
+- A call sign has 3 to 11 letters, digits and slashes, and K1ABC/P isn't K1ABC. Angle brackets are dropped as it's read, so the caller's encoder decides what to send as a hash.
+- `hear` and `sent` refuse a slot that's earlier than the last one they were given. After a clock that was far ahead is set back, make a new sequencer and give it the log.
+- Activity that's dated after a slot doesn't count for that slot. When the watchdog has stopped us, contacts can still be completed by what's heard.

@@ -1,3 +1,50 @@
 # Radio Contact Sequencer
 
-A library for C programs that chooses what an amateur station sends in each time slot, and says when a contact can be logged.
+A library for C programs that runs an amateur station's FT8 or FT4 contacts. Your program decodes and transmits. The library picks whom to answer, with what message and on which clear frequency, and says when a contact can be logged. It keeps several half-finished contacts going at once, and uses no clock, file or thread.
+
+## Try it
+This builds the library, and runs the small caller on a few recorded minutes.
+
+```sh
+stet release sequencer.stet --lib c -o dist/c
+cc -O2 -iquote dist/c hosts/c/replay.c dist/c/libsequencer.a -pthread -o dist/replay
+dist/replay S59ABC JN76 < hosts/c/evening.txt
+```
+
+In this part of what it prints, an RR73 is lost. It's sent again, and the contact is logged once.
+
+```
+  7 RX  2100 Hz  S59ABC JA1XYZ R-14
+  8 TX  1450 Hz  JA1XYZ S59ABC RR73
+  8 LOG JA1XYZ in PM95, sent -17, received -14
+  9 RX  2100 Hz  S59ABC JA1XYZ R-14
+ 10 TX  1450 Hz  JA1XYZ S59ABC RR73
+```
+
+## Call it from C
+Start from [hosts/c/replay.c](hosts/c/replay.c). The build writes dist/c/sequencer.h, which describes each call and setting. Number the slots in order, for FT8 as Unix time / 15, and make one sequencer for each band and session.
+
+| When | Call `sequencer_Sequencer_…` |
+|-|-|
+| At the start | `new`, with your call, your square and `sequencer_default_settings()` |
+| To carry on from a log | `add_logged` for this session's calls, and `add_worked_region` for the squares that you have |
+| To answer CQ EU, CQ POTA and the like | `answer_cqs_to` |
+| The operator does something, or presses stop | `operator_active`, or `halt` |
+| A slot has been decoded, even if it was empty | `hear`, and log the entries that it returns |
+| A slot is about to begin | `plan`, and transmit the text that it returns, unless it says to hold |
+| That transmission went out in full | `sent`, and log the entry that it returns, if any |
+
+Free each result with its `sequencer_drop_…` function. A text has a size, and no zero byte after it. Use a sequencer from one thread at a time.
+
+By default it sends in even slots between 300 and 2700 Hz, tries a quiet station 3 times, forgets it after 20 slots, and stops 24 slots after the operator's last activity. [NOTES.md](NOTES.md) has the finer rules.
+
+## What's proved
+- **No station is logged twice** by one sequencer, or after it was passed to `add_logged`.
+- **A contact is logged only after both of its reports were given, and each was then acknowledged** by the other station. That's proved of the messages once they've been read. Reading and writing their text, and passing them on from `hear` and `sent`, are only tested. So is that a finished contact does get logged.
+- **A message to us in the other slots makes the matching reply fall due,** however often it's repeated: a report for a call, R and a report for a report, and for a logged station, RR73 for R and a report, and 73 for RR73. We never choose a CQ while a reply is due. Passing the message on from `hear`, and that the reply then gets its turn, are only tested.
+- **No transmission is planned** more than the set number of slots after the operator's last activity, before any, or after a halt. Nothing that's heard or sent counts as activity.
+- **A transmission is in our own slot and passband, and keeps its distance** from each signal that's remembered from our slots. The search for a frequency only gives up if there's none. Remembering the signals is only tested.
+- **Among the stations that could be sent to,** an RR73 comes first, and a message that opens a contact (a call or a plain report) comes last. Among those that open one, a new region comes first. The exception is a station that's giving way after its tries. Working out which regions are new and who gives way is only tested, and so are the ties.
+- **No call panics.** Running out of memory, or a `sends_in` that's neither even nor odd, still ends the process.
+
+The tests also run seven sequencers against each other on a band that loses a third of its messages, and one against stations that say anything at all. They check each log entry against the text that was on the air. test/hosts.sh runs the C caller and the C tests, which include a slot with 100,000 callers. Nothing has been tried on a real radio.
