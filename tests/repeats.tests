@@ -1,0 +1,79 @@
+// Who gets our next slot when a station repeats itself.
+
+import ../sequencer { Decode, Sequencer }
+import ../settings { Settings }
+
+const k1_calls = "S59ABC K1ABC FN42"
+const ja_calls = "S59ABC JA1XYZ PM95"
+const k1_report = "K1ABC S59ABC -10"
+const ja_report = "JA1XYZ S59ABC -10"
+
+fn club(worked: [Str] = [], settings: Settings = Settings {}) -> Sequencer {
+  var sequencer = Sequencer("S59ABC", "JN76", settings)
+  for square in worked { expect sequencer.add_worked_region(square) }
+  sequencer
+}
+
+// Hears the first message at -10 dB, the second at -11 and so on. None completes a contact.
+fn Sequencer.hear_texts(edit self, slot: Int, texts: [Str]) {
+  var decodes = List<Decode>()
+  for at, text in texts {
+    decodes.push(Decode { text: text.bytes, snr: i32(-10 - at), hz: 700 })
+  }
+
+  expect @hear(u32(slot), decodes).is_empty()
+}
+
+// Hears a slot, and sends in the next. Returns the text, marked if it completed a contact.
+fn Sequencer.answer(edit self, slot: Int, texts: [Str]) -> Text {
+  @operator_active(u32(slot))
+  @hear_texts(slot, texts)
+  :send(transmission) = @plan(u32(slot + 1)) else panic("nothing was planned")
+  transmission.text + if @sent(u32(slot + 1)) is none { "" } else { " (logged)" }
+}
+
+test "a station that missed our report gets it again, though new regions keep calling CQ" {
+  var station = club(worked: ["FN42"])
+  expect station.answer(1, [k1_calls]) == k1_report
+  for n in 1..=9 {
+    reply: Text = if 2 * n + 2 is 4 | 6 | 14 { k1_report } else { "JA{n}XYZ S59ABC JN76" }
+    expect station.answer(2 * n + 1, [k1_calls, "CQ JA{n}XYZ PM95"]) == reply
+  }
+}
+
+test "a repeat goes before a new caller" {
+  var station = club()
+  expect station.answer(1, [k1_calls]) == k1_report
+  expect station.answer(3, [k1_calls, ja_calls]) == k1_report
+  expect station.answer(5, ["S59ABC K1ABC R-03", ja_calls]) == "K1ABC S59ABC RR73 (logged)"
+  expect station.answer(7, [ja_calls]) == "JA1XYZ S59ABC -11"
+}
+
+test "a repeat waits for a further step" {
+  var station = club()
+  expect station.answer(1, [k1_calls]) == k1_report
+  expect station.answer(3, [ja_calls]) == ja_report
+  expect station.answer(5, [k1_calls, "S59ABC JA1XYZ R-14"]) == "JA1XYZ S59ABC RR73 (logged)"
+  expect station.answer(7, []) == k1_report
+}
+
+test "of two repeats, the station that we sent to longest ago goes first" {
+  var station = club(worked: ["FN42"])
+  expect station.answer(1, [k1_calls]) == k1_report
+  expect station.answer(3, [ja_calls]) == ja_report
+  expect station.answer(5, [ja_calls, k1_calls]) == k1_report
+  expect station.answer(7, [ja_calls, k1_calls]) == ja_report
+}
+
+test "a caller that we've never answered isn't repeating" {
+  var station = club(worked: ["FN42"])
+  expect station.answer(1, [k1_calls, "CQ JA1XYZ PM95"]) == "JA1XYZ S59ABC JN76"
+  expect station.answer(3, [k1_calls, "CQ JA2XYZ PM95"]) == "JA2XYZ S59ABC JN76"
+}
+
+test "a repeated report goes before a new one" {
+  var station = club()
+  expect station.answer(1, ["S59ABC K1ABC -03"]) == "K1ABC S59ABC R-10"
+  expect station.answer(3, ["S59ABC JA1XYZ -14", "S59ABC K1ABC -03"]) == "K1ABC S59ABC R-10"
+  expect station.answer(5, []) == "JA1XYZ S59ABC R-10"
+}
