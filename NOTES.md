@@ -14,11 +14,13 @@
 3. A station that repeats its last message gets the matching reply, even after it was logged.
 4. Nothing is sent once the set number of slots has passed without operator activity.
 5. We send only in our own slots, inside our passband, and never on top of a signal that we last heard in those slots.
-6. A nearly finished exchange comes before a new one, and among new ones, a new region comes first. A station that has used up its tries gives way for a while.
+6. A nearly finished exchange comes before a new one. The steps are RR73, then R with a report, then 73, and then a call or a plain report. Within a step, waiting repeats come first, and then new regions. A station that has used up its tries gives way for a while.
+7. A waiting repeat is passed over only for a further step, for a repeat in its own step whose station we last sent to longer ago, or while it gives way.
 
 ## Other rules
 - Our report to a station is its strength when it first addressed us, kept within -30 and +49. It doesn't change during the exchange.
-- Our next slot goes to an RR73, then to R with a report, then to a 73, and then to a new contact. Ties go to a new region, a station that called us, the fewest tries, the one heard last and the strongest, in that order.
+- A repeat is a message that calls for the reply that we last sent to that station. It's waiting while that reply is due and hasn't gone out again. A caller that we've never answered isn't repeating, and nor is a station that has only gone quiet.
+- Within a step, and after its waiting repeats, our next slot goes to a new region, a station that called us, the fewest tries, the one heard last and the strongest, in that order.
 - A station that has been sent the same message `max_tries` times gets it again only when it speaks, and gives way to all others for `max_tries` of our slots after each time.
 - A logged station is sent nothing unless it speaks, and its 73 gets no reply. A stray RR73 or 73 from an unknown station gets none either.
 - A CQ is answered only in the very next slot, and not if its station is logged or has a contact open. After `max_tries` calls, that station is left alone for `forget_after_slots`.

@@ -18,6 +18,8 @@ pub data LogEntry {
   last_slot: u32,
 }
 
+type Sent { payload: Payload, slot: u32 }
+
 type Contact {
   exchange: Exchange,
   first_heard_in: u32,
@@ -28,7 +30,7 @@ type Contact {
   is_owed: Bool = false,
   // How often the reply has been sent, counted no further than the limit.
   tries: u8 = 0,
-  last_try_in: u32 = 0,
+  last_sent: Sent? = none,
 }
 
 fn Contact.new(slot: u32, snr: i32) -> Contact {
@@ -47,11 +49,11 @@ fn Contact.hear(edit self, payload: Payload, slot: u32, snr: i32, is_logged: Boo
 
 fn Contact.note_sent(edit self, payload: Payload, slot: u32, max_tries: u8) {
   @exchange.note_sent(payload)
+  @last_sent = Sent { payload, slot }
 
   // A late decode may have changed the reply while the earlier one was on the air.
   if @reply != payload { return }
   @is_owed = false
-  @last_try_in = slot
   if @tries < max_tries { @tries += 1 }
 }
 
@@ -60,10 +62,16 @@ fn Contact.reply_due(self, is_logged: Bool, max_tries: u8) -> Payload? {
   if @is_owed or (not is_logged and @tries < max_tries) { @reply } else { none }
 }
 
+// If the station is asking again for the reply that we last sent it, returns when that was.
+fn Contact.repeat_waiting_since(self) -> u32? {
+  sent = try @last_sent
+  if @is_owed and @reply == sent.payload { sent.slot } else { none }
+}
+
 // A station that has used up its tries gives way to others, but only for that many of our slots.
 // Otherwise its repeats would never be answered on a busy band.
 fn Contact.is_stalled(self, slot: u32, max_tries: u8) -> Bool {
-  @tries >= max_tries and Int(slot) - @last_try_in <= 2 * Int(max_tries)
+  @tries >= max_tries and @last_sent is some(sent) and Int(slot) - sent.slot <= 2 * Int(max_tries)
 }
 
 pub type Contacts {
@@ -175,6 +183,7 @@ fn Contacts.candidate(self, call: Call, contact: Contact, slot: u32) -> Candidat
   Candidate {
     to: call,
     payload: try contact.reply_due(@logbook.calls.has(call), @max_tries),
+    repeat_waiting_since: contact.repeat_waiting_since(),
     is_new_region: @logbook.is_in_new_region(call),
     is_stalled: contact.is_stalled(slot, @max_tries),
     tries: contact.tries,

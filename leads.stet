@@ -41,6 +41,7 @@ pub fn Leads.candidates(self, slot: u32, contacts: Contacts) -> List<Candidate> 
     Candidate {
       to: call,
       payload: :calling(@own_square),
+      repeat_waiting_since: none,
       is_new_region: contacts.logbook.is_in_new_region(call),
       is_stalled: false,
       tries: lead.tries,

@@ -6,6 +6,8 @@ import ./message { Call, Payload }
 pub data Candidate {
   to: Call,
   payload: Payload,
+  // If the station has asked again for what we last sent it, the slot in which we sent that.
+  repeat_waiting_since: u32?,
   is_new_region: Bool,
   // The station has been sent this as often as the settings allow, and has to give way for now.
   is_stalled: Bool,
@@ -15,8 +17,8 @@ pub data Candidate {
 }
 
 // How close a message brings a contact to its end. Calling and reporting both open one, so they're
-// equal here, and the region decides between them. A 73 is only a courtesy, so it waits for the
-// messages that someone needs for their log.
+// equal here. A 73 is only a courtesy, so it waits for the messages that someone needs for their
+// log.
 table closeness(payload: Payload) -> Int {
   :roger                    => 3
   :roger_report(_)          => 2
@@ -25,11 +27,13 @@ table closeness(payload: Payload) -> Int {
 }
 
 // An earlier item outweighs all the later ones.
-fn rank(candidate: Candidate) -> (Bool, Int, Bool, Bool, Int, u32, i32) {
+fn rank(candidate: Candidate) -> (Bool, Int, Bool, Int, Bool, Bool, Int, u32, i32) {
   has_called_us = candidate.payload is not :calling(_)
   (
     not candidate.is_stalled,
     closeness(candidate.payload),
+    candidate.repeat_waiting_since is not none,
+    -Int(candidate.repeat_waiting_since else 0),
     candidate.is_new_region,
     has_called_us,
     -Int(candidate.tries),
@@ -55,5 +59,8 @@ spec fn deserves_it_more(a: Candidate, b: Candidate) -> Bool {
     and (b.is_stalled
       or (a.payload is :roger and b.payload is not :roger)
       or (not opens(a.payload) and opens(b.payload))
-      or (opens(b.payload) and a.is_new_region and not b.is_new_region))
+      or (opens(b.payload)
+        and b.repeat_waiting_since is none
+        and a.is_new_region
+        and not b.is_new_region))
 }

@@ -1,6 +1,7 @@
 const caller = Candidate {
   to: "K1ABC",
   payload: :report(-10),
+  repeat_waiting_since: none,
   is_new_region: false,
   is_stalled: false,
   tries: 0,
@@ -10,10 +11,15 @@ const caller = Candidate {
 
 test "each candidate beats all those after it, in either order" {
   in_order = [
+    Candidate { ..caller, payload: :roger, repeat_waiting_since: 8, tries: 2 },
     Candidate { ..caller, payload: :roger, tries: 2 },
+    Candidate { ..caller, payload: :roger_report(-10), repeat_waiting_since: 6, tries: 1 },
     Candidate { ..caller, payload: :roger_report(-10), is_new_region: true },
     Candidate { ..caller, payload: :roger_report(-10) },
+    Candidate { ..caller, payload: :goodbye, repeat_waiting_since: 4, tries: 1 },
     Candidate { ..caller, payload: :goodbye },
+    Candidate { ..caller, repeat_waiting_since: 0, tries: 2 },
+    Candidate { ..caller, repeat_waiting_since: 2, is_new_region: true, tries: 1 },
     Candidate { ..caller, is_new_region: true, tries: 2 },
     Candidate { ..caller, payload: :calling(none), is_new_region: true },
     Candidate { ..caller, snr: -9 },

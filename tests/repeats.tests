@@ -77,3 +77,41 @@ test "a repeated report goes before a new one" {
   expect station.answer(3, ["S59ABC JA1XYZ -14", "S59ABC K1ABC -03"]) == "K1ABC S59ABC R-10"
   expect station.answer(5, []) == "JA1XYZ S59ABC R-10"
 }
+
+test "a station that has only gone quiet isn't repeating" {
+  var station = club(worked: ["FN42"])
+  expect station.answer(1, [k1_calls]) == k1_report
+  expect station.answer(3, [ja_calls]) == ja_report
+}
+
+test "a repeated CQ isn't a repeat" {
+  var station = club(worked: ["FN42"])
+  expect station.answer(1, ["CQ K1ABC FN42"]) == "K1ABC S59ABC JN76"
+  expect station.answer(3, ["CQ K1ABC FN42", ja_calls]) == "JA1XYZ S59ABC -11"
+}
+
+test "a station that has been forgotten starts afresh" {
+  (slot, reply) = each((5, k1_report), (7, "JA1XYZ S59ABC -11"))
+  var station = club(worked: ["FN42"], settings: Settings { forget_after_slots: 4 })
+  expect station.answer(1, [k1_calls]) == k1_report
+  expect station.answer(slot, [k1_calls, ja_calls]) == reply
+}
+
+test "a reply counts as sent even if a late decode called for another" {
+  var station = club(worked: ["FN42"])
+  station.operator_active(1)
+  station.hear_texts(1, [k1_calls])
+  expect station.plan(2) is :send(_)
+  station.hear_texts(1, ["S59ABC K1ABC -03"])
+  expect station.sent(2) is none
+  expect station.answer(3, [k1_calls, ja_calls]) == k1_report
+}
+
+test "a repeat for a lost RR73 goes before a first RR73, and isn't logged again" {
+  var station = club()
+  expect station.answer(1, [k1_calls]) == k1_report
+  expect station.answer(3, [ja_calls]) == ja_report
+  expect station.answer(5, ["S59ABC K1ABC R-03"]) == "K1ABC S59ABC RR73 (logged)"
+  expect station.answer(7, ["S59ABC JA1XYZ R-14", "S59ABC K1ABC R-03"]) == "K1ABC S59ABC RR73"
+  expect station.answer(9, []) == "JA1XYZ S59ABC RR73 (logged)"
+}
