@@ -4,6 +4,7 @@ import ../sequencer { Decode, Sequencer }
 import ../settings { Settings }
 
 const k1_calls = "S59ABC K1ABC FN42"
+const k2_calls = "S59ABC K2ABC FN42"
 const ja_calls = "S59ABC JA1XYZ PM95"
 const k1_report = "K1ABC S59ABC -10"
 const ja_report = "JA1XYZ S59ABC -10"
@@ -114,4 +115,32 @@ test "a repeat for a lost RR73 goes before a first RR73, and isn't logged again"
   expect station.answer(5, ["S59ABC K1ABC R-03"]) == "K1ABC S59ABC RR73 (logged)"
   expect station.answer(7, ["S59ABC JA1XYZ R-14", "S59ABC K1ABC R-03"]) == "K1ABC S59ABC RR73"
   expect station.answer(9, []) == "JA1XYZ S59ABC RR73 (logged)"
+}
+
+test "stations that have used up their tries all give way after one of them is answered" {
+  var station = club(worked: ["FN42"], settings: Settings { max_tries: 1 })
+  k2_report = "K2ABC S59ABC -11"
+  expect station.answer(1, [k1_calls, k2_calls]) == k1_report
+  expect station.answer(3, [k1_calls, k2_calls]) == k2_report
+  for at, reply in [k1_report, "JA2XYZ S59ABC JN76", k2_report, "JA4XYZ S59ABC JN76", k1_report] {
+    expect station.answer(5 + 2 * at, [k1_calls, k2_calls, "CQ JA{at + 1}XYZ PM95"]) == reply
+  }
+}
+
+test "stations that can't hear our RR73 don't take every slot between them" {
+  var station = club(settings: Settings { max_tries: 1 })
+  expect station.add_logged("K1ABC") and station.add_logged("K2ABC")
+  for turn, to in ["K1ABC", "K2ABC", "K1ABC", "JA3XYZ", "K2ABC", "JA5XYZ"] {
+    cq = "CQ JA{turn}XYZ PM95"
+    reply = station.answer(2 * turn + 1, ["S59ABC K1ABC R-03", "S59ABC K2ABC R-03", cq])
+    expect reply.starts_with(to)
+  }
+}
+
+test "stations that give way are still answered in turn if there's nobody else" {
+  var station = club(settings: Settings { max_tries: 1 })
+  for turn in 0..6 {
+    reply = if turn % 2 == 0 { k1_report } else { "K2ABC S59ABC -11" }
+    expect station.answer(2 * turn + 1, [k1_calls, k2_calls]) == reply
+  }
 }
