@@ -32,11 +32,18 @@ type Peer {
 
 fn Peer.is_repeating(self) -> Bool { @is_unanswered and @replies.last() == @wants }
 
-type Club { sequencer: Sequencer, settings: Settings, peers: Map<Text, Peer> = Map() }
+type Club {
+  sequencer: Sequencer,
+  settings: Settings,
+  peers: Map<Text, Peer> = Map(),
+  // The slots that went to a station that had already used up its tries.
+  extra_tries: Set<Int> = Set(),
+}
 
 fn Club.gives_way(self, peer: Peer, slot: Int) -> Bool {
   our_slots_since = (slot - peer.sent_to_in) / 2
-  peer.tries >= @settings.max_tries and our_slots_since <= @settings.max_tries
+  peer.tries >= @settings.max_tries
+    and (our_slots_since <= @settings.max_tries or @extra_tries.has(slot - 2))
 }
 
 fn Club.forget_silent_peers(edit self, slot: Int) {
@@ -73,6 +80,7 @@ fn Club.hear_peer(edit self, call: Str, slot: Int, edit rng: random.Rng) {
 fn Club.note_sent(edit self, to: Str, reply: Reply, slot: Int) {
   _ = @sequencer.sent(u32(slot))
   edit peer = @peers.get(to) else return
+  if peer.tries >= @settings.max_tries { @extra_tries.add(slot) }
   peer.replies.push(reply)
   peer.sent_to_in = slot
   if reply == peer.wants {
@@ -89,6 +97,13 @@ fn Club.expect_no_repeat_is_passed_over(self, to: Str, reply: Reply, slot: Int) 
       and chosen.is_repeating()
       and chosen.sent_to_in < peer.sent_to_in
     expect Int(reply) > Int(peer.wants) or (reply == peer.wants and has_waited_longer)
+  }
+}
+
+fn Club.expect_no_slot_is_hogged(self, to: Str, slot: Int, was_cq_heard: Bool) {
+  if @peers.get(to) is some(chosen) and @gives_way(chosen, slot) {
+    expect not was_cq_heard
+    expect @peers.all((_, peer) => not peer.is_unanswered or @gives_way(peer, slot))
   }
 }
 
@@ -111,12 +126,14 @@ test "on any busy band, each of our slots goes to a station whose turn it is" (s
 
     // A newcomer calls us, or calls CQ from a new region.
     if rng.below(4) == 0 { club.hear_peer("W{turn}XYZ", slot - 1, edit rng) }
-    if rng.below(2) == 0 { club.hear(slot - 1, "CQ JA{turn}XYZ PM95", edit rng) }
+    was_cq_heard = rng.below(2) == 0
+    if was_cq_heard { club.hear(slot - 1, "CQ JA{turn}XYZ PM95", edit rng) }
 
     club.forget_silent_peers(slot)
     :send(transmission) = club.sequencer.plan(u32(slot)) else panic("nothing was planned")
     [to, _, word] = transmission.text.words().list() else panic("not a standard message")
     club.expect_no_repeat_is_passed_over(to, reply_in(word), slot)
+    club.expect_no_slot_is_hogged(to, slot, was_cq_heard)
 
     // A decode may come late, and the transmitter may fail.
     if rng.below(4) == 0 { club.hear_peer("K{rng.below(4)}ABC", slot - 1, edit rng) }
