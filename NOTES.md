@@ -16,12 +16,13 @@
 5. We send only in our own slots, inside our passband, and never on top of a signal that we last heard in those slots.
 6. A nearly finished exchange comes before a new one. The steps are RR73, then R with a report, then 73, and then a call or a plain report. Within a step, waiting repeats come first, and then new regions. A station that has used up its tries gives way for a while.
 7. A waiting repeat is passed over only for a further step, for a repeat in its own step whose station we last sent to longer ago, or while it gives way.
+8. Stations that can't hear us never take every slot between them. When we've sent a reply to a station that had already used up its tries, all such stations give way in our next slot.
 
 ## Other rules
 - Our report to a station is its strength when it first addressed us, kept within -30 and +49. It doesn't change during the exchange.
 - A repeat is a message that calls for the reply that we last sent to that station. It's waiting while that reply is due and hasn't gone out again. A caller that we've never answered isn't repeating, and nor is a station that has only gone quiet.
 - Within a step, and after its waiting repeats, our next slot goes to a new region, a station that called us, the fewest tries, the one heard last and the strongest, in that order.
-- A station that has been sent the same message `max_tries` times gets it again only when it speaks, and gives way to all others for `max_tries` of our slots after each time.
+- A station that has been sent the same message `max_tries` times gets it again only when it speaks, and gives way to all others for `max_tries` of our slots after each time. One that gives way is still answered if there's nobody else. Its tries start again when it calls for a different reply.
 - A logged station is sent nothing unless it speaks, and its 73 gets no reply. A stray RR73 or 73 from an unknown station gets none either.
 - A CQ is answered only in the very next slot, and not if its station is logged or has a contact open. After `max_tries` calls, that station is left alone for `forget_after_slots`.
 - Stations that send in our own slots are never answered, since they can't hear us. Which slots are ours is fixed when the sequencer is made.

@@ -68,16 +68,12 @@ fn Contact.repeat_waiting_since(self) -> u32? {
   if @is_owed and @reply == sent.payload { sent.slot } else { none }
 }
 
-// A station that has used up its tries gives way to others, but only for that many of our slots.
-// Otherwise its repeats would never be answered on a busy band.
-fn Contact.is_stalled(self, slot: u32, max_tries: u8) -> Bool {
-  @tries >= max_tries and @last_sent is some(sent) and Int(slot) - sent.slot <= 2 * Int(max_tries)
-}
-
 pub type Contacts {
   pub readonly own_call: Call,
   max_tries: u8,
   open: Map<Call, Contact> = Map(),
+  // The last slot in which we sent to a station that had already used up its tries.
+  extra_try_in: u32? = none,
   pub readonly logbook: Logbook = Logbook(),
   // Each message that was passed to `hear` or `note_sent`, in order.
   pub readonly on_air: ProofOnly<List<Directed>> = proof_only([]),
@@ -147,6 +143,7 @@ pub fn Contacts.note_sent(edit self, to: Call, payload: Payload, slot: u32) -> L
 
   @on_air = proof_only(@on_air + [Directed { to, from: @own_call, payload }])
   edit contact = try @open.get(to)
+  if contact.tries >= @max_tries { @extra_try_in = slot }
   contact.note_sent(payload, slot, @max_tries)
   @log_if_complete(to, slot)
 }
@@ -185,11 +182,20 @@ fn Contacts.candidate(self, call: Call, contact: Contact, slot: u32) -> Candidat
     payload: try contact.reply_due(@logbook.calls.has(call), @max_tries),
     repeat_waiting_since: contact.repeat_waiting_since(),
     is_new_region: @logbook.is_in_new_region(call),
-    is_stalled: contact.is_stalled(slot, @max_tries),
+    is_stalled: @is_stalled(contact, slot),
     tries: contact.tries,
     heard_in: contact.heard_in,
     snr: contact.snr,
   }
+}
+
+// A station that has used up its tries gives way to others, but only for that many of our slots.
+// Otherwise its repeats would never be answered on a busy band. Several such stations could still
+// fill every slot by turns, so they all give way straight after any of them has had an extra try.
+fn Contacts.is_stalled(self, contact: Contact, slot: u32) -> Bool {
+  is_resting = contact.last_sent is some(sent) and Int(slot) - sent.slot <= 2 * Int(@max_tries)
+  follows_extra_try = @extra_try_in is some(extra) and Int(slot) - extra == 2
+  contact.tries >= @max_tries and (is_resting or follows_extra_try)
 }
 
 pub fn Contacts.is_open_or_logged(self, call: Call) -> Bool {
