@@ -115,6 +115,16 @@ pub spec fn Contacts.reply_due_to(self, call: Call) -> Payload? {
   contact.reply_due(@logbook.calls.has(call), @max_tries)
 }
 
+spec fn Contacts.last_sent_to(self, call: Call) -> Sent? { (try @open.get(call)).last_sent }
+
+pub spec fn Contacts.repeat_waiting_since(self, call: Call) -> u32? {
+  (try @open.get(call)).repeat_waiting_since()
+}
+
+pub spec fn Contacts.gives_way(self, call: Call, slot: u32) -> Bool {
+  @open.get(call) is some(contact) and @is_stalled(contact, slot)
+}
+
 pub fn Contacts.new(own_call: Call, max_tries: u8) -> Contacts { Contacts { own_call, max_tries } }
 
 // Takes in a message from another station, and returns the contact that it completes.
@@ -125,6 +135,21 @@ pub fn Contacts.hear(edit self, message: Directed, slot: u32, snr: i32) -> LogEn
   // The matching reply falls due, however often the message has been heard before.
   claim if message.to == @own_call and message.from != @own_call {
     is_matching(message.payload, @reply_due_to(message.from), @logbook.calls.has(message.from))
+  }
+
+  // It leaves a repeat waiting exactly if that's the reply that we last sent to the station.
+  claim if message.to == @own_call and message.from != @own_call {
+    if @last_sent_to(message.from) is some(sent) and @reply_due_to(message.from) == sent.payload {
+      @repeat_waiting_since(message.from) == sent.slot
+    } else {
+      @repeat_waiting_since(message.from) is none
+    }
+  }
+
+  claim every call: Call {
+    @last_sent_to(call) == (old self).last_sent_to(call)
+      and (call == message.from
+        or @repeat_waiting_since(call) == (old self).repeat_waiting_since(call))
   }
 
   @on_air = proof_only(@on_air + [message])
@@ -140,6 +165,15 @@ pub fn Contacts.hear(edit self, message: Directed, slot: u32, snr: i32) -> LogEn
 pub fn Contacts.note_sent(edit self, to: Call, payload: Payload, slot: u32) -> LogEntry? {
   claim @on_air == old @on_air + [Directed { to, from: @own_call, payload }]
   claim if result is some(entry) { @can_vouch_for(entry) }
+
+  // This ends the station's wait, and nobody else's.
+  claim @repeat_waiting_since(to) is none
+  claim if (old @open).has(to) { @last_sent_to(to) == Sent { payload, slot } }
+  claim every call: Call {
+    call == to
+      or (@last_sent_to(call) == (old self).last_sent_to(call)
+        and @repeat_waiting_since(call) == (old self).repeat_waiting_since(call))
+  }
 
   @on_air = proof_only(@on_air + [Directed { to, from: @own_call, payload }])
   edit contact = try @open.get(to)
@@ -168,7 +202,12 @@ pub fn Contacts.forget_before(edit self, slot: Int) {
 }
 
 pub fn Contacts.candidates(self, slot: u32) -> List<Candidate> {
-  claim every candidate in result { @reply_due_to(candidate.to) == candidate.payload }
+  claim every candidate in result {
+    @reply_due_to(candidate.to) == candidate.payload
+      and @repeat_waiting_since(candidate.to) == candidate.repeat_waiting_since
+      and @gives_way(candidate.to, slot) == candidate.is_stalled
+  }
+
   claim every call: Call {
     @reply_due_to(call) is none or any candidate in result { candidate.to == call }
   }

@@ -35,6 +35,8 @@ pub fn Leads.forget_before(edit self, slot: Int) {
 
 // A station is called only straight after its CQ, since later it may be working someone else.
 pub fn Leads.candidates(self, slot: u32, contacts: Contacts) -> List<Candidate> {
+  claim every candidate in result { candidate.repeat_waiting_since is none }
+
   @stations.filter_map((call, lead) => {
     if Int(slot) - lead.heard_in != 1 or contacts.is_open_or_logged(call) { return none }
 

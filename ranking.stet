@@ -54,11 +54,26 @@ pub fn best(candidates: [Candidate]) -> Candidate? {
 
 spec fn opens(payload: Payload) -> Bool { payload is :calling(_) | :report(_) }
 
+pub spec fn is_further_step(a: Payload, b: Payload) -> Bool {
+  match b {
+    :roger => false
+    :roger_report(_) => a is :roger
+    :goodbye => a is :roger | :roger_report(_)
+    :calling(_) | :report(_) => not opens(a)
+  }
+}
+
+spec fn has_waited_longer(a: Candidate, b: Candidate) -> Bool {
+  since = a.repeat_waiting_since else return false
+  other_since = b.repeat_waiting_since else return true
+  since < other_since
+}
+
 spec fn deserves_it_more(a: Candidate, b: Candidate) -> Bool {
   not a.is_stalled
     and (b.is_stalled
-      or (a.payload is :roger and b.payload is not :roger)
-      or (not opens(a.payload) and opens(b.payload))
+      or is_further_step(a.payload, b.payload)
+      or (not is_further_step(b.payload, a.payload) and has_waited_longer(a, b))
       or (opens(b.payload)
         and b.repeat_waiting_since is none
         and a.is_new_region

@@ -11,7 +11,7 @@ import ./band { Band }
 import ./contacts { Contacts, LogEntry }
 import ./leads { Leads }
 import ./message { Call, Cq, Directed, Message, Square }
-import ./ranking
+import ./ranking { is_further_step }
 import ./settings { BadSetting, Settings }
 
 // One line from the decoder. The text is bytes, so that no garbage in it can stop a call.
@@ -199,6 +199,11 @@ export fn Sequencer.plan(edit self, slot: u32) -> Plan {
       and transmission.text == planned.message.text()
   }
 
+  // No repeat is passed over out of turn.
+  claim if result is :send(_) and @planned is some(planned) {
+    every call: Call { is_fair_to(call, planned.message, @contacts, slot) }
+  }
+
   @planned = none
   if @reason_to_hold(slot) is some(reason) { return :hold(reason) }
 
@@ -209,6 +214,22 @@ export fn Sequencer.plan(edit self, slot: u32) -> Plan {
   @keyed_slot = slot
   @planned = Planned { slot, message: chosen }
   :send(Transmission { text: chosen.text(), hz })
+}
+
+// If the station has a repeat waiting and isn't giving way, the message is its reply, a further
+// step, or the reply to a repeat in the same step from a station that we last sent to no later.
+spec fn is_fair_to(call: Call, chosen: Message, contacts: Contacts, slot: u32) -> Bool {
+  since = contacts.repeat_waiting_since(call) else return true
+  if contacts.gives_way(call, slot) { return true }
+  reply = contacts.reply_due_to(call) else return false
+  :directed(sent) = chosen else return false
+  if sent.to == call and sent.payload == reply { return true }
+
+  is_further_step(sent.payload, reply)
+    or (not is_further_step(reply, sent.payload)
+      and contacts.reply_due_to(sent.to) == sent.payload
+      and contacts.repeat_waiting_since(sent.to) is some(other_since)
+      and other_since <= since)
 }
 
 fn Sequencer.reason_to_hold(self, slot: u32) -> Hold? {
@@ -227,6 +248,10 @@ fn Sequencer.choose_message(self, slot: u32) -> Message? {
   // We neither call CQ nor sit idle while someone is waiting for a reply.
   claim if result is not some(:directed(_)) {
     every call: Call { @contacts.reply_due_to(call) is none }
+  }
+
+  claim if result is some(chosen) {
+    every call: Call { is_fair_to(call, chosen, @contacts, slot) }
   }
 
   from = @contacts.own_call
