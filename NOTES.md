@@ -1,26 +1,27 @@
 # Notes
 
 ## Open questions about the spec
-- **Which mode?** The spec names none. Its description fits FT8 and FT4, so the messages are their standard ones.
-- **When is it the same contact?** One sequencer serves one band for one session, and logs each call sign at most once. A station that starts over is answered, but isn't logged again.
-- **What is a region?** A four-character Maidenhead square, such as JN76, since that's what the messages carry. It's new until a contact in it has been logged.
-- **Is a bare 73 an acknowledgment?** No, because a station that gives up sends it too. Only R with a report, RRR and RR73 are.
-- **Must our own acknowledgment be confirmed?** No. Someone has to send the last message, so a contact counts once our RR73 has gone out. If it was lost, the other station repeats itself and gets another.
-- **What if no frequency is clear?** We stay silent and listen. But only a signal in our own slots can collide with ours, so on a crowded band we share a frequency with the other slots.
+- **Is a repeated CQ a repeat?** No. It isn't a message to us, so no reply falls due, and it ranks as any other CQ does.
+- **Is a station still repeating after we've forgotten it?** No. After `forget_after_slots` of silence we no longer know what we sent it, so it counts as never answered, even if it's logged.
 
 ## Rules that must always hold
-1. No station is logged twice.
+1. No station is logged twice, so a repeat never makes a second entry.
 2. A contact is logged only after both reports were exchanged and acknowledged, and with the reports that were on the air.
 3. A station that repeats its last message gets the matching reply, even after it was logged.
 4. Nothing is sent once the set number of slots has passed without operator activity.
 5. We send only in our own slots, inside our passband, and never on top of a signal that we last heard in those slots.
 6. A nearly finished exchange comes before a new one. The steps are RR73, then R with a report, then 73, and then a call or a plain report. Within a step, waiting repeats come first, and then new regions. A station that has used up its tries gives way for a while.
-7. A waiting repeat is passed over only for a further step, for a repeat in its own step whose station we last sent to longer ago, or while it gives way.
-8. Stations that can't hear us never take every slot between them. When we've sent a reply to a station that had already used up its tries, all such stations give way in our next slot.
+7. A waiting repeat ([README.md](README.md#when-a-station-repeats-itself) says what that is) is passed over only for a further step, for a repeat in its own step whose station we last sent to longer ago, or while it gives way.
+8. Stations that can't hear us never take every slot between them while others want one. When we've sent a reply to a station that had already used up its tries, all such stations give way in our next slot.
 
 ## Other rules
+- The messages are the standard ones of FT8 and FT4.
+- One sequencer serves one band for one session, and logs each call sign at most once. A station that starts over is answered, but isn't logged again.
+- A region is a four-character Maidenhead square, such as JN76. It's new until a contact in it has been logged.
+- Only R with a report, RRR and RR73 are acknowledgments. A bare 73 isn't, because a station that gives up sends it too.
+- Our own acknowledgment needn't be confirmed, so a contact counts once our RR73 has gone out. If it was lost, the other station repeats itself and gets another.
+- If no frequency is clear, we stay silent and listen. But only a signal in our own slots can collide with ours, so on a crowded band we share a frequency with the other slots.
 - Our report to a station is its strength when it first addressed us, kept within -30 and +49. It doesn't change during the exchange.
-- A repeat is a message that calls for the reply that we last sent to that station. It's waiting while that reply is due and hasn't gone out again. A caller that we've never answered isn't repeating, and nor is a station that has only gone quiet.
 - Within a step, and after its waiting repeats, our next slot goes to a new region, a station that called us, the fewest tries, the one heard last and the strongest, in that order.
 - A station that has been sent the same message `max_tries` times gets it again only when it speaks, and gives way to all others for `max_tries` of our slots after each time. One that gives way is still answered if there's nobody else. Its tries start again when it calls for a different reply.
 - A logged station is sent nothing unless it speaks, and its 73 gets no reply. A stray RR73 or 73 from an unknown station gets none either.

@@ -38,13 +38,25 @@ Free each result with its `sequencer_drop_…` function. A text has a size, and 
 
 By default it sends in even slots between 300 and 2700 Hz, tries a quiet station 3 times, forgets it after 20 slots, and stops 24 slots after the operator's last activity. [NOTES.md](NOTES.md) has the finer rules.
 
+## When a station repeats itself
+A repeat is a message that calls for the reply that we last sent to that station. It's waiting while that reply is due and hasn't gone out again. A caller that we've never answered isn't repeating, and nor is a station that has only gone quiet.
+
+Our next slot goes to the furthest step: RR73, then R with a report, then 73, and then a call or a plain report. Within a step, a waiting repeat goes first, whatever the regions. These can still keep it waiting:
+- **A further step is due** to another station, even one that has gone quiet and has tries left. There's no limit to how long further steps can keep coming.
+- **Another repeat in its step has waited longer,** counted from when we last sent to each station.
+- **It gives way,** because it has used up its tries. That lasts for `max_tries` of our slots after each reply to it. It also gives way in our next slot after a reply to any station that had already used up its tries. It's still answered if there's nobody else.
+- **Nothing goes out,** because the operator is away or has pressed stop, no frequency is clear, or the transmission wasn't confirmed with `sent`.
+
+A station that's silent for `forget_after_slots` is forgotten, along with its waiting repeat.
+
 ## What's proved
 - **No station is logged twice** by one sequencer, or after it was passed to `add_logged`.
 - **A contact is logged only after both of its reports were given, and each was then acknowledged** by the other station. That's proved of the messages once they've been read. Reading and writing their text, and passing them on from `hear` and `sent`, are only tested. So is that a finished contact does get logged.
-- **A message to us in the other slots makes the matching reply fall due,** however often it's repeated: a report for a call, R and a report for a report, and for a logged station, RR73 for R and a report, and 73 for RR73. We never choose a CQ while a reply is due. Passing the message on from `hear`, and that the reply then gets its turn, are only tested.
+- **A message to us in the other slots makes the matching reply fall due,** however often it's repeated: a report for a call, R and a report for a report, and for a logged station, RR73 for R and a report, and 73 for RR73. We never choose a CQ while a reply is due. Passing the message on from `hear` is only tested.
+- **A planned transmission passes over a waiting repeat only** for a further step, for a repeat in the same step whose station we last sent to no later, or while it gives way. A message leaves a repeat waiting exactly when it calls for the reply that we last sent, and messages to or from other stations don't end that wait. Passing messages on from `hear` and `sent`, forgetting stations, and working out who gives way are only tested. So is that stations that can't hear us leave slots for others.
 - **No transmission is planned** more than the set number of slots after the operator's last activity, before any, or after a halt. Nothing that's heard or sent counts as activity.
 - **A transmission is in our own slot and passband, and keeps its distance** from each signal that's remembered from our slots. The search for a frequency only gives up if there's none. Remembering the signals is only tested.
-- **Among the stations that could be sent to,** an RR73 comes first, and a message that opens a contact (a call or a plain report) comes last. Among those that open one, a new region comes first. The exception is a station that's giving way after its tries. Working out which regions are new and who gives way is only tested, and so are the ties.
+- **Among the stations that could be sent to,** the four steps keep their order. Among those that open a contact (a call or a plain report), a new region comes first after any waiting repeats. The exception is a station that's giving way after its tries. Working out which regions are new and who gives way is only tested, and so are the ties.
 - **No call panics.** Running out of memory, or a `sends_in` that's neither even nor odd, still ends the process.
 
-The tests also run seven sequencers against each other on a band that loses a third of its messages, and one against stations that say anything at all. They check each log entry against the text that was on the air. test/hosts.sh runs the C caller and the C tests, which include a slot with 100,000 callers. Nothing has been tried on a real radio.
+The tests also run seven sequencers against each other on a band that loses a third of its messages, and one against stations that say anything at all. They check each log entry against the text that was on the air. Another test draws busy bands on which stations repeat every step, and checks who gets each slot. test/hosts.sh runs the C caller and the C tests, which include a slot with 100,000 callers. Nothing has been tried on a real radio.
