@@ -12,7 +12,7 @@
 5. We send only in our own slots, inside our passband, and never on top of a signal that we last heard in those slots.
 6. A nearly finished exchange comes before a new one. The steps are RR73, then R with a report, then 73, and then a call or a plain report. Within a step, waiting repeats come first, and then new regions. A station that has used up its tries gives way for a while.
 7. A waiting repeat ([README.md](README.md#when-a-station-repeats-itself) says what that is) is passed over only for a further step, for a repeat in its own step whose station we last sent to longer ago, or while it gives way.
-8. Stations that can't hear us never take every slot between them while others want one. When we've sent a reply to a station that had already used up its tries, all such stations give way in our next slot.
+8. Stations that can't hear us mustn't take every slot between them. So when we've sent a reply to a station that had already used up its tries, all such stations give way in our next slot.
 
 ## Other rules
 - The messages are the standard ones of FT8 and FT4.

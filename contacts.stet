@@ -146,9 +146,10 @@ pub fn Contacts.hear(edit self, message: Directed, slot: u32, snr: i32) -> LogEn
     }
   }
 
+  // Only a station's own message to us can begin or end its wait here.
   claim every call: Call {
     @last_sent_to(call) == (old self).last_sent_to(call)
-      and (call == message.from
+      and ((call == message.from and message.to == @own_call)
         or @repeat_waiting_since(call) == (old self).repeat_waiting_since(call))
   }
 
