@@ -36,6 +36,13 @@ pub fn Message.sender(self) -> Call {
   }
 }
 
+pub spec fn Message.is_from(self, call: Call) -> Bool {
+  match self {
+    :cq(cq) => cq.from == call
+    :directed(message) => message.from == call
+  }
+}
+
 // Returns the sender's square, if the message gives it.
 pub fn Message.square(self) -> Square? {
   match self {

@@ -7,6 +7,7 @@
 // A panic would stop the C program, perhaps with its transmitter keyed.
 must not panic
 
+import ./air { to_a_station }
 import ./band { Band }
 import ./contacts { Contacts, LogEntry }
 import ./leads { Leads }
@@ -56,6 +57,8 @@ pub type Sequencer {
   claim every method {
     every call in old @contacts.logbook.calls { @contacts.logbook.calls.has(call) }
   }
+  // We only send under our own call sign.
+  claim if @planned is some(planned) { planned.message.is_from(@contacts.own_call) }
 
 spec fn Sequencer.times_logged(self, call: Call) -> Int {
   if @contacts.logbook.calls.has(call) { 1 } else { 0 }
@@ -122,6 +125,10 @@ export fn Sequencer.halt(edit self) {
 export fn Sequencer.hear(edit self, slot: u32, decodes: [Decode]) -> List<LogEntry> fails Refusal {
   claim fails == (old @latest_slot is some(latest) and slot < latest)
   claim if fails { identical(self, old self) }
+
+  // A late decode leaves the plan as it is, since that may be on the air already.
+  claim @planned == old @planned
+  claim if succeeds { @latest_slot == slot }
 
   // The result has each station that enters the log, once, and no other.
   claim if succeeds {
@@ -190,7 +197,16 @@ export fn Sequencer.plan(edit self, slot: u32) -> Plan {
       and @band.our_slots.leaves_room(transmission.hz, @settings.spacing_hz)
   }
 
-  claim identical(@band, old @band)
+  // A slot gets one transmission at most, and none once a later slot has begun.
+  claim if result is :send(_) and @latest_slot is some(latest) { latest < slot }
+  claim @latest_slot == old @latest_slot
+
+  // Planning puts nothing on the air, and logs nobody.
+  claim identical(@band, old @band) and identical(@contacts.logbook, old @contacts.logbook)
+  claim @contacts.on_air == old @contacts.on_air
+
+  // A hold withdraws any earlier plan, so that `sent` can't confirm it.
+  claim if result is :hold(_) { @planned is none }
 
   // The text is that of the message that `sent` will count.
   claim if result is :send(transmission) {
@@ -273,7 +289,18 @@ fn Sequencer.start_of_cq_run(self, slot: u32) -> u32 {
 // Reports that the slot's last plan went out in full, and returns the contact to log, if any. If
 // the transmitter failed or was cut short, leave this call out, and the message stays due.
 export fn Sequencer.sent(edit self, slot: u32) -> LogEntry? fails Refusal {
+  // It accepts the plan for this slot, once, unless a later slot has been heard.
+  claim succeeds
+    == (old @planned?.slot == slot and not (old @latest_slot is some(latest) and slot < latest))
+  claim if succeeds { @planned is none and @latest_slot == slot }
   claim if fails { identical(self, old self) }
+
+  // What counts as sent is the planned message, and nothing else.
+  claim if succeeds and old @planned is some(planned) {
+    @contacts.on_air == old @contacts.on_air + to_a_station([planned.message])
+  }
+
+  claim identical(@band, old @band)
 
   // The result is the one station that enters the log, if there is one.
   claim if succeeds {

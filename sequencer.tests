@@ -105,6 +105,37 @@ test "an RR73 that didn't go out logs nothing, and stays due" {
   expect station.answer(5, []) == "K1ABC S59ABC RR73 (logged)"
 }
 
+test "an RR73 that a hold has withdrawn can't be confirmed, and stays due" {
+  var station = club(Settings { lowest_hz: 1500, highest_hz: 1500 })
+  _ = station.answer(1, ["S59ABC K1ABC FN42"])
+  _ = station.hear_texts(3, ["S59ABC K1ABC R-03"])
+  expect station.plan(4) is :send(_)
+
+  hold = each(Hold.no_operator, :not_our_slot, :slot_is_over, :no_clear_frequency)
+  if hold is :no_operator { station.halt() }
+  if hold is :slot_is_over | :no_clear_frequency { station.hear_signal(4, 1500) }
+  slot: u32 = match hold {
+    :not_our_slot => 5
+    :no_clear_frequency => 6
+    else => 4
+  }
+
+  expect station.plan(slot) == :hold(hold)
+  expect station.sent(4) fails :not_planned
+
+  for quiet in [u32(6), 8] { _ = station.hear_texts(quiet, []) }
+  station.operator_active(9)
+  expect station.transmit(10) == "K1ABC S59ABC RR73 (logged)"
+}
+
+test "an RR73 that another plan has replaced logs nothing" {
+  var station = club()
+  _ = station.answer(1, ["S59ABC K1ABC FN42"])
+  _ = station.hear_texts(3, ["S59ABC K1ABC R-03"])
+  expect station.plan(4) is :send(_)
+  expect station.answer(3, ["S59ABC K1ABC FN42"]) == "K1ABC S59ABC -10"
+}
+
 test "the watchdog stops transmission until the operator is back, whatever is heard" {
   var station = club(Settings { watchdog_slots: 4 })
   expect station.answer(3, ["S59ABC K1ABC FN42"]) == "K1ABC S59ABC -10"
