@@ -70,7 +70,7 @@ fn Contact.repeat_waiting_since(self) -> u32? {
 
 pub type Contacts {
   pub readonly own_call: Call,
-  max_tries: u8,
+  pub readonly max_tries: u8,
   open: Map<Call, Contact> = Map(),
   // The last slot in which we sent to a station that had already used up its tries.
   extra_try_in: u32? = none,
@@ -123,6 +123,10 @@ pub spec fn Contacts.repeat_waiting_since(self, call: Call) -> u32? {
 
 pub spec fn Contacts.gives_way(self, call: Call, slot: u32) -> Bool {
   @open.get(call) is some(contact) and @is_stalled(contact, slot)
+}
+
+pub spec fn Contacts.only_logbook_changed(self, before: Contacts) -> Bool {
+  identical(self, Contacts { ..before, logbook: @logbook })
 }
 
 pub fn Contacts.new(own_call: Call, max_tries: u8) -> Contacts { Contacts { own_call, max_tries } }

@@ -7,8 +7,8 @@ import ./ranking { Candidate }
 type Lead { heard_in: u32, snr: i32, tries: u8 = 0 }
 
 pub type Leads {
-  own_square: Square,
-  max_tries: u8,
+  pub readonly own_square: Square,
+  pub readonly max_tries: u8,
   audiences: Set<List<u8>> = Set(),
   stations: Map<Call, Lead> = Map(),
 }

@@ -50,15 +50,26 @@ pub type Sequencer {
   // The last slot with a transmission planned, in which the receiver may have been off.
   keyed_slot: u32? = none,
 }
-  // Nothing that's heard or sent counts as operator activity.
-  claim every method except [operator_active, halt] { @operator_seen_in == old @operator_seen_in }
-  claim every method { @settings == old @settings }
-  // A station never leaves the log.
-  claim every method {
-    every call in old @contacts.logbook.calls { @contacts.logbook.calls.has(call) }
-  }
   // We only send under our own call sign.
   claim if @planned is some(planned) { planned.message.is_from(@contacts.own_call) }
+  claim @contacts.max_tries == @settings.max_tries and @leads.max_tries == @settings.max_tries
+  claim @leads.own_square == @own_square
+
+// The station and its settings are the same, and nobody has left the log. Each export that edits a
+// sequencer claims this, and says what it does to `operator_seen_in`. With `claim every method`,
+// the C header would list both as not proved, so test/header.sh checks that no export leaves them
+// out.
+spec fn Sequencer.continues(self, before: Sequencer) -> Bool {
+  @settings == before.settings
+    and @contacts.own_call == before.contacts.own_call
+    and @own_square == before.own_square
+    and every call in before.contacts.logbook.calls { @contacts.logbook.calls.has(call) }
+}
+
+spec fn Sequencer.only_logbook_changed(self, before: Sequencer) -> Bool {
+  identical(self, Sequencer { ..before, contacts: @contacts })
+    and @contacts.only_logbook_changed(before.contacts)
+}
 
 spec fn Sequencer.times_logged(self, call: Call) -> Int {
   if @contacts.logbook.calls.has(call) { 1 } else { 0 }
@@ -70,7 +81,13 @@ export fn default_settings() -> Settings { Settings {} }
 export fn Sequencer.new(call: [u8], square: [u8], settings: Settings) -> Sequencer
     fails BadSetting {
   claim if succeeds {
-    result.settings == settings and result.operator_seen_in is none
+    result.settings == settings
+      and message.parse_call(call) == result.contacts.own_call
+      and message.parse_square(square) == result.own_square
+  }
+
+  claim if succeeds {
+    result.operator_seen_in is none and result.planned is none and result.contacts.on_air.is_empty()
   }
 
   own_call = message.parse_call(call) else fail :call
@@ -89,6 +106,12 @@ export fn Sequencer.new(call: [u8], square: [u8], settings: Settings) -> Sequenc
 export fn Sequencer.add_logged(edit self, call: [u8]) -> Bool {
   claim result == (message.parse_call(call) is not none)
   claim if message.parse_call(call) is some(logged) { @contacts.logbook.calls.has(logged) }
+  claim every other: Call {
+    message.parse_call(call) == other or @times_logged(other) == (old self).times_logged(other)
+  }
+
+  claim @only_logbook_changed(old self)
+  claim @continues(old self) and @operator_seen_in == old @operator_seen_in
 
   parsed = message.parse_call(call) else return false
   @contacts.add_logged(parsed)
@@ -97,24 +120,35 @@ export fn Sequencer.add_logged(edit self, call: [u8]) -> Bool {
 
 // Marks a four-character square from an earlier log as not new. Returns false if it isn't one.
 export fn Sequencer.add_worked_region(edit self, square: [u8]) -> Bool {
+  claim identical(@contacts.logbook.calls, old @contacts.logbook.calls)
+  claim @only_logbook_changed(old self)
+  claim @continues(old self) and @operator_seen_in == old @operator_seen_in
+
   parsed = message.parse_square(square) else return false
   @contacts.add_worked_region(parsed)
   true
 }
 
 // Answers CQs that are directed to this word, such as EU or POTA. No other directed CQ is answered.
-export fn Sequencer.answer_cqs_to(edit self, audience: [u8]) { @leads.join_audience(audience) }
+export fn Sequencer.answer_cqs_to(edit self, audience: [u8]) {
+  claim identical(self, Sequencer { ..old self, leads: @leads })
+  claim @continues(old self) and @operator_seen_in == old @operator_seen_in
+
+  @leads.join_audience(audience)
+}
 
 // Call this with the current slot when a person does something, and never from a timer.
 export fn Sequencer.operator_active(edit self, slot: u32) {
-  claim @operator_seen_in == slot
+  claim identical(self, Sequencer { ..old self, operator_seen_in: slot })
+  claim @continues(old self) and @operator_seen_in == slot
 
   @operator_seen_in = slot
 }
 
 // Plans nothing more until the operator is next active.
 export fn Sequencer.halt(edit self) {
-  claim @operator_seen_in is none
+  claim identical(self, Sequencer { ..old self, operator_seen_in: none })
+  claim @continues(old self) and @operator_seen_in is none
 
   @operator_seen_in = none
 }
@@ -142,6 +176,9 @@ export fn Sequencer.hear(edit self, slot: u32, decodes: [Decode]) -> List<LogEnt
   claim if succeeds {
     every entry in result { @contacts.can_vouch_for(entry) }
   }
+
+  // Nothing that's heard counts as operator activity.
+  claim @continues(old self) and @operator_seen_in == old @operator_seen_in
 
   @advance_to(slot)
   @forget_silent_stations(slot)
@@ -219,6 +256,8 @@ export fn Sequencer.plan(edit self, slot: u32) -> Plan {
   claim if result is :send(_) and @planned is some(planned) {
     every call: Call { is_fair_to(call, planned.message, @contacts, slot) }
   }
+
+  claim @continues(old self) and @operator_seen_in == old @operator_seen_in
 
   @planned = none
   if @reason_to_hold(slot) is some(reason) { return :hold(reason) }
@@ -311,6 +350,9 @@ export fn Sequencer.sent(edit self, slot: u32) -> LogEntry? fails Refusal {
 
   // Its reports were exchanged and acknowledged.
   claim if succeeds and result is some(entry) { @contacts.can_vouch_for(entry) }
+
+  // Nothing that's sent counts as operator activity.
+  claim @continues(old self) and @operator_seen_in == old @operator_seen_in
 
   planned = @planned else fail :not_planned
   if planned.slot != slot { fail :not_planned }
