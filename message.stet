@@ -1,5 +1,7 @@
 // Reads and writes the standard messages of FT8 and FT4.
 
+import ./wording { decibels, wording }
+
 // A call sign in upper case, such as S59ABC or 9A/S51A/P.
 pub type Call = Text where is_call(it)
 
@@ -115,6 +117,8 @@ fn directed(to: Str, from: Str, take payload: Payload) -> Message? {
 }
 
 pub fn Message.text(self) -> Text {
+  claim result.bytes == wording(self)
+
   match self {
     :cq(cq) => "CQ{optional_word(cq.audience)} {cq.from}{optional_word(cq.square)}"
     :directed(message) => "{message.to} {message.from}{optional_word(message.payload.word())}"
@@ -136,6 +140,8 @@ fn Payload.word(self) -> Text? {
 }
 
 fn signed(report: Report) -> Text {
+  claim result.bytes == decibels(report)
+
   sign = if report < 0 { "-" } else { "+" }
   "{sign}{report.abs().zero_pad(2)}"
 }

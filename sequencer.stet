@@ -14,6 +14,7 @@ import ./leads { Leads }
 import ./message { Call, Cq, Directed, Message, Square }
 import ./ranking { is_further_step }
 import ./settings { BadSetting, Settings }
+import ./wording { wording }
 
 // One line from the decoder. The text is bytes, so that no garbage in it can stop a call.
 pub data Decode { text: [u8], snr: i32, hz: i32 }
@@ -249,7 +250,7 @@ export fn Sequencer.plan(edit self, slot: u32) -> Plan {
   claim if result is :send(transmission) {
     @planned is some(planned)
       and planned.slot == slot
-      and transmission.text == planned.message.text()
+      and transmission.text.bytes == wording(planned.message)
   }
 
   // No repeat is passed over out of turn.
