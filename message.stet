@@ -1,6 +1,6 @@
 // Reads and writes the standard messages of FT8 and FT4.
 
-import ./wording { decibels, wording }
+import ./wording { decibels, gives, is_cq, names, reads_as, says, upper, wording }
 
 // A call sign in upper case, such as S59ABC or 9A/S51A/P.
 pub type Call = Text where is_call(it)
@@ -70,18 +70,28 @@ fn looks_like_square(word: [u8]) -> Bool { word is ['A'..='R', 'A'..='R', '0'..=
 
 // A decoder puts angle brackets around a call sign that was sent as a hash.
 pub fn parse_call(word: [u8]) -> Call? {
+  claim every call: Call { (result == call) == names(word, call) }
+
   bare = if word is ['<', .., '>'] { word[1..word.size - 1] } else { word }
   Call.of((try bare.utf8()).upper_ascii())
 }
 
-pub fn parse_square(word: [u8]) -> Square? { Square.of((try word.utf8()).upper_ascii()) }
+pub fn parse_square(word: [u8]) -> Square? {
+  claim every square: Square { (result == square) == (square.bytes == upper(word)) }
+
+  Square.of((try word.utf8()).upper_ascii())
+}
 
 fn parse_report(word: [u8]) -> Report? {
+  claim every report: Report { (result == report) == gives(word, report) }
+
   if word is not ['+' | '-', '0'..='9', '0'..='9'] { return none }
   Report.of(try word.to_int())
 }
 
 fn parse_payload(word: Str) -> Payload? {
+  claim every payload: Payload { (result == payload) == says(word, payload) }
+
   if word is "RRR" | "RR73" { return :roger }
   if word == "73" { return :goodbye }
   if parse_square(word) is some(square) { return :calling(square) }
@@ -91,6 +101,8 @@ fn parse_payload(word: Str) -> Payload? {
 
 // Returns none for anything but a standard message, such as free text or a contest exchange.
 pub fn parse(decoded: [u8]) -> Message? {
+  claim every message: Message { (result == message) == reads_as(decoded, message) }
+
   text = try decoded.upper_ascii().into_text()
   words = text.words().list()
   match words {
@@ -102,6 +114,8 @@ pub fn parse(decoded: [u8]) -> Message? {
 }
 
 fn parse_cq(words: [Str]) -> Cq? {
+  claim every cq: Cq { (result == cq) == is_cq(words, cq) }
+
   first = try words.first()
   has_audience = parse_call(first) is none
   audience: Text? = if has_audience { first } else { none }
