@@ -1,6 +1,6 @@
 // Reads and writes the standard messages of FT8 and FT4.
 
-import ./wording { decibels, gives, is_cq, names, reads_as, says, upper, wording }
+import ./wording { call_in, cq_in, decibels, message_in, payload_in, report_in, square_in, wording }
 
 // A call sign in upper case, such as S59ABC or 9A/S51A/P.
 pub type Call = Text where is_call(it)
@@ -70,27 +70,27 @@ fn looks_like_square(word: [u8]) -> Bool { word is ['A'..='R', 'A'..='R', '0'..=
 
 // A decoder puts angle brackets around a call sign that was sent as a hash.
 pub fn parse_call(word: [u8]) -> Call? {
-  claim every call: Call { (result == call) == names(word, call) }
+  claim result == call_in(word)
 
   bare = if word is ['<', .., '>'] { word[1..word.size - 1] } else { word }
   Call.of((try bare.utf8()).upper_ascii())
 }
 
 pub fn parse_square(word: [u8]) -> Square? {
-  claim every square: Square { (result == square) == (square.bytes == upper(word)) }
+  claim result == square_in(word)
 
   Square.of((try word.utf8()).upper_ascii())
 }
 
 fn parse_report(word: [u8]) -> Report? {
-  claim every report: Report { (result == report) == gives(word, report) }
+  claim result == report_in(word)
 
   if word is not ['+' | '-', '0'..='9', '0'..='9'] { return none }
   Report.of(try word.to_int())
 }
 
 fn parse_payload(word: Str) -> Payload? {
-  claim every payload: Payload { (result == payload) == says(word, payload) }
+  claim result == payload_in(word)
 
   if word is "RRR" | "RR73" { return :roger }
   if word == "73" { return :goodbye }
@@ -101,7 +101,7 @@ fn parse_payload(word: Str) -> Payload? {
 
 // Returns none for anything but a standard message, such as free text or a contest exchange.
 pub fn parse(decoded: [u8]) -> Message? {
-  claim every message: Message { (result == message) == reads_as(decoded, message) }
+  claim result == message_in(decoded)
 
   text = try decoded.upper_ascii().into_text()
   words = text.words().list()
@@ -114,7 +114,7 @@ pub fn parse(decoded: [u8]) -> Message? {
 }
 
 fn parse_cq(words: [Str]) -> Cq? {
-  claim every cq: Cq { (result == cq) == is_cq(words, cq) }
+  claim result == cq_in(words)
 
   first = try words.first()
   has_audience = parse_call(first) is none

@@ -14,7 +14,7 @@ import ./leads { Leads }
 import ./message { Call, Cq, Directed, Message, Square }
 import ./ranking { is_further_step }
 import ./settings { BadSetting, Settings }
-import ./wording { wording }
+import ./wording { call_in, square_in, wording }
 
 // One line from the decoder. The text is bytes, so that no garbage in it can stop a call.
 pub data Decode { text: [u8], snr: i32, hz: i32 }
@@ -83,8 +83,8 @@ export fn Sequencer.new(call: [u8], square: [u8], settings: Settings) -> Sequenc
     fails BadSetting {
   claim if succeeds {
     result.settings == settings
-      and message.parse_call(call) == result.contacts.own_call
-      and message.parse_square(square) == result.own_square
+      and call_in(call) == result.contacts.own_call
+      and square_in(square) == result.own_square
   }
 
   claim if succeeds {
@@ -105,10 +105,10 @@ export fn Sequencer.new(call: [u8], square: [u8], settings: Settings) -> Sequenc
 // Marks a station as logged, so that it's never called or logged again, but is still answered.
 // After a restart, pass each call from this session's log. Returns false if it isn't a call sign.
 export fn Sequencer.add_logged(edit self, call: [u8]) -> Bool {
-  claim result == (message.parse_call(call) is not none)
-  claim if message.parse_call(call) is some(logged) { @contacts.logbook.calls.has(logged) }
+  claim result == (call_in(call) is not none)
+  claim if call_in(call) is some(logged) { @contacts.logbook.calls.has(logged) }
   claim every other: Call {
-    message.parse_call(call) == other or @times_logged(other) == (old self).times_logged(other)
+    call_in(call) == other or @times_logged(other) == (old self).times_logged(other)
   }
 
   claim @only_logbook_changed(old self)

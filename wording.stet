@@ -1,7 +1,7 @@
 // Says how the standard messages are worded, byte by byte. Claims use this, and it deliberately
 // calls none of the code that reads or writes a message.
 
-import ./message { Call, Cq, Directed, Message, Payload }
+import ./message { Call, Cq, Directed, Message, Payload, Report, Square }
 
 // ---- What we send ----
 
@@ -34,51 +34,51 @@ pub spec fn wording(message: Message) -> [u8] {
 
 // ---- What a decoder may hand us ----
 
-pub spec fn upper(text: [u8]) -> [u8] { text.map(c => c.upper_ascii()) }
+spec fn upper(text: [u8]) -> [u8] { text.map(c => c.upper_ascii()) }
 
-pub spec fn names(word: [u8], call: Call) -> Bool {
-  call.bytes == upper(if word is ['<', .., '>'] { word[1..word.size - 1] } else { word })
+pub spec fn call_in(word: [u8]) -> Call? {
+  bare = upper(if word is ['<', .., '>'] { word[1..word.size - 1] } else { word })
+  if bare.size <= 11 and is_utf8(bare) { Call.of(bare) } else { none }
 }
 
-pub spec fn gives(word: [u8], report: Int) -> Bool {
-  word == decibels(report) or (report == 0 and word == "-00".bytes)
+pub spec fn square_in(word: [u8]) -> Square? {
+  if word.size == 4 and is_utf8(upper(word)) { Square.of(upper(word)) } else { none }
 }
 
-pub spec fn says(word: [u8], payload: Payload) -> Bool {
-  match payload {
-    :calling(square) => square is some(given) and given.bytes == upper(word)
-    :report(report) => gives(word, report)
-    :roger_report(report) => word is ['R', ..] and gives(word[1..], report)
-    :roger => word == "RRR".bytes or word == "RR73".bytes
-    :goodbye => word == "73".bytes
-  }
+pub spec fn report_in(word: [u8]) -> Report? {
+  if word is not ['+' | '-', '0'..='9', '0'..='9'] { return none }
+  size = 10 * (Int(word[1]) - '0') + (Int(word[2]) - '0')
+  Report.of(if word[0] == '-' { -size } else { size })
 }
 
-pub spec fn is_directed(words: [[u8]], message: Directed) -> Bool {
-  (if message.payload is :calling(none) { words.size == 2 } else { words.size == 3 })
-    and names(words[0], message.to)
-    and names(words[1], message.from)
-    and (words.size == 2 or says(words[2], message.payload))
+pub spec fn payload_in(word: [u8]) -> Payload? {
+  if report_in(word) is some(report) { return :report(report) }
+  if word is ['R', ..] and report_in(word[1..]) is some(report) { return :roger_report(report) }
+  if word == "RRR".bytes or word == "RR73".bytes { return :roger }
+  if word == "73".bytes { return :goodbye }
+  :calling(try square_in(word))
 }
 
 // These are the words after CQ. A call sign is never an audience.
-pub spec fn is_cq(words: [[u8]], cq: Cq) -> Bool {
-  at = if cq.audience is none { 0 } else { 1 }
-  words.size == at + (if cq.square is none { 1 } else { 2 })
-    and names(words[at], cq.from)
-    and (cq.square is none or says(words[at + 1], :calling(cq.square)))
-    and if cq.audience is some(audience) {
-      words[0] == audience.bytes and every call: Call { not names(words[0], call) }
-    } else {
-      true
-    }
+pub spec fn cq_in(words: [[u8]]) -> Cq? {
+  first = try words.first()
+  at = if call_in(first) is none { 1 } else { 0 }
+  if not at < words.size <= at + 2 or not is_text(first) { return none }
+  Cq {
+    from: try call_in(words[at]),
+    audience: if at == 1 { first } else { none },
+    square: if words.size == at + 2 { try square_in(words[at + 1]) } else { none },
+  }
 }
 
+spec fn is_text(bytes: [u8]) -> Bool { bytes.size <= Size.max_items() and is_utf8(bytes) }
+
 // Neither the case of its letters nor the spaces around its words change what a decode says.
-pub spec fn reads_as(decoded: [u8], message: Message) -> Bool {
+pub spec fn message_in(decoded: [u8]) -> Message? {
+  if not is_utf8(upper(decoded)) { return none }
   words = upper(decoded).word_list()
-  is_utf8(upper(decoded)) and match message {
-    :directed(directed) => is_directed(words, directed)
-    :cq(cq) => words.size > 0 and words[0] == "CQ".bytes and is_cq(words[1..], cq)
-  }
+  if words.size > 0 and words[0] == "CQ".bytes { return :cq(try cq_in(words[1..])) }
+  if not 2 <= words.size <= 3 { return none }
+  payload: Payload = if words.size == 3 { try payload_in(words[2]) } else { :calling(none) }
+  :directed(Directed { to: try call_in(words[0]), from: try call_in(words[1]), payload })
 }
