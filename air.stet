@@ -1,14 +1,7 @@
 // Says what it means for a report to be acknowledged, using only the messages that were on the air.
 // Claims use this, and it deliberately calls none of the code that they judge.
 
-import ./message { Call, Directed, Message }
-
-// Leaves out the CQs.
-pub spec fn to_a_station(messages: [Message]) -> [Directed] {
-  last = messages.last() else return []
-  earlier = to_a_station(messages[..messages.size - 1])
-  if last is :directed(directed) { earlier + [directed] } else { earlier }
-}
+import ./message { Call, Directed }
 
 pub spec fn was_given(air: [Directed], from: Call, to: Call, report: Int) -> Bool {
   last = air.last() else return false

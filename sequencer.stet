@@ -7,9 +7,9 @@
 // A panic would stop the C program, perhaps with its transmitter keyed.
 must not panic
 
-import ./air { to_a_station }
 import ./band { Band }
 import ./contacts { Contacts, LogEntry }
+import ./decodes { directed_in }
 import ./leads { Leads }
 import ./message { Call, Cq, Directed, Message, Square }
 import ./ranking { is_further_step }
@@ -165,6 +165,11 @@ export fn Sequencer.hear(edit self, slot: u32, decodes: [Decode]) -> List<LogEnt
   claim @planned == old @planned
   claim if succeeds { @latest_slot == slot }
 
+  // What counts as heard is each message to a station in the other slots, and nothing else.
+  claim if succeeds {
+    @contacts.on_air == old @contacts.on_air + @answerable(decodes, slot)
+  }
+
   // The result has each station that enters the log, once, and no other.
   claim if succeeds {
     every call: Call {
@@ -188,7 +193,9 @@ export fn Sequencer.hear(edit self, slot: u32, decodes: [Decode]) -> List<LogEnt
   if @keyed_slot != slot { @band.survey(is_ours).begin_slot(slot) }
 
   var entries = List<LogEntry>()
-  for decode in decodes {
+  for at, decode in decodes {
+    invariant @settings == old @settings and @contacts.own_call == old @contacts.own_call
+    invariant @contacts.on_air == old @contacts.on_air + @answerable(decodes[..at], slot)
     invariant every entry in entries { @contacts.can_vouch_for(entry) }
     invariant every call: Call {
       entries.count(entry => entry.call == call)
@@ -204,6 +211,15 @@ export fn Sequencer.hear(edit self, slot: u32, decodes: [Decode]) -> List<LogEnt
   }
 
   entries
+}
+
+// A station that sends when we do can't hear us.
+spec fn Sequencer.answerable(self, decodes: [Decode], slot: u32) -> [Directed] {
+  if @sends_in(slot) { [] } else { directed_in(decodes, @contacts.own_call) }
+}
+
+spec fn Sequencer.sends_in(self, slot: u32) -> Bool {
+  slot % 2 == if @settings.sends_in is :even { 0 } else { 1 }
 }
 
 fn Sequencer.take_in(edit self, heard: Message, slot: u32, snr: i32) -> LogEntry? {
@@ -230,7 +246,7 @@ export fn Sequencer.plan(edit self, slot: u32) -> Plan {
 
   // We send in our own slots, inside the passband, and clear of what was heard in those slots.
   claim if result is :send(transmission) {
-    slot % 2 == (if @settings.sends_in is :even { 0 } else { 1 })
+    @sends_in(slot)
       and @settings.lowest_hz <= transmission.hz <= @settings.highest_hz
       and @band.our_slots.leaves_room(transmission.hz, @settings.spacing_hz)
   }
@@ -337,7 +353,8 @@ export fn Sequencer.sent(edit self, slot: u32) -> LogEntry? fails Refusal {
 
   // What counts as sent is the planned message, and nothing else.
   claim if succeeds and old @planned is some(planned) {
-    @contacts.on_air == old @contacts.on_air + to_a_station([planned.message])
+    @contacts.on_air
+      == old @contacts.on_air + if planned.message is :directed(directed) { [directed] } else { [] }
   }
 
   claim identical(@band, old @band)

@@ -48,6 +48,16 @@ test "a station that reports first is logged at its first RR73" {
   expect station.answer(7, []) == cq
 }
 
+test "a station is answered and logged however weak or strong it is" {
+  (snr, report) = each((i32.min_value(), "-30"), (-30, "-30"), (-25, "-25"), (50, "+49"))
+  var station = club()
+  for at, (word, reply) in [("FN42", report), ("FN42", report), ("R-03", "RR73 (logged)")] {
+    text = "S59ABC K1ABC {word}"
+    _ = station.hear(u32(2 * at + 1), [Decode { text: text.bytes, snr, hz: 700 }])
+    expect station.transmit(u32(2 * at + 2)) == "K1ABC S59ABC {reply}"
+  }
+}
+
 test "a logged station that comes back much later is answered, and not logged again" {
   var station = club(Settings { watchdog_slots: 1000 })
   _ = station.answer(1, ["S59ABC K1ABC FN42"])
