@@ -35,6 +35,15 @@ pub spec fn Survey.leaves_room(self, hz: Int, spacing: Int) -> Bool {
   every signal in @newer + @older { signal <= hz - spacing or hz + spacing <= signal }
 }
 
+// The signals have been added. Older ones only age if we listened to a slot that's new.
+pub spec fn Survey.has_taken_in(self, before: Survey, signals: [i32], listened_to: u32?) -> Bool {
+  if listened_to is none or listened_to == before.slot {
+    @slot == before.slot and @newer == before.newer + signals and @older == before.older
+  } else {
+    @slot == listened_to and @newer == signals and @older == before.newer
+  }
+}
+
 pub data Band { our_slots: Survey = Survey(), their_slots: Survey = Survey() }
 
 pub fn Band.survey(self, is_our_slot: Bool) -> edit Survey {

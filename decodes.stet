@@ -15,3 +15,16 @@ pub spec fn directed_in(decodes: [Decode], us: Call) -> [Directed] {
     earlier
   }
 }
+
+pub spec fn is_our_signal(decode: Decode, us: Call) -> Bool {
+  message_in(decode.text) is some(message) and message.is_from(us)
+}
+
+// Text that isn't a message is still a signal.
+pub spec fn signals_in(decodes: [Decode], us: Call) -> [i32] {
+  claim every decode in decodes { is_our_signal(decode, us) or result.has(decode.hz) }
+
+  last = decodes.last() else return []
+  earlier = signals_in(decodes[..decodes.size - 1], us)
+  if is_our_signal(last, us) { earlier } else { earlier + [last.hz] }
+}

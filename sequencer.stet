@@ -9,7 +9,7 @@ must not panic
 
 import ./band { Band }
 import ./contacts { Contacts, LogEntry }
-import ./decodes { directed_in }
+import ./decodes { directed_in, is_our_signal, signals_in }
 import ./leads { Leads }
 import ./message { Call, Cq, Directed, Message, Square }
 import ./ranking { is_further_step }
@@ -162,12 +162,20 @@ export fn Sequencer.hear(edit self, slot: u32, decodes: [Decode]) -> List<LogEnt
   claim if fails { identical(self, old self) }
 
   // A late decode leaves the plan as it is, since that may be on the air already.
-  claim @planned == old @planned
+  claim @planned == old @planned and @keyed_slot == old @keyed_slot
   claim if succeeds { @latest_slot == slot }
 
   // What counts as heard is each message to a station in the other slots, and nothing else.
   claim if succeeds {
     @contacts.on_air == old @contacts.on_air + @answerable(decodes, slot)
+  }
+
+  // Each signal but our own is remembered, with the others from slots of its kind.
+  claim if succeeds { @has_surveyed(old @band, decodes, slot) }
+  claim if succeeds and @sends_in(slot) {
+    every decode in decodes {
+      is_our_signal(decode, @contacts.own_call) or @band.our_slots.newer.has(decode.hz)
+    }
   }
 
   // The result has each station that enters the log, once, and no other.
@@ -196,6 +204,7 @@ export fn Sequencer.hear(edit self, slot: u32, decodes: [Decode]) -> List<LogEnt
   for at, decode in decodes {
     invariant @settings == old @settings and @contacts.own_call == old @contacts.own_call
     invariant @contacts.on_air == old @contacts.on_air + @answerable(decodes[..at], slot)
+    invariant @has_surveyed(old @band, decodes[..at], slot)
     invariant every entry in entries { @contacts.can_vouch_for(entry) }
     invariant every call: Call {
       entries.count(entry => entry.call == call)
@@ -216,6 +225,18 @@ export fn Sequencer.hear(edit self, slot: u32, decodes: [Decode]) -> List<LogEnt
 // A station that sends when we do can't hear us.
 spec fn Sequencer.answerable(self, decodes: [Decode], slot: u32) -> [Directed] {
   if @sends_in(slot) { [] } else { directed_in(decodes, @contacts.own_call) }
+}
+
+spec fn Sequencer.has_surveyed(self, before: Band, decodes: [Decode], slot: u32) -> Bool {
+  signals = signals_in(decodes, @contacts.own_call)
+  listened_to: u32? = if @keyed_slot == slot { none } else { slot }
+  if @sends_in(slot) {
+    @band.our_slots.has_taken_in(before.our_slots, signals, listened_to)
+      and identical(@band.their_slots, before.their_slots)
+  } else {
+    @band.their_slots.has_taken_in(before.their_slots, signals, listened_to)
+      and identical(@band.our_slots, before.our_slots)
+  }
 }
 
 spec fn Sequencer.sends_in(self, slot: u32) -> Bool {
@@ -254,6 +275,16 @@ export fn Sequencer.plan(edit self, slot: u32) -> Plan {
   // A slot gets one transmission at most, and none once a later slot has begun.
   claim if result is :send(_) and @latest_slot is some(latest) { latest < slot }
   claim @latest_slot == old @latest_slot
+
+  // A slot that we may send in won't count as listened to.
+  claim @keyed_slot == if result is :send(_) { slot } else { old @keyed_slot }
+
+  // We only hold for a frequency if none is clear.
+  claim if result is :hold(:no_clear_frequency) {
+    every hz in @settings.lowest_hz..=@settings.highest_hz {
+      not @band.our_slots.leaves_room(hz, @settings.spacing_hz)
+    }
+  }
 
   // Planning puts nothing on the air, and logs nobody.
   claim identical(@band, old @band) and identical(@contacts.logbook, old @contacts.logbook)
@@ -357,7 +388,7 @@ export fn Sequencer.sent(edit self, slot: u32) -> LogEntry? fails Refusal {
       == old @contacts.on_air + if planned.message is :directed(directed) { [directed] } else { [] }
   }
 
-  claim identical(@band, old @band)
+  claim identical(@band, old @band) and @keyed_slot == old @keyed_slot
 
   // The result is the one station that enters the log, if there is one.
   claim if succeeds {

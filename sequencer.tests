@@ -245,6 +245,14 @@ test "a signal in our slots is avoided for as long as we send over our chance to
   expect not station.band.our_slots.newer.is_empty()
 }
 
+test "any signal in our slots is avoided, whatever it says and however weak it is" {
+  text = each("", "TNX BOB GL", "CQ K1ABC FN42", "W1XYZ K1ABC -03", "S59ABC K1ABC 73")
+  var station = club(Settings { lowest_hz: 1500 })
+  _ = station.hear(2, [Decode { text: text.bytes, snr: each(-99, 99), hz: 1500 }])
+  _ = station.hear(2, [])
+  expect station.planned_hz(4) == 1560
+}
+
 test "our own signal doesn't drive us away" {
   var station = club()
   _ = station.answer(1, ["S59ABC K1ABC FN42"])
