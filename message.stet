@@ -1,6 +1,8 @@
 // Reads and writes the standard messages of FT8 and FT4.
 
-import ./wording { call_in, cq_in, decibels, message_in, payload_in, report_in, square_in, wording }
+import ./terms/wording {
+  call_in, cq_in, decibels, message_in, payload_in, report_in, square_in, wording,
+}
 
 // A call sign in upper case, such as S59ABC or 9A/S51A/P.
 pub type Call = Text where is_call(it)

@@ -9,12 +9,14 @@ must not panic
 
 import ./band { Band }
 import ./contacts { Contacts, LogEntry }
-import ./decodes { directed_in, is_our_signal, signals_in }
 import ./leads { Leads }
 import ./message { Call, Cq, Directed, Message, Square }
 import ./ranking { is_further_step }
 import ./settings { BadSetting, Settings }
-import ./wording { call_in, square_in, wording }
+import ./terms/decodes { directed_in, is_our_signal, signals_in }
+import ./terms/wording { call_in, square_in, wording }
+
+part terms/sequencer
 
 // One line from the decoder. The text is bytes, so that no garbage in it can stop a call.
 pub data Decode { text: [u8], snr: i32, hz: i32 }
@@ -55,26 +57,6 @@ pub type Sequencer {
   claim if @planned is some(planned) { planned.message.is_from(@contacts.own_call) }
   claim @contacts.max_tries == @settings.max_tries and @leads.max_tries == @settings.max_tries
   claim @leads.own_square == @own_square
-
-// The station and its settings are the same, and nobody has left the log. Each export that edits a
-// sequencer claims this, and says what it does to `operator_seen_in`. With `claim every method`,
-// the C header would list both as not proved, so test/header.sh checks that no export leaves them
-// out.
-spec fn Sequencer.continues(self, before: Sequencer) -> Bool {
-  @settings == before.settings
-    and @contacts.own_call == before.contacts.own_call
-    and @own_square == before.own_square
-    and every call in before.contacts.logbook.calls { @contacts.logbook.calls.has(call) }
-}
-
-spec fn Sequencer.only_logbook_changed(self, before: Sequencer) -> Bool {
-  identical(self, Sequencer { ..before, contacts: @contacts })
-    and @contacts.only_logbook_changed(before.contacts)
-}
-
-spec fn Sequencer.times_logged(self, call: Call) -> Int {
-  if @contacts.logbook.calls.has(call) { 1 } else { 0 }
-}
 
 export fn default_settings() -> Settings { Settings {} }
 
@@ -222,27 +204,6 @@ export fn Sequencer.hear(edit self, slot: u32, decodes: [Decode]) -> List<LogEnt
   entries
 }
 
-// A station that sends when we do can't hear us.
-spec fn Sequencer.answerable(self, decodes: [Decode], slot: u32) -> [Directed] {
-  if @sends_in(slot) { [] } else { directed_in(decodes, @contacts.own_call) }
-}
-
-spec fn Sequencer.has_surveyed(self, before: Band, decodes: [Decode], slot: u32) -> Bool {
-  signals = signals_in(decodes, @contacts.own_call)
-  listened_to: u32? = if @keyed_slot == slot { none } else { slot }
-  if @sends_in(slot) {
-    @band.our_slots.has_taken_in(before.our_slots, signals, listened_to)
-      and identical(@band.their_slots, before.their_slots)
-  } else {
-    @band.their_slots.has_taken_in(before.their_slots, signals, listened_to)
-      and identical(@band.our_slots, before.our_slots)
-  }
-}
-
-spec fn Sequencer.sends_in(self, slot: u32) -> Bool {
-  slot % 2 == if @settings.sends_in is :even { 0 } else { 1 }
-}
-
 fn Sequencer.take_in(edit self, heard: Message, slot: u32, snr: i32) -> LogEntry? {
   if heard.square() is some(square) { @contacts.locate(heard.sender(), square) }
 
@@ -317,22 +278,6 @@ export fn Sequencer.plan(edit self, slot: u32) -> Plan {
   @keyed_slot = slot
   @planned = Planned { slot, message: chosen }
   :send(Transmission { text: chosen.text(), hz })
-}
-
-// If the station has a repeat waiting and isn't giving way, the message is its reply, a further
-// step, or the reply to a repeat in the same step from a station that we last sent to no later.
-spec fn is_fair_to(call: Call, chosen: Message, contacts: Contacts, slot: u32) -> Bool {
-  since = contacts.repeat_waiting_since(call) else return true
-  if contacts.gives_way(call, slot) { return true }
-  reply = contacts.reply_due_to(call) else return false
-  :directed(sent) = chosen else return false
-  if sent.to == call and sent.payload == reply { return true }
-
-  is_further_step(sent.payload, reply)
-    or (not is_further_step(reply, sent.payload)
-      and contacts.reply_due_to(sent.to) == sent.payload
-      and contacts.repeat_waiting_since(sent.to) is some(other_since)
-      and other_since <= since)
 }
 
 fn Sequencer.reason_to_hold(self, slot: u32) -> Hold? {

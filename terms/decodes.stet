@@ -1,8 +1,8 @@
 // Says what there is in a slot's decodes, leaving out our own signal. The claims on `hear` use
 // this.
 
-import ./message { Call, Directed }
-import ./sequencer { Decode }
+import ../message { Call, Directed }
+import ../sequencer { Decode }
 import ./wording { message_in }
 
 // These are the messages to a station, in order.

@@ -1,7 +1,7 @@
 // Says how the standard messages are worded, byte by byte. Claims use this, and it deliberately
 // calls none of the code that reads or writes a message.
 
-import ./message { Call, Cq, Directed, Message, Payload, Report, Square }
+import ../message { Call, Cq, Directed, Message, Payload, Report, Square }
 
 // ---- What we send ----
 

@@ -1,7 +1,7 @@
 // Says what it means for a report to be acknowledged, using only the messages that were on the air.
 // Claims use this, and it deliberately calls none of the code that they judge.
 
-import ./message { Call, Directed }
+import ../message { Call, Directed }
 
 pub spec fn was_given(air: [Directed], from: Call, to: Call, report: Int) -> Bool {
   last = air.last() else return false

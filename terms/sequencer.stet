@@ -1,0 +1,60 @@
+// The terms that the claims in sequencer.stet use.
+
+part of sequencer
+
+// The station and its settings are the same, and nobody has left the log. Each export that edits a
+// sequencer claims this, and says what it does to `operator_seen_in`. With `claim every method`,
+// the C header would list both as not proved, so test/header.sh checks that no export leaves them
+// out.
+spec fn Sequencer.continues(self, before: Sequencer) -> Bool {
+  @settings == before.settings
+    and @contacts.own_call == before.contacts.own_call
+    and @own_square == before.own_square
+    and every call in before.contacts.logbook.calls { @contacts.logbook.calls.has(call) }
+}
+
+spec fn Sequencer.only_logbook_changed(self, before: Sequencer) -> Bool {
+  identical(self, Sequencer { ..before, contacts: @contacts })
+    and @contacts.only_logbook_changed(before.contacts)
+}
+
+spec fn Sequencer.times_logged(self, call: Call) -> Int {
+  if @contacts.logbook.calls.has(call) { 1 } else { 0 }
+}
+
+// A station that sends when we do can't hear us.
+spec fn Sequencer.answerable(self, decodes: [Decode], slot: u32) -> [Directed] {
+  if @sends_in(slot) { [] } else { directed_in(decodes, @contacts.own_call) }
+}
+
+spec fn Sequencer.has_surveyed(self, before: Band, decodes: [Decode], slot: u32) -> Bool {
+  signals = signals_in(decodes, @contacts.own_call)
+  listened_to: u32? = if @keyed_slot == slot { none } else { slot }
+  if @sends_in(slot) {
+    @band.our_slots.has_taken_in(before.our_slots, signals, listened_to)
+      and identical(@band.their_slots, before.their_slots)
+  } else {
+    @band.their_slots.has_taken_in(before.their_slots, signals, listened_to)
+      and identical(@band.our_slots, before.our_slots)
+  }
+}
+
+spec fn Sequencer.sends_in(self, slot: u32) -> Bool {
+  slot % 2 == if @settings.sends_in is :even { 0 } else { 1 }
+}
+
+// If the station has a repeat waiting and isn't giving way, the message is its reply, a further
+// step, or the reply to a repeat in the same step from a station that we last sent to no later.
+spec fn is_fair_to(call: Call, chosen: Message, contacts: Contacts, slot: u32) -> Bool {
+  since = contacts.repeat_waiting_since(call) else return true
+  if contacts.gives_way(call, slot) { return true }
+  reply = contacts.reply_due_to(call) else return false
+  :directed(sent) = chosen else return false
+  if sent.to == call and sent.payload == reply { return true }
+
+  is_further_step(sent.payload, reply)
+    or (not is_further_step(reply, sent.payload)
+      and contacts.reply_due_to(sent.to) == sent.payload
+      and contacts.repeat_waiting_since(sent.to) is some(other_since)
+      and other_since <= since)
+}
