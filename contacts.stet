@@ -81,6 +81,7 @@ pub type Contacts {
   pub readonly on_air: ProofOnly<List<Directed>> = proof_only([]),
 }
   claim every call, contact in @open { is_backed(contact.exchange, @on_air, @own_call, call) }
+  claim every _, contact in @open { contact.tries <= @max_tries }
 
 pub fn Contacts.new(own_call: Call, max_tries: u8) -> Contacts { Contacts { own_call, max_tries } }
 
@@ -103,6 +104,16 @@ pub fn Contacts.hear(edit self, message: Directed, slot: u32, snr: i32) -> LogEn
     }
   }
 
+  claim if message.to == @own_call and message.from != @own_call {
+    @has_counted_message(old self, message.from, slot)
+  }
+
+  claim @extra_try_in == old @extra_try_in
+  claim every call: Call {
+    (call == message.from and message.to == @own_call and call != @own_call)
+      or identical(@open.get(call), (old @open).get(call))
+  }
+
   // Only a station's own message to us can begin or end its wait here.
   claim every call: Call {
     @last_sent_to(call) == (old self).last_sent_to(call)
@@ -123,6 +134,8 @@ pub fn Contacts.hear(edit self, message: Directed, slot: u32, snr: i32) -> LogEn
 pub fn Contacts.note_sent(edit self, to: Call, payload: Payload, slot: u32) -> LogEntry? {
   claim @on_air == old @on_air + [Directed { to, from: @own_call, payload }]
   claim if result is some(entry) { @can_vouch_for(entry) }
+
+  claim @has_sent(old self, to, payload, slot)
 
   // This ends the station's wait, and nobody else's.
   claim @repeat_waiting_since(to) is none
@@ -156,6 +169,8 @@ fn Contacts.log_if_complete(edit self, call: Call, slot: u32) -> LogEntry? {
 }
 
 pub fn Contacts.forget_before(edit self, slot: Int) {
+  claim @has_forgotten(old self, slot)
+
   @open.retain((_, contact) => contact.heard_in >= slot)
 }
 

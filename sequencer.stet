@@ -251,6 +251,13 @@ export fn Sequencer.plan(edit self, slot: u32) -> Plan {
   claim identical(@band, old @band) and identical(@contacts.logbook, old @contacts.logbook)
   claim @contacts.on_air == old @contacts.on_air
 
+  // A station is forgotten after the set number of silent slots, and no sooner.
+  claim if result is :hold(:no_operator | :slot_is_over | :not_our_slot) {
+    identical(@contacts, old @contacts)
+  } else {
+    @contacts.has_forgotten(old @contacts, slot - @settings.forget_after_slots)
+  }
+
   // A hold withdraws any earlier plan, so that `sent` can't confirm it.
   claim if result is :hold(_) { @planned is none }
 
@@ -331,6 +338,13 @@ export fn Sequencer.sent(edit self, slot: u32) -> LogEntry? fails Refusal {
   claim if succeeds and old @planned is some(planned) {
     @contacts.on_air
       == old @contacts.on_air + if planned.message is :directed(directed) { [directed] } else { [] }
+  }
+
+  claim if succeeds and old @planned is some(planned) {
+    match planned.message {
+      :directed(sent) => @contacts.has_sent(old @contacts, sent.to, sent.payload, slot)
+      :cq(_) => identical(@contacts, old @contacts)
+    }
   }
 
   claim identical(@band, old @band) and @keyed_slot == old @keyed_slot

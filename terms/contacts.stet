@@ -1,4 +1,5 @@
-// The terms that the claims in contacts.stet use.
+// The terms that the claims in contacts.stet use. They read its fields, and deliberately call
+// none of its code.
 
 part of contacts
 
@@ -32,19 +33,75 @@ spec fn is_matching(heard: Payload, reply: Payload?, is_logged: Bool) -> Bool {
   }
 }
 
+spec fn Contacts.is_past_its_tries(self, call: Call) -> Bool {
+  @open.get(call) is some(contact) and contact.tries >= @max_tries
+}
+
+// A station that has gone quiet is due its reply again until it's logged or is past its tries.
 pub spec fn Contacts.reply_due_to(self, call: Call) -> Payload? {
   contact = try @open.get(call)
-  contact.reply_due(@logbook.calls.has(call), @max_tries)
+  if contact.is_owed { return contact.reply }
+  if @logbook.calls.has(call) or @is_past_its_tries(call) { none } else { contact.reply }
 }
 
 spec fn Contacts.last_sent_to(self, call: Call) -> Sent? { (try @open.get(call)).last_sent }
 
+// The station has spoken since we last sent to it, and is due the same again.
 pub spec fn Contacts.repeat_waiting_since(self, call: Call) -> u32? {
-  (try @open.get(call)).repeat_waiting_since()
+  sent = try @last_sent_to(call)
+  if @open[call].is_owed and @reply_due_to(call) == sent.payload { sent.slot } else { none }
 }
 
+// A station that's past its tries gives way for `max_tries` of our slots after each reply to it,
+// and in our next slot after anyone's extra try.
 pub spec fn Contacts.gives_way(self, call: Call, slot: u32) -> Bool {
-  @open.get(call) is some(contact) and @is_stalled(contact, slot)
+  @is_past_its_tries(call)
+    and ((@last_sent_to(call) is some(sent) and slot <= sent.slot + 2 * @max_tries)
+      or (@extra_try_in is some(extra) and slot == extra + 2))
+}
+
+// The station has spoken. Its tries start again only if it calls for a different reply.
+spec fn Contacts.has_counted_message(self, before: Contacts, from: Call, slot: u32) -> Bool {
+  now = @open.get(from) else return false
+  tries = if before.open.get(from) is some(was) and was.reply == now.reply { was.tries } else { 0 }
+  now.is_owed and now.heard_in == slot and now.tries == tries
+}
+
+// We've sent to the station, which only counts as a try if that was the reply that it called for.
+// No other station is affected, except that an extra try makes those past their tries give way.
+pub spec fn Contacts.has_sent(
+  self,
+  before: Contacts,
+  to: Call,
+  payload: Payload,
+  slot: u32,
+) -> Bool {
+  @extra_try_in == (if before.is_past_its_tries(to) { slot } else { before.extra_try_in })
+    and every call: Call {
+      call == to or identical(@open.get(call), before.open.get(call))
+    }
+    and if before.open.get(to) is some(was) {
+      is_reply = payload == was.reply
+      @open.get(to) is some(now)
+        and now.last_sent == Sent { payload, slot }
+        and now.reply == was.reply
+        and now.heard_in == was.heard_in
+        and now.is_owed == (was.is_owed and not is_reply)
+        and now.tries == if is_reply { min(was.tries + 1, @max_tries) } else { was.tries }
+    } else {
+      not @open.has(to)
+    }
+}
+
+// Each contact that was last heard before this slot is gone, and nothing else has changed.
+pub spec fn Contacts.has_forgotten(self, before: Contacts, oldest: Int) -> Bool {
+  identical(self, Contacts { ..before, open: @open })
+    and every call: Call { identical(@open.get(call), before.remembered(call, oldest)) }
+}
+
+spec fn Contacts.remembered(self, call: Call, oldest: Int) -> Contact? {
+  contact = try @open.get(call)
+  if contact.heard_in < oldest { none } else { contact }
 }
 
 pub spec fn Contacts.only_logbook_changed(self, before: Contacts) -> Bool {
