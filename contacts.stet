@@ -4,7 +4,7 @@ import ./exchange { Exchange }
 import ./logbook { Logbook }
 import ./message { Call, Directed, Payload, Report, Square }
 import ./ranking { Candidate }
-import ./terms/air { was_acknowledged, was_given }
+import ./terms/air { said, was_acknowledged, was_given }
 
 part terms/contacts
 
@@ -105,7 +105,7 @@ pub fn Contacts.hear(edit self, message: Directed, slot: u32, snr: i32) -> LogEn
   }
 
   claim if message.to == @own_call and message.from != @own_call {
-    @has_counted_message(old self, message.from, slot)
+    @has_counted_message((old @open).get(message.from), message.from, slot)
   }
 
   claim @extra_try_in == old @extra_try_in

@@ -152,6 +152,13 @@ export fn Sequencer.hear(edit self, slot: u32, decodes: [Decode]) -> List<LogEnt
     @contacts.on_air == old @contacts.on_air + @answerable(decodes, slot)
   }
 
+  // Each station that spoke to us is due the matching reply, and the others are left as they were,
+  // unless they've been silent for long enough to be forgotten.
+  spec oldest = slot - old @settings.forget_after_slots
+  claim if succeeds {
+    @contacts.has_heard(old @contacts, oldest, @answerable(decodes, slot), slot)
+  }
+
   // Each signal but our own is remembered, with the others from slots of its kind.
   claim if succeeds { @has_surveyed(old @band, decodes, slot) }
   claim if succeeds and @sends_in(slot) {
@@ -186,6 +193,7 @@ export fn Sequencer.hear(edit self, slot: u32, decodes: [Decode]) -> List<LogEnt
   for at, decode in decodes {
     invariant @settings == old @settings and @contacts.own_call == old @contacts.own_call
     invariant @contacts.on_air == old @contacts.on_air + @answerable(decodes[..at], slot)
+    invariant @contacts.has_heard(old @contacts, oldest, @answerable(decodes[..at], slot), slot)
     invariant @has_surveyed(old @band, decodes[..at], slot)
     invariant every entry in entries { @contacts.can_vouch_for(entry) }
     invariant every call: Call {

@@ -1,7 +1,7 @@
 // Says what it means for a report to be acknowledged, using only the messages that were on the air.
 // Claims use this, and it deliberately calls none of the code that they judge.
 
-import ../message { Call, Directed }
+import ../message { Call, Directed, Payload }
 
 pub spec fn was_given(air: [Directed], from: Call, to: Call, report: Int) -> Bool {
   last = air.last() else return false
@@ -17,4 +17,11 @@ pub spec fn was_acknowledged(air: [Directed], from: Call, to: Call, report: Int)
   is_answer = last.from == to and last.to == from and last.payload is :roger_report(_) | :roger
   (is_answer and was_given(earlier, from, to, report))
     or was_acknowledged(earlier, from, to, report)
+}
+
+// What one station said to another, in order.
+pub spec fn said(air: [Directed], from: Call, to: Call) -> [Payload] {
+  last = air.last() else return []
+  earlier = said(air[..air.size - 1], from, to)
+  if last.from == from and last.to == to { earlier + [last.payload] } else { earlier }
 }

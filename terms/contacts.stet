@@ -61,10 +61,40 @@ pub spec fn Contacts.gives_way(self, call: Call, slot: u32) -> Bool {
 }
 
 // The station has spoken. Its tries start again only if it calls for a different reply.
-spec fn Contacts.has_counted_message(self, before: Contacts, from: Call, slot: u32) -> Bool {
+spec fn Contacts.has_counted_message(self, before: Contact?, from: Call, slot: u32) -> Bool {
   now = @open.get(from) else return false
-  tries = if before.open.get(from) is some(was) and was.reply == now.reply { was.tries } else { 0 }
+  tries = if before is some(was) and was.reply == now.reply { was.tries } else { 0 }
   now.is_owed and now.heard_in == slot and now.tries == tries
+}
+
+// Stations that were last heard before `oldest` were forgotten, and then these messages came.
+pub spec fn Contacts.has_heard(
+  self,
+  before: Contacts,
+  oldest: Int,
+  messages: [Directed],
+  slot: u32,
+) -> Bool {
+  @extra_try_in == before.extra_try_in and every call: Call {
+    @has_heard_from(call, before.remembered(call, oldest), said(messages, call, @own_call), slot)
+  }
+}
+
+// A station is due the reply to the last thing that it said. If it said nothing, it's as it was.
+spec fn Contacts.has_heard_from(
+  self,
+  call: Call,
+  before: Contact?,
+  payloads: [Payload],
+  slot: u32,
+) -> Bool {
+  last = payloads.last() else return identical(@open.get(call), before)
+  now = @open.get(call) else return false
+  is_matching(last, @reply_due_to(call), @logbook.calls.has(call))
+    and now.is_owed
+    and now.heard_in == slot
+    and now.last_sent == before?.last_sent
+    and (payloads.size > 1 or @has_counted_message(before, call, slot))
 }
 
 // We've sent to the station, which only counts as a try if that was the reply that it called for.
