@@ -5,6 +5,7 @@ import ./logbook { Logbook }
 import ./message { Call, Directed, Payload, Report, Square }
 import ./ranking { Candidate }
 import ./terms/air { said, was_acknowledged, was_given }
+import ./terms/talk { Turn, is_finished, next_step }
 
 part terms/contacts
 
@@ -34,6 +35,7 @@ type Contact {
   tries: u8 = 0,
   last_sent: Sent? = none,
 }
+  claim if @reply is some(:report(report) | :roger_report(report)) { report == @exchange.ours }
 
 fn Contact.new(slot: u32, snr: i32) -> Contact {
   Contact { exchange: Exchange(snr), first_heard_in: slot, heard_in: slot, snr }
@@ -59,6 +61,20 @@ fn Contact.note_sent(edit self, payload: Payload, slot: u32, max_tries: u8) {
   if @tries < max_tries { @tries += 1 }
 }
 
+fn Contact.log_if_complete(self, call: Call, slot: u32, edit logbook: Logbook) -> LogEntry? {
+  report_received = try @exchange.confirmed_report()
+  if not logbook.enter(call) { return none }
+
+  LogEntry {
+    call,
+    square: logbook.square_of(call),
+    report_sent: @exchange.ours,
+    report_received,
+    first_slot: @first_heard_in,
+    last_slot: slot,
+  }
+}
+
 // A station that has gone quiet is sent the reply again only while we still need its answer.
 fn Contact.reply_due(self, is_logged: Bool, max_tries: u8) -> Payload? {
   if @is_owed or (not is_logged and @tries < max_tries) { @reply } else { none }
@@ -82,6 +98,10 @@ pub type Contacts {
 }
   claim every call, contact in @open { is_backed(contact.exchange, @on_air, @own_call, call) }
   claim every _, contact in @open { contact.tries <= @max_tries }
+  // A finished contact is always logged.
+  claim every call, contact in @open {
+    if is_finished(contact.exchange.talk, contact.exchange.ours) { @logbook.calls.has(call) }
+  }
 
 pub fn Contacts.new(own_call: Call, max_tries: u8) -> Contacts { Contacts { own_call, max_tries } }
 
@@ -89,6 +109,17 @@ pub fn Contacts.new(own_call: Call, max_tries: u8) -> Contacts { Contacts { own_
 pub fn Contacts.hear(edit self, message: Directed, slot: u32, snr: i32) -> LogEntry? {
   claim @on_air == old @on_air + [message]
   claim if result is some(entry) { @can_vouch_for(entry) }
+
+  // Only the sender can enter the log, and it's returned if it does.
+  claim if result is some(entry) {
+    entry.call == message.from
+      and message.to == @own_call
+      and not (old @logbook.calls).has(entry.call)
+  }
+
+  claim every call: Call {
+    @logbook.calls.has(call) == ((old @logbook.calls).has(call) or result?.call == call)
+  }
 
   // The matching reply falls due, however often the message has been heard before.
   claim if message.to == @own_call and message.from != @own_call {
@@ -105,7 +136,7 @@ pub fn Contacts.hear(edit self, message: Directed, slot: u32, snr: i32) -> LogEn
   }
 
   claim if message.to == @own_call and message.from != @own_call {
-    @has_counted_message((old @open).get(message.from), message.from, slot)
+    @has_heard_from(message.from, (old @open).get(message.from), [message.payload], slot)
   }
 
   claim @extra_try_in == old @extra_try_in
@@ -127,7 +158,7 @@ pub fn Contacts.hear(edit self, message: Directed, slot: u32, snr: i32) -> LogEn
   is_logged = @logbook.calls.has(message.from)
   edit contact = @open.get_or_insert(message.from, Contact(slot, snr))
   contact.hear(message.payload, slot, snr, is_logged)
-  @log_if_complete(message.from, slot)
+  contact.log_if_complete(message.from, slot, edit @logbook)
 }
 
 // Takes in a message that we sent, and returns the contact that it completes.
@@ -150,22 +181,7 @@ pub fn Contacts.note_sent(edit self, to: Call, payload: Payload, slot: u32) -> L
   edit contact = try @open.get(to)
   if contact.tries >= @max_tries { @extra_try_in = slot }
   contact.note_sent(payload, slot, @max_tries)
-  @log_if_complete(to, slot)
-}
-
-fn Contacts.log_if_complete(edit self, call: Call, slot: u32) -> LogEntry? {
-  contact = try @open.get(call)
-  report_received = try contact.exchange.confirmed_report()
-  if not @logbook.enter(call) { return none }
-
-  LogEntry {
-    call,
-    square: @logbook.square_of(call),
-    report_sent: contact.exchange.ours,
-    report_received,
-    first_slot: contact.first_heard_in,
-    last_slot: slot,
-  }
+  contact.log_if_complete(to, slot, edit @logbook)
 }
 
 pub fn Contacts.forget_before(edit self, slot: Int) {

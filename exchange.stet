@@ -1,6 +1,7 @@
 // Follows the trade of reports with one station, and knows the reply to each of its messages.
 
 import ./message { Payload, Report }
+import ./terms/talk { Turn, they_acknowledged, they_reported, we_acknowledged, we_reported }
 
 pub type Exchange {
   // This never changes, so whichever copy the station acknowledges, it has the report that we log.
@@ -9,12 +10,20 @@ pub type Exchange {
   pub readonly is_ours_acknowledged: Bool = false,
   pub readonly theirs: Report? = none,
   pub readonly is_theirs_acknowledged: Bool = false,
+  // Each message that was passed to `hear` or `note_sent`, in order.
+  pub readonly talk: ProofOnly<List<Turn>> = proof_only([]),
 }
+  // No step of the exchange is missed.
+  claim @is_ours_sent == we_reported(@talk, @ours)
+  claim @is_ours_acknowledged == they_acknowledged(@talk, @ours)
+  claim (@theirs is not none) == they_reported(@talk)
+  claim if we_acknowledged(@talk) { @theirs is not none and @is_theirs_acknowledged }
 
 // A signal can be stronger or weaker than the mode can say, and then gets the nearest report.
 pub fn Exchange.new(snr: Int) -> Exchange { Exchange { ours: snr.clamp(-30, 49) } }
 
 pub fn Exchange.hear(edit self, payload: Payload) {
+  @talk = proof_only(@talk + [:heard(payload)])
   if payload.report_given() is some(report) and @theirs != report {
     @theirs = report
     @is_theirs_acknowledged = false
@@ -27,6 +36,7 @@ pub fn Exchange.hear(edit self, payload: Payload) {
 }
 
 pub fn Exchange.note_sent(edit self, payload: Payload) {
+  @talk = proof_only(@talk + [:sent(payload)])
   if payload.report_given() == @ours { @is_ours_sent = true }
   if payload.acknowledges() and @theirs is not none { @is_theirs_acknowledged = true }
 }

@@ -8,7 +8,7 @@
 must not panic
 
 import ./band { Band }
-import ./contacts { Contacts, LogEntry }
+import ./contacts { Contacts, LogEntry, one_more_message }
 import ./leads { Leads }
 import ./message { Call, Cq, Directed, Message, Square }
 import ./ranking { is_further_step }
@@ -175,6 +175,11 @@ export fn Sequencer.hear(edit self, slot: u32, decodes: [Decode]) -> List<LogEnt
     }
   }
 
+  // A contact that's finished is in the log.
+  claim every call: Call {
+    if @contacts.has_finished_with(call) { @contacts.logbook.calls.has(call) }
+  }
+
   // Each entry's reports were exchanged and acknowledged.
   claim if succeeds {
     every entry in result { @contacts.can_vouch_for(entry) }
@@ -206,7 +211,19 @@ export fn Sequencer.hear(edit self, slot: u32, decodes: [Decode]) -> List<LogEnt
 
     @band.survey(is_ours).add(decode.hz)
     heard = parsed else continue
+    spec before = @contacts
     if @take_in(heard, slot, decode.snr) is some(entry) { entries.push(entry) }
+    proof if heard is :directed(directed) and not is_ours {
+      one_more_message(
+        @contacts,
+        before,
+        old @contacts,
+        oldest,
+        @answerable(decodes[..at], slot),
+        directed,
+        slot,
+      )
+    }
   }
 
   entries
@@ -366,6 +383,11 @@ export fn Sequencer.sent(edit self, slot: u32) -> LogEntry? fails Refusal {
 
   // Its reports were exchanged and acknowledged.
   claim if succeeds and result is some(entry) { @contacts.can_vouch_for(entry) }
+
+  // A contact that's finished is in the log.
+  claim every call: Call {
+    if @contacts.has_finished_with(call) { @contacts.logbook.calls.has(call) }
+  }
 
   // Nothing that's sent counts as operator activity.
   claim @continues(old self) and @operator_seen_in == old @operator_seen_in

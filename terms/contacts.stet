@@ -33,6 +33,19 @@ spec fn is_matching(heard: Payload, reply: Payload?, is_logged: Bool) -> Bool {
   }
 }
 
+spec fn Contact.next_step(self) -> Payload? { next_step(@exchange.talk, @exchange.ours) }
+
+// It's the same contact, or a new one if there was none, and these turns have been taken since.
+spec fn Contact.continues(self, before: Contact?, turns: [Turn]) -> Bool {
+  was = before else return @exchange.talk == turns
+  @exchange.talk == was.exchange.talk + turns and @exchange.ours == was.exchange.ours
+}
+
+// This goes by all that was said since the station was last forgotten.
+pub spec fn Contacts.has_finished_with(self, call: Call) -> Bool {
+  @open.get(call) is some(contact) and is_finished(contact.exchange.talk, contact.exchange.ours)
+}
+
 spec fn Contacts.is_past_its_tries(self, call: Call) -> Bool {
   @open.get(call) is some(contact) and contact.tries >= @max_tries
 }
@@ -91,6 +104,8 @@ spec fn Contacts.has_heard_from(
   last = payloads.last() else return identical(@open.get(call), before)
   now = @open.get(call) else return false
   is_matching(last, @reply_due_to(call), @logbook.calls.has(call))
+    and (@logbook.calls.has(call) or last is :calling(_) or now.reply == now.next_step())
+    and now.continues(before, payloads.map(payload => Turn.heard(payload)))
     and now.is_owed
     and now.heard_in == slot
     and now.last_sent == before?.last_sent
@@ -113,6 +128,7 @@ pub spec fn Contacts.has_sent(
     and if before.open.get(to) is some(was) {
       is_reply = payload == was.reply
       @open.get(to) is some(now)
+        and now.continues(was, [:sent(payload)])
         and now.last_sent == Sent { payload, slot }
         and now.reply == was.reply
         and now.heard_in == was.heard_in
@@ -136,4 +152,30 @@ spec fn Contacts.remembered(self, call: Call, oldest: Int) -> Contact? {
 
 pub spec fn Contacts.only_logbook_changed(self, before: Contacts) -> Bool {
   identical(self, Contacts { ..before, logbook: @logbook })
+}
+
+// ---- Lemmas ----
+
+pub proof fn one_more_message(
+  now: Contacts,
+  before: Contacts,
+  first: Contacts,
+  oldest: Int,
+  messages: [Directed],
+  message: Directed,
+  slot: u32,
+) {
+  require now.own_call == before.own_call and now.max_tries == before.max_tries
+  require now.extra_try_in == before.extra_try_in
+  require before.has_heard(first, oldest, messages, slot)
+  require every call: Call {
+    if call == message.from and message.to == now.own_call {
+      now.has_heard_from(call, before.open.get(call), [message.payload], slot)
+    } else {
+      identical(now.open.get(call), before.open.get(call))
+        and now.logbook.calls.has(call) == before.logbook.calls.has(call)
+    }
+  }
+
+  claim now.has_heard(first, oldest, messages + [message], slot)
 }
