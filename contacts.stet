@@ -109,6 +109,8 @@ pub fn Contacts.new(own_call: Call, max_tries: u8) -> Contacts { Contacts { own_
 pub fn Contacts.hear(edit self, message: Directed, slot: u32, snr: i32) -> LogEntry? {
   claim @on_air == old @on_air + [message]
   claim if result is some(entry) { @can_vouch_for(entry) }
+  claim if result is some(entry) { entry.square == @logbook.squares.get(entry.call) }
+  claim @logbook.has_added_region(old @logbook, result?.square)
 
   // Only the sender can enter the log, and it's returned if it does.
   claim if result is some(entry) {
@@ -165,6 +167,8 @@ pub fn Contacts.hear(edit self, message: Directed, slot: u32, snr: i32) -> LogEn
 pub fn Contacts.note_sent(edit self, to: Call, payload: Payload, slot: u32) -> LogEntry? {
   claim @on_air == old @on_air + [Directed { to, from: @own_call, payload }]
   claim if result is some(entry) { @can_vouch_for(entry) }
+  claim if result is some(entry) { entry.square == @logbook.squares.get(entry.call) }
+  claim @logbook.has_added_region(old @logbook, result?.square)
 
   claim @has_sent(old self, to, payload, slot)
 

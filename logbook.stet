@@ -4,9 +4,9 @@ import ./message { Call, Square }
 
 pub type Logbook {
   pub readonly calls: Set<Call> = Set(),
-  worked_regions: Set<Square> = Set(),
+  pub readonly worked_regions: Set<Square> = Set(),
   // Only the first messages of a station carry its square, and those may not have been to us.
-  squares: Map<Call, Square> = Map(),
+  pub readonly squares: Map<Call, Square> = Map(),
 }
   claim every method {
     every call in old @calls { @calls.has(call) }
@@ -20,6 +20,8 @@ pub fn Logbook.enter(edit self, call: Call) -> Bool {
   claim every other: Call {
     @calls.has(other) == (other == call or (old @calls).has(other))
   }
+
+  claim @has_added_region(old self, if result { @squares.get(call) } else { none })
 
   if @calls.has(call) { return false }
   @calls.add(call)
@@ -35,5 +37,19 @@ pub fn Logbook.add_worked_region(edit self, square: Square) { @worked_regions.ad
 
 // A station whose square is unknown isn't counted as new.
 pub fn Logbook.is_in_new_region(self, call: Call) -> Bool {
+  claim result == @knows_as_new(call)
+
   @squares.get(call) is some(square) and not @worked_regions.has(square)
+}
+
+// The station has given a square, and it isn't any of those that we've worked.
+pub spec fn Logbook.knows_as_new(self, call: Call) -> Bool {
+  @squares.has(call) and every worked in @worked_regions { worked != @squares[call] }
+}
+
+// This region, if there is one, now counts as worked. All else that's known of regions is the same.
+pub spec fn Logbook.has_added_region(self, before: Logbook, added: Square?) -> Bool {
+  identical(@squares, before.squares) and every square: Square {
+    @worked_regions.has(square) == (before.worked_regions.has(square) or added == square)
+  }
 }

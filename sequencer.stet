@@ -10,10 +10,11 @@ must not panic
 import ./band { Band }
 import ./contacts { Contacts, LogEntry, one_more_message }
 import ./leads { Leads }
+import ./logbook { Logbook }
 import ./message { Call, Cq, Directed, Message, Square }
 import ./ranking { is_further_step }
 import ./settings { BadSetting, Settings }
-import ./terms/decodes { directed_in, is_our_signal, signals_in }
+import ./terms/decodes { directed_in, is_our_signal, signals_in, square_given }
 import ./terms/wording { call_in, square_in, wording }
 
 part terms/sequencer
@@ -73,6 +74,10 @@ export fn Sequencer.new(call: [u8], square: [u8], settings: Settings) -> Sequenc
     result.operator_seen_in is none and result.planned is none and result.contacts.on_air.is_empty()
   }
 
+  claim if succeeds {
+    result.contacts.logbook.calls.is_empty() and result.contacts.logbook.worked_regions.is_empty()
+  }
+
   own_call = message.parse_call(call) else fail :call
   own_square = message.parse_square(square) else fail :square
   settings.check()
@@ -93,6 +98,17 @@ export fn Sequencer.add_logged(edit self, call: [u8]) -> Bool {
     call_in(call) == other or @times_logged(other) == (old self).times_logged(other)
   }
 
+  // If we know where a station that's new to the log is, its region counts as worked.
+  spec was = old @contacts.logbook
+  claim @contacts.logbook.has_added_region(
+    was,
+    if call_in(call) is some(logged) and not was.calls.has(logged) {
+      was.squares.get(logged)
+    } else {
+      none
+    },
+  )
+
   claim @only_logbook_changed(old self)
   claim @continues(old self) and @operator_seen_in == old @operator_seen_in
 
@@ -103,6 +119,8 @@ export fn Sequencer.add_logged(edit self, call: [u8]) -> Bool {
 
 // Marks a four-character square from an earlier log as not new. Returns false if it isn't one.
 export fn Sequencer.add_worked_region(edit self, square: [u8]) -> Bool {
+  claim result == (square_in(square) is not none)
+  claim @contacts.logbook.has_added_region(old @contacts.logbook, square_in(square))
   claim identical(@contacts.logbook.calls, old @contacts.logbook.calls)
   claim @only_logbook_changed(old self)
   claim @continues(old self) and @operator_seen_in == old @operator_seen_in
@@ -159,6 +177,9 @@ export fn Sequencer.hear(edit self, slot: u32, decodes: [Decode]) -> List<LogEnt
     @contacts.has_heard(old @contacts, oldest, @answerable(decodes, slot), slot)
   }
 
+  // We learn each square that's given, and a region is only worked by logging a contact in it.
+  claim if succeeds { @has_noted_regions(old @contacts.logbook, decodes, result) }
+
   // Each signal but our own is remembered, with the others from slots of its kind.
   claim if succeeds { @has_surveyed(old @band, decodes, slot) }
   claim if succeeds and @sends_in(slot) {
@@ -199,6 +220,7 @@ export fn Sequencer.hear(edit self, slot: u32, decodes: [Decode]) -> List<LogEnt
     invariant @settings == old @settings and @contacts.own_call == old @contacts.own_call
     invariant @contacts.on_air == old @contacts.on_air + @answerable(decodes[..at], slot)
     invariant @contacts.has_heard(old @contacts, oldest, @answerable(decodes[..at], slot), slot)
+    invariant @has_noted_regions(old @contacts.logbook, decodes[..at], entries)
     invariant @has_surveyed(old @band, decodes[..at], slot)
     invariant every entry in entries { @contacts.can_vouch_for(entry) }
     invariant every call: Call {
@@ -379,6 +401,11 @@ export fn Sequencer.sent(edit self, slot: u32) -> LogEntry? fails Refusal {
     every call: Call {
       (result?.call == call) == (@times_logged(call) > (old self).times_logged(call))
     }
+  }
+
+  // Its region, and no other, now counts as worked.
+  claim if succeeds {
+    @contacts.logbook.has_added_region(old @contacts.logbook, result?.square)
   }
 
   // Its reports were exchanged and acknowledged.

@@ -1,7 +1,7 @@
 // Says what there is in a slot's decodes, leaving out our own signal. The claims on `hear` use
 // this.
 
-import ../message { Call, Directed }
+import ../message { Call, Directed, Square }
 import ../sequencer { Decode }
 import ./wording { message_in }
 
@@ -27,4 +27,20 @@ pub spec fn signals_in(decodes: [Decode], us: Call) -> [i32] {
   last = decodes.last() else return []
   earlier = signals_in(decodes[..decodes.size - 1], us)
   if is_our_signal(last, us) { earlier } else { earlier + [last.hz] }
+}
+
+// The last square that a station gave, in a CQ or in a call to anyone.
+pub spec fn square_given(decodes: [Decode], us: Call, station: Call) -> Square? {
+  last = decodes.last() else return none
+  given: Square? = match message_in(last.text) {
+    some(:cq(cq)) if cq.from == station => cq.square
+    some(:directed(Directed { from, payload: :calling(square), .. })) if from == station => square
+    else => none
+  }
+
+  if given is not none and station != us {
+    given
+  } else {
+    square_given(decodes[..decodes.size - 1], us, station)
+  }
 }

@@ -58,3 +58,21 @@ spec fn is_fair_to(call: Call, chosen: Message, contacts: Contacts, slot: u32) -
       and contacts.repeat_waiting_since(sent.to) is some(other_since)
       and other_since <= since)
 }
+
+// Each station is where it last said that it was, and the entries' regions now count as worked.
+spec fn Sequencer.has_noted_regions(
+  self,
+  before: Logbook,
+  decodes: [Decode],
+  entries: [LogEntry],
+) -> Bool {
+  logbook = @contacts.logbook
+  every call: Call {
+    logbook.squares.get(call)
+      == (square_given(decodes, @contacts.own_call, call) else before.squares.get(call))
+  }
+    and every square: Square {
+      logbook.worked_regions.has(square)
+        == (before.worked_regions.has(square) or any entry in entries { entry.square == square })
+    }
+}
