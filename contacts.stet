@@ -199,6 +199,7 @@ pub fn Contacts.candidates(self, slot: u32) -> List<Candidate> {
     @reply_due_to(candidate.to) == candidate.payload
       and @repeat_waiting_since(candidate.to) == candidate.repeat_waiting_since
       and @gives_way(candidate.to, slot) == candidate.is_stalled
+      and @logbook.knows_as_new(candidate.to) == candidate.is_new_region
   }
 
   claim every call: Call {

@@ -13,6 +13,10 @@ pub type Leads {
   stations: Map<Call, Lead> = Map(),
 }
 
+pub spec fn Leads.may_call(self, call: Call, slot: u32, contacts: Contacts) -> Bool {
+  @stations.get(call) is some(lead) and lead.heard_in + 1 == slot and contacts.is_stranger(call)
+}
+
 pub fn Leads.new(own_square: Square, max_tries: u8) -> Leads { Leads { own_square, max_tries } }
 
 pub fn Leads.join_audience(edit self, word: [u8]) { @audiences.add(word.upper_ascii()) }
@@ -35,7 +39,17 @@ pub fn Leads.forget_before(edit self, slot: Int) {
 
 // A station is called only straight after its CQ, since later it may be working someone else.
 pub fn Leads.candidates(self, slot: u32, contacts: Contacts) -> List<Candidate> {
-  claim every candidate in result { candidate.repeat_waiting_since is none }
+  claim every candidate in result {
+    @may_call(candidate.to, slot, contacts)
+      and candidate.payload == :calling(@own_square)
+      and candidate.is_new_region == contacts.logbook.knows_as_new(candidate.to)
+      and candidate.repeat_waiting_since is none
+      and not candidate.is_stalled
+  }
+
+  claim every call: Call {
+    not @may_call(call, slot, contacts) or any candidate in result { candidate.to == call }
+  }
 
   @stations.filter_map((call, lead) => {
     if Int(slot) - lead.heard_in != 1 or contacts.is_open_or_logged(call) { return none }

@@ -52,14 +52,12 @@ pub fn best(candidates: [Candidate]) -> Candidate? {
   candidates.max_by(rank)
 }
 
-spec fn opens(payload: Payload) -> Bool { payload is :calling(_) | :report(_) }
-
 pub spec fn is_further_step(a: Payload, b: Payload) -> Bool {
   match b {
     :roger => false
     :roger_report(_) => a is :roger
     :goodbye => a is :roger | :roger_report(_)
-    :calling(_) | :report(_) => not opens(a)
+    :calling(_) | :report(_) => a is :roger | :roger_report(_) | :goodbye
   }
 }
 
@@ -74,7 +72,7 @@ spec fn deserves_it_more(a: Candidate, b: Candidate) -> Bool {
     and (b.is_stalled
       or is_further_step(a.payload, b.payload)
       or (not is_further_step(b.payload, a.payload) and has_waited_longer(a, b))
-      or (opens(b.payload)
+      or (not is_further_step(b.payload, a.payload)
         and b.repeat_waiting_since is none
         and a.is_new_region
         and not b.is_new_region))

@@ -11,7 +11,7 @@ import ./band { Band }
 import ./contacts { Contacts, LogEntry, one_more_message }
 import ./leads { Leads }
 import ./logbook { Logbook }
-import ./message { Call, Cq, Directed, Message, Square }
+import ./message { Call, Cq, Directed, Message, Payload, Square }
 import ./ranking { is_further_step }
 import ./settings { BadSetting, Settings }
 import ./terms/decodes { directed_in, is_our_signal, signals_in, square_given }
@@ -287,7 +287,10 @@ export fn Sequencer.plan(edit self, slot: u32) -> Plan {
   // A slot that we may send in won't count as listened to.
   claim @keyed_slot == if result is :send(_) { slot } else { old @keyed_slot }
 
-  // We only hold for a frequency if none is clear.
+  // We only hold for a reason that's true, so nobody waits while a slot goes unused.
+  claim if result is :hold(:slot_is_over) { @latest_slot is some(latest) and slot <= latest }
+  claim if result is :hold(:not_our_slot) { not @sends_in(slot) }
+  claim if result is :hold(:nothing_to_say) { @has_nobody_to_send_to(slot) }
   claim if result is :hold(:no_clear_frequency) {
     every hz in @settings.lowest_hz..=@settings.highest_hz {
       not @band.our_slots.leaves_room(hz, @settings.spacing_hz)
@@ -313,6 +316,11 @@ export fn Sequencer.plan(edit self, slot: u32) -> Plan {
     @planned is some(planned)
       and planned.slot == slot
       and transmission.text.bytes == wording(planned.message)
+  }
+
+  // Further steps go first, and new regions within a step, unless their station gives way.
+  claim if result is :send(_) and @planned is some(planned) {
+    @is_best_use_of(slot, planned.message)
   }
 
   // No repeat is passed over out of turn.
@@ -354,6 +362,12 @@ fn Sequencer.choose_message(self, slot: u32) -> Message? {
 
   claim if result is some(chosen) {
     every call: Call { is_fair_to(call, chosen, @contacts, slot) }
+  }
+
+  claim if result is some(chosen) {
+    @is_best_use_of(slot, chosen)
+  } else {
+    @has_nobody_to_send_to(slot)
   }
 
   from = @contacts.own_call

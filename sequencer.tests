@@ -82,6 +82,21 @@ test "a region from an earlier log waits for a new one" {
   expect station.answer(1, ["S59ABC K1ABC FN42", "S59ABC JA1XYZ PM95"]) == reply
 }
 
+test "a CQ from a worked region waits for one from a new region, and for a caller" {
+  (other, reply) =
+    each(("CQ JA1XYZ PM95", "JA1XYZ S59ABC JN76"), ("S59ABC W1XYZ", "W1XYZ S59ABC -10"))
+  var station = club()
+  expect station.add_worked_region("FN42")
+  expect station.answer(1, ["CQ K1ABC FN42", other]) == reply
+}
+
+test "a new region goes first in a later step too" {
+  var station = club()
+  expect station.add_worked_region("FN42")
+  _ = station.hear_texts(1, ["CQ K1ABC FN42", "CQ JA1XYZ PM95"])
+  expect station.answer(3, ["S59ABC K1ABC -03", "S59ABC JA1XYZ -03"]) == "JA1XYZ S59ABC R-10"
+}
+
 test "a second caller is served while the first fades, and both are finished" {
   var station = club()
   expect station.answer(1, ["S59ABC K1ABC FN42"]) == "K1ABC S59ABC -10"

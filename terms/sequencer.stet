@@ -43,6 +43,40 @@ spec fn Sequencer.sends_in(self, slot: u32) -> Bool {
   slot % 2 == if @settings.sends_in is :even { 0 } else { 1 }
 }
 
+// What we could send to a station: the reply that it's due, or else an answer to its CQ.
+spec fn Sequencer.could_send(self, call: Call, slot: u32) -> Payload? {
+  if @leads.may_call(call, slot, @contacts) { return :calling(@own_square) }
+  @contacts.reply_due_to(call)
+}
+
+// We send a station nothing else, and call CQ only if there's nobody to send to.
+spec fn Sequencer.is_best_use_of(self, slot: u32, chosen: Message) -> Bool {
+  match chosen {
+    :cq(cq) => cq.audience is none and cq.square == @own_square and @has_nobody_to_send_to(slot)
+    :directed(sent) => {
+      @could_send(sent.to, slot) == sent.payload
+        and every call: Call { not @goes_before(call, sent, slot) }
+    }
+  }
+}
+
+spec fn Sequencer.has_nobody_to_send_to(self, slot: u32) -> Bool {
+  every call: Call { @could_send(call, slot) is none }
+}
+
+// A station goes before one that gives way, before an earlier step, and if its region is new,
+// before one in its own step that's neither new nor repeating.
+spec fn Sequencer.goes_before(self, call: Call, other: Directed, slot: u32) -> Bool {
+  payload = @could_send(call, slot) else return false
+  if @contacts.gives_way(call, slot) { return false }
+  @contacts.gives_way(other.to, slot)
+    or is_further_step(payload, other.payload)
+    or (not is_further_step(other.payload, payload)
+      and @contacts.logbook.knows_as_new(call)
+      and not @contacts.logbook.knows_as_new(other.to)
+      and @contacts.repeat_waiting_since(other.to) is none)
+}
+
 // If the station has a repeat waiting and isn't giving way, the message is its reply, a further
 // step, or the reply to a repeat in the same step from a station that we last sent to no later.
 spec fn is_fair_to(call: Call, chosen: Message, contacts: Contacts, slot: u32) -> Bool {
