@@ -17,6 +17,30 @@ pub spec fn Leads.may_call(self, call: Call, slot: u32, contacts: Contacts) -> B
   @stations.get(call) is some(lead) and lead.heard_in + 1 == slot and contacts.is_stranger(call)
 }
 
+// Stations that were last heard before `oldest` were forgotten, and then these CQs came. One counts
+// if we're in its audience, and its station has tries left.
+pub spec fn Leads.has_heard(self, before: Leads, oldest: Int, cqs: [Cq], slot: u32) -> Bool {
+  identical(@audiences, before.audiences) and every call: Call {
+    was = before.remembered(call, oldest)
+    tries = was?.tries else 0
+    if tries < @max_tries and any cq in cqs { cq.from == call and @is_invited_by(cq) } {
+      @stations.get(call) is some(now) and now.heard_in == slot and now.tries == tries
+    } else {
+      @stations.get(call) == was
+    }
+  }
+}
+
+spec fn Leads.remembered(self, call: Call, oldest: Int) -> Lead? {
+  lead = try @stations.get(call)
+  if lead.heard_in < oldest { none } else { lead }
+}
+
+spec fn Leads.is_invited_by(self, cq: Cq) -> Bool {
+  word = cq.audience else return true
+  @audiences.has(word.bytes)
+}
+
 pub fn Leads.new(own_square: Square, max_tries: u8) -> Leads { Leads { own_square, max_tries } }
 
 pub fn Leads.join_audience(edit self, word: [u8]) { @audiences.add(word.upper_ascii()) }

@@ -14,7 +14,7 @@ import ./logbook { Logbook }
 import ./message { Call, Cq, Directed, Message, Payload, Square }
 import ./ranking { is_further_step }
 import ./settings { BadSetting, Settings }
-import ./terms/decodes { directed_in, is_our_signal, signals_in, square_given }
+import ./terms/decodes { cqs_in, directed_in, is_our_signal, signals_in, square_given }
 import ./terms/wording { call_in, square_in, wording }
 
 part terms/sequencer
@@ -177,6 +177,11 @@ export fn Sequencer.hear(edit self, slot: u32, decodes: [Decode]) -> List<LogEnt
     @contacts.has_heard(old @contacts, oldest, @answerable(decodes, slot), slot)
   }
 
+  // Each CQ that we may answer is noted, and no other.
+  claim if succeeds {
+    @leads.has_heard(old @leads, oldest, @answerable_cqs(decodes, slot), slot)
+  }
+
   // We learn each square that's given, and a region is only worked by logging a contact in it.
   claim if succeeds { @has_noted_regions(old @contacts.logbook, decodes, result) }
 
@@ -220,6 +225,7 @@ export fn Sequencer.hear(edit self, slot: u32, decodes: [Decode]) -> List<LogEnt
     invariant @settings == old @settings and @contacts.own_call == old @contacts.own_call
     invariant @contacts.on_air == old @contacts.on_air + @answerable(decodes[..at], slot)
     invariant @contacts.has_heard(old @contacts, oldest, @answerable(decodes[..at], slot), slot)
+    invariant @leads.has_heard(old @leads, oldest, @answerable_cqs(decodes[..at], slot), slot)
     invariant @has_noted_regions(old @contacts.logbook, decodes[..at], entries)
     invariant @has_surveyed(old @band, decodes[..at], slot)
     invariant every entry in entries { @contacts.can_vouch_for(entry) }
@@ -302,10 +308,12 @@ export fn Sequencer.plan(edit self, slot: u32) -> Plan {
   claim @contacts.on_air == old @contacts.on_air
 
   // A station is forgotten after the set number of silent slots, and no sooner.
+  spec oldest = slot - old @settings.forget_after_slots
   claim if result is :hold(:no_operator | :slot_is_over | :not_our_slot) {
-    identical(@contacts, old @contacts)
+    identical(@contacts, old @contacts) and identical(@leads, old @leads)
   } else {
-    @contacts.has_forgotten(old @contacts, slot - @settings.forget_after_slots)
+    @contacts.has_forgotten(old @contacts, oldest)
+      and @leads.has_heard(old @leads, oldest, [], slot)
   }
 
   // A hold withdraws any earlier plan, so that `sent` can't confirm it.

@@ -1,7 +1,7 @@
 // Says what there is in a slot's decodes, leaving out our own signal. The claims on `hear` use
 // this.
 
-import ../message { Call, Directed, Square }
+import ../message { Call, Cq, Directed, Square }
 import ../sequencer { Decode }
 import ./wording { message_in }
 
@@ -14,6 +14,12 @@ pub spec fn directed_in(decodes: [Decode], us: Call) -> [Directed] {
   } else {
     earlier
   }
+}
+
+pub spec fn cqs_in(decodes: [Decode], us: Call) -> [Cq] {
+  last = decodes.last() else return []
+  earlier = cqs_in(decodes[..decodes.size - 1], us)
+  if message_in(last.text) is some(:cq(cq)) and cq.from != us { earlier + [cq] } else { earlier }
 }
 
 pub spec fn is_our_signal(decode: Decode, us: Call) -> Bool {

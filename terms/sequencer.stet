@@ -27,6 +27,14 @@ spec fn Sequencer.answerable(self, decodes: [Decode], slot: u32) -> [Directed] {
   if @sends_in(slot) { [] } else { directed_in(decodes, @contacts.own_call) }
 }
 
+spec fn Sequencer.answerable_cqs(self, decodes: [Decode], slot: u32) -> [Cq] {
+  if @sends_in(slot) or not @settings.answers_cqs {
+    []
+  } else {
+    cqs_in(decodes, @contacts.own_call)
+  }
+}
+
 spec fn Sequencer.has_surveyed(self, before: Band, decodes: [Decode], slot: u32) -> Bool {
   signals = signals_in(decodes, @contacts.own_call)
   listened_to: u32? = if @keyed_slot == slot { none } else { slot }
