@@ -54,3 +54,24 @@ test "every report reads back as it was written" {
   message = to_club(each(:report(report), :roger_report(report)))
   expect parse(message.text()) == message
 }
+
+test "a call sign has 3 to 11 characters, with a letter and a digit among them" {
+  expect parse_call(each("K1A", "9A/S51ABC/P", "<9A/S51ABC/P>")) is not none
+  expect parse_call(each("K1", "9A/S51ABC/MM", "KABC", "1234", "JN76", "RR73", "<K1ABC")) is none
+}
+
+test "a call sign has only letters, digits and slashes" {
+  byte = u8(each(0..256))
+  is_allowed = byte.is_letter() or byte.is_digit() or byte == '/'
+  expect (parse_call(['K', '1', byte, 'A']) is not none) == is_allowed
+}
+
+test "a square is two letters from A to R and two digits, and isn't RR73" {
+  byte = u8(each(0..256))
+  is_field = byte is 'A'..='R' | 'a'..='r'
+  expect (parse_square([byte, 'N', '7', '6']) is not none) == is_field
+  expect (parse_square(['J', byte, '7', '6']) is not none) == is_field
+  expect (parse_square(['J', 'N', byte, '6']) is not none) == byte.is_digit()
+  expect (parse_square(['J', 'N', '7', byte]) is not none) == byte.is_digit()
+  expect parse_square("RR73") is none
+}

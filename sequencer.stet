@@ -64,6 +64,14 @@ export fn default_settings() -> Settings { Settings {} }
 // The square has four characters. Nothing is sent until `operator_active` has been called.
 export fn Sequencer.new(call: [u8], square: [u8], settings: Settings) -> Sequencer
     fails BadSetting {
+  claim succeeds
+    == (call_in(call) is not none
+      and square_in(square) is not none
+      and settings.max_tries >= 1
+      and settings.forget_after_slots >= 2
+      and settings.spacing_hz >= 1
+      and settings.lowest_hz <= settings.preferred_hz <= settings.highest_hz)
+
   claim if succeeds {
     result.settings == settings
       and call_in(call) == result.contacts.own_call

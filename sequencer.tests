@@ -307,3 +307,18 @@ test "bad settings are refused" {
   expect club(Settings { preferred_hz: each(299, 2701) }) fails :frequencies
   expect club(Settings { spacing_hz: 0 }) fails :frequencies
 }
+
+test "the defaults are the ones that README.md and the header give" {
+  expect default_settings() == Settings {
+    sends_in: :even,
+    watchdog_slots: 24,
+    max_tries: 3,
+    forget_after_slots: 20,
+    cqs_in_a_row: 4,
+    answers_cqs: true,
+    lowest_hz: 300,
+    preferred_hz: 1500,
+    highest_hz: 2700,
+    spacing_hz: 60,
+  }
+}
