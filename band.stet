@@ -50,6 +50,27 @@ pub fn Band.survey(self, is_our_slot: Bool) -> edit Survey {
   if is_our_slot { @our_slots } else { @their_slots }
 }
 
+// We stay where we are if we can. Otherwise we take a frequency that's clear in the other slots too
+// if there is one, and then the one that's nearest to the preferred frequency.
+pub spec fn Band.is_best_frequency(self, hz: u16, current: u16?, settings: Settings) -> Bool {
+  if current is some(kept) and @can_use(kept, settings) { return hz == kept }
+
+  every other: u16 {
+    not (@can_use(other, settings) and @is_better(other, hz, settings))
+  }
+}
+
+spec fn Band.is_better(self, a: Int, b: Int, settings: Settings) -> Bool {
+  is_a_free = @their_slots.leaves_room(a, settings.spacing_hz)
+  if is_a_free != @their_slots.leaves_room(b, settings.spacing_hz) { return is_a_free }
+  (a - settings.preferred_hz).abs() < (b - settings.preferred_hz).abs()
+}
+
+spec fn Band.can_use(self, hz: u16, settings: Settings) -> Bool {
+  settings.lowest_hz <= hz <= settings.highest_hz
+    and @our_slots.leaves_room(hz, settings.spacing_hz)
+}
+
 // Only a signal in our own slots can collide with ours. So we stay put when a station answers on
 // our frequency. But a new frequency avoids their slots too if it can, since a signal there draws
 // answers in ours.
@@ -65,11 +86,18 @@ pub fn Band.choose(self, current: u16?, settings: Settings) -> u16? {
     }
   }
 
+  claim if result is some(hz) { @is_best_frequency(hz, current, settings) }
+
   var usable = List<u16>()
   for hz in settings.lowest_hz..=settings.highest_hz {
+    invariant every other: u16 {
+      usable.has(other) == (other < hz and @can_use(other, settings))
+    }
+
     if @our_slots.is_clear(hz, settings.spacing_hz) { usable.push(hz) }
   }
 
+  prove every hz: u16 { usable.has(hz) == @can_use(hz, settings) }
   if current is some(hz) and usable.has(hz) { return hz }
   usable.min_by(
     hz => (

@@ -170,7 +170,7 @@ export fn Sequencer.hear(edit self, slot: u32, decodes: [Decode]) -> List<LogEnt
   claim if fails { identical(self, old self) }
 
   // A late decode leaves the plan as it is, since that may be on the air already.
-  claim @planned == old @planned and @keyed_slot == old @keyed_slot
+  claim @planned == old @planned and @keyed_slot == old @keyed_slot and @hz == old @hz
   claim if succeeds { @latest_slot == slot }
 
   // What counts as heard is each message to a station in the other slots, and nothing else.
@@ -292,6 +292,13 @@ export fn Sequencer.plan(edit self, slot: u32) -> Plan {
     @sends_in(slot)
       and @settings.lowest_hz <= transmission.hz <= @settings.highest_hz
       and @band.our_slots.leaves_room(transmission.hz, @settings.spacing_hz)
+  }
+
+  // We keep our frequency for as long as it's clear.
+  claim if result is :send(transmission) {
+    @hz == transmission.hz and @band.is_best_frequency(transmission.hz, old @hz, @settings)
+  } else {
+    @hz == old @hz
   }
 
   // A slot gets one transmission at most, and none once a later slot has begun.
@@ -424,7 +431,7 @@ export fn Sequencer.sent(edit self, slot: u32) -> LogEntry? fails Refusal {
     }
   }
 
-  claim identical(@band, old @band) and @keyed_slot == old @keyed_slot
+  claim identical(@band, old @band) and @keyed_slot == old @keyed_slot and @hz == old @hz
 
   // The result is the one station that enters the log, if there is one.
   claim if succeeds {

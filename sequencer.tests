@@ -268,6 +268,13 @@ test "any signal in our slots is avoided, whatever it says and however weak it i
   expect station.planned_hz(4) == 1560
 }
 
+test "we stay on our frequency when a station answers on it" {
+  var station = club()
+  expect station.planned_hz(2) == 1500
+  station.hear_signal(3, 1500, "S59ABC K1ABC FN42")
+  expect station.planned_hz(4) == 1500
+}
+
 test "our own signal doesn't drive us away" {
   var station = club()
   _ = station.answer(1, ["S59ABC K1ABC FN42"])
