@@ -23,6 +23,15 @@ test "a contact is logged with its reports, its square and its slots" {
   expect contacts.hear_from("K1ABC", :roger, slot: 5) is none
 }
 
+test "a contact that our RR73 completes ends in that slot" {
+  var contacts = club()
+  _ = contacts.hear_from("K1ABC", :calling(none), slot: 1)
+  _ = contacts.note_sent("K1ABC", :report(-10), slot: 2)
+  _ = contacts.hear_from("K1ABC", :roger_report(-3), slot: 3)
+  entry = contacts.note_sent("K1ABC", :roger, slot: 6) else panic("not logged")
+  expect entry.first_slot == 1 and entry.last_slot == 6
+}
+
 test "a quiet station is tried a few times, and again whenever it speaks" {
   var contacts = club()
   _ = contacts.hear_from("K1ABC", :calling(none))

@@ -58,6 +58,13 @@ test "a report that changes has to be acknowledged again" {
   expect exchange.confirmed_report() == -4
 }
 
+test "a report that comes again unchanged stays acknowledged" {
+  var exchange = Exchange(-10)
+  expect exchange.answer(:report(-3)) == :roger_report(-10)
+  exchange.hear(:roger_report(-3))
+  expect exchange.confirmed_report() == -3
+}
+
 test "a logged station gets its reply though the exchange was forgotten" {
   expect Exchange(-10).reply(:roger_report(-3), is_logged: true) == :roger
   expect Exchange(-10).reply(:roger, is_logged: true) == :goodbye

@@ -226,6 +226,13 @@ test "a station that doesn't hear us is given a rest" {
   }
 }
 
+test "only our calls use up the tries for a station's CQ" {
+  var station = club(Settings { max_tries: 2, forget_after_slots: 4 })
+  expect station.answer(1, ["CQ K1ABC FN42", "S59ABC K1ABC FN42"]) == "K1ABC S59ABC -10"
+  expect station.answer(3, ["CQ K1ABC FN42"]) == "K1ABC S59ABC -10"
+  expect station.answer(5, ["CQ K1ABC FN42"]) == "K1ABC S59ABC JN76"
+}
+
 test "a station that calls CQ after its RR73 was lost is asked for it again" {
   var station = club()
   _ = station.answer(1, ["S59ABC K1ABC -03"])
@@ -237,6 +244,8 @@ test "a directed CQ is answered only if we're in its audience" {
   station.answer_cqs_to("eu")
   expect station.answer(1, ["CQ NA K1ABC FN42", "CQ DX DL1AAA JO62"]) == cq
   expect station.answer(3, ["CQ EU K1ABC FN42"]) == "K1ABC S59ABC JN76"
+  station.answer_cqs_to("POTA")
+  expect station.answer(5, ["CQ PO DL1AAA JO62", "CQ POTA W1XYZ FN42"]) == "W1XYZ S59ABC JN76"
 }
 
 fn Sequencer.hear_signal(edit self, slot: u32, hz: i32, text: Str = "TNX BOB GL") {
