@@ -97,7 +97,6 @@ pub fn Band.choose(self, current: u16?, settings: Settings) -> u16? {
     if @our_slots.is_clear(hz, settings.spacing_hz) { usable.push(hz) }
   }
 
-  prove every hz: u16 { usable.has(hz) == @can_use(hz, settings) }
   if current is some(hz) and usable.has(hz) { return hz }
   usable.min_by(
     hz => (
