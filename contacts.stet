@@ -137,6 +137,7 @@ pub fn Contacts.hear(edit self, message: Directed, slot: u32, snr: i32) -> LogEn
     }
   }
 
+  // The sender's contact takes the message in, and no other contact changes.
   claim if message.to == @own_call and message.from != @own_call {
     @has_heard_from(message.from, (old @open).get(message.from), [message.payload], slot)
   }
@@ -169,7 +170,6 @@ pub fn Contacts.note_sent(edit self, to: Call, payload: Payload, slot: u32) -> L
   claim if result is some(entry) { @can_vouch_for(entry) }
   claim if result is some(entry) { entry.square == @logbook.squares.get(entry.call) }
   claim @logbook.has_added_region(old @logbook, result?.square)
-
   claim @has_sent(old self, to, payload, slot)
 
   // This ends the station's wait, and nobody else's.

@@ -31,6 +31,16 @@ pub spec fn Leads.has_heard(self, before: Leads, oldest: Int, cqs: [Cq], slot: u
   }
 }
 
+pub spec fn Leads.only_audiences_changed(self, before: Leads) -> Bool {
+  identical(self, Leads { ..before, audiences: @audiences })
+}
+
+pub spec fn Leads.has_same_cqs(self, before: Leads) -> Bool {
+  identical(@audiences, before.audiences) and every call: Call {
+    @stations.get(call)?.heard_in == before.stations.get(call)?.heard_in
+  }
+}
+
 spec fn Leads.remembered(self, call: Call, oldest: Int) -> Lead? {
   lead = try @stations.get(call)
   if lead.heard_in < oldest { none } else { lead }

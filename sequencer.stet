@@ -86,6 +86,10 @@ export fn Sequencer.new(call: [u8], square: [u8], settings: Settings) -> Sequenc
     result.contacts.logbook.calls.is_empty() and result.contacts.logbook.worked_regions.is_empty()
   }
 
+  claim if succeeds {
+    every slot: u32 { result.has_nobody_to_send_to(slot) }
+  }
+
   own_call = message.parse_call(call) else fail :call
   own_square = message.parse_square(square) else fail :square
   settings.check()
@@ -141,6 +145,7 @@ export fn Sequencer.add_worked_region(edit self, square: [u8]) -> Bool {
 // Answers CQs that are directed to this word, such as EU or POTA. No other directed CQ is answered.
 export fn Sequencer.answer_cqs_to(edit self, audience: [u8]) {
   claim identical(self, Sequencer { ..old self, leads: @leads })
+  claim @leads.only_audiences_changed(old @leads)
   claim @continues(old self) and @operator_seen_in == old @operator_seen_in
 
   @leads.join_audience(audience)
@@ -301,11 +306,11 @@ export fn Sequencer.plan(edit self, slot: u32) -> Plan {
     @hz == old @hz
   }
 
-  // A slot gets one transmission at most, and none once a later slot has begun.
+  // We plan only for a slot that's later than any that has been passed to `hear` or `sent`.
   claim if result is :send(_) and @latest_slot is some(latest) { latest < slot }
   claim @latest_slot == old @latest_slot
 
-  // A slot that we may send in won't count as listened to.
+  // The slot that we last planned to send in won't count as listened to.
   claim @keyed_slot == if result is :send(_) { slot } else { old @keyed_slot }
 
   // We only hold for a reason that's true, so nobody waits while a slot goes unused.
@@ -424,6 +429,7 @@ export fn Sequencer.sent(edit self, slot: u32) -> LogEntry? fails Refusal {
       == old @contacts.on_air + if planned.message is :directed(directed) { [directed] } else { [] }
   }
 
+  // It ends that station's wait, and uses up one of its tries if it's the reply that was due.
   claim if succeeds and old @planned is some(planned) {
     match planned.message {
       :directed(sent) => @contacts.has_sent(old @contacts, sent.to, sent.payload, slot)
@@ -432,6 +438,9 @@ export fn Sequencer.sent(edit self, slot: u32) -> LogEntry? fails Refusal {
   }
 
   claim identical(@band, old @band) and @keyed_slot == old @keyed_slot and @hz == old @hz
+
+  // Sending makes no station's CQ any fresher, and drops none.
+  claim @leads.has_same_cqs(old @leads)
 
   // The result is the one station that enters the log, if there is one.
   claim if succeeds {

@@ -153,6 +153,15 @@ test "an RR73 that a hold has withdrawn can't be confirmed, and stays due" {
   expect station.transmit(10) == "K1ABC S59ABC RR73 (logged)"
 }
 
+test "an RR73 that went out before a halt is still logged" {
+  var station = club()
+  _ = station.answer(1, ["S59ABC K1ABC FN42"])
+  _ = station.hear_texts(3, ["S59ABC K1ABC R-03"])
+  expect station.plan(4) is :send(_)
+  station.halt()
+  expect station.sent(4)?.call == "K1ABC"
+}
+
 test "an RR73 that another plan has replaced logs nothing" {
   var station = club()
   _ = station.answer(1, ["S59ABC K1ABC FN42"])

@@ -1,4 +1,5 @@
-// The terms that the claims in sequencer.stet use.
+// The terms that the claims in sequencer.stet use. They read its fields, and deliberately call
+// none of its code.
 
 part of sequencer
 
