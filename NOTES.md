@@ -17,7 +17,7 @@
 ## Other rules
 - The messages are the standard ones of FT8 and FT4.
 - One sequencer serves one band for one session, and logs each call sign at most once. A station that starts over is answered, but isn't logged again.
-- A region is a four-character Maidenhead square, such as JN76. It's new until a contact in it has been logged.
+- A region is a four-character Maidenhead square, such as JN76. It's new until a contact in it has been logged. A station is where it last said that it was. If it hasn't said, it isn't from a new region, and logging it marks no region as worked, even if it gives its square later.
 - Only R with a report, RRR and RR73 are acknowledgments. A bare 73 isn't, because a station that gives up sends it too.
 - Our own acknowledgment needn't be confirmed, so a contact counts once our RR73 has gone out. If it was lost, the other station repeats itself and gets another.
 - If no frequency is clear, we stay silent and listen. But only a signal in our own slots can collide with ours, so on a crowded band we share a frequency with the other slots.
@@ -27,8 +27,9 @@
 - A logged station is sent nothing unless it speaks, and its 73 gets no reply. A stray RR73 or 73 from an unknown station gets none either.
 - A CQ is answered only in the very next slot, and not if its station is logged or has a contact open. After `max_tries` calls, that station is left alone for `forget_after_slots`.
 - Stations that send in our own slots are never answered, since they can't hear us. Which slots are ours is fixed when the sequencer is made.
-- A signal is remembered until two more slots of its kind, even or odd, have been listened to. We keep our frequency until a signal in our slots comes near it, and then take the clear one that's nearest to the preferred one.
+- A signal is remembered until two more slots of its kind, even or odd, have been listened to. Any slot that's passed to `hear` counts, except the one in which we last planned to send. We keep our frequency until a signal in our slots comes near it, and then take the clear one that's nearest to the preferred one.
 - Free text, contest exchanges, Fox and Hound's double messages and unresolved hashes (`<...>`) only count as signals to avoid.
 - A call sign has 3 to 11 letters, digits and slashes, and K1ABC/P isn't K1ABC. Angle brackets are dropped as it's read, so the caller's encoder decides what to send as a hash.
+- Each `plan` withdraws the one before it, even if it says to hold, and `sent` refuses a plan that was withdrawn. `halt` withdraws nothing, so a transmission that had already gone out can still be confirmed.
 - `hear` and `sent` refuse a slot that's earlier than the last one they were given. After a clock that was far ahead is set back, make a new sequencer and give it the log.
 - Activity that's dated after a slot doesn't count for that slot. When the watchdog has stopped us, contacts can still be completed by what's heard.

@@ -50,13 +50,29 @@ Our next slot goes to the furthest step: RR73, then R with a report, then 73, an
 A station that's silent for `forget_after_slots` is forgotten, along with its waiting repeat.
 
 ## What's proved
-- **No station is logged twice** by one sequencer, or after it was passed to `add_logged`.
-- **A contact is logged only after both of its reports were given, and each was then acknowledged** by the other station. That's proved of the messages once they've been read. Reading and writing their text, and passing them on from `hear` and `sent`, are only tested. So is that a finished contact does get logged.
-- **A message to us in the other slots makes the matching reply fall due,** however often it's repeated: a report for a call, R and a report for a report, and for a logged station, RR73 for R and a report, and 73 for RR73. We never choose a CQ while a reply is due. Passing the message on from `hear` is only tested.
-- **A planned transmission passes over a waiting repeat only** for a further step, for a repeat in the same step whose station we last sent to no later, or while it gives way. A message leaves a repeat waiting exactly when it calls for the reply that we last sent, and messages to or from other stations don't end that wait. Passing messages on from `hear` and `sent`, forgetting stations, and working out who gives way are only tested. So is that stations that can't hear us leave slots for others.
-- **No transmission is planned** more than the set number of slots after the operator's last activity, before any, or after a halt. Nothing that's heard or sent counts as activity.
-- **A transmission is in our own slot and passband, and keeps its distance** from each signal that's remembered from our slots. The search for a frequency only gives up if there's none. Remembering the signals is only tested.
-- **Among the stations that could be sent to,** the four steps keep their order. Among those that open a contact (a call or a plain report), a new region comes first after any waiting repeats. The exception is a station that's giving way after its tries. Working out which regions are new and who gives way is only tested, and so are the ties.
-- **No call panics.** Running out of memory, or a `sends_in` that's neither even nor odd, still ends the process.
+These hold for every input to the calls that C makes. The header of a release lists the same claims as proved, each above its call. After a plain `stet build`, which proves nothing, it says that none is.
 
-The tests also run seven sequencers against each other on a band that loses a third of its messages, and one against stations that say anything at all. They check each log entry against the text that was on the air. Another test draws busy bands on which stations repeat every step, and checks who gets each slot. test/hosts.sh runs the C caller and the C tests, which include a slot with 100,000 callers. Nothing has been tried on a real radio.
+- **What counts as heard is what was decoded.** `hear` takes in each standard message to a station from the other slots, in order and however weak, except our own. Which message a text is read as is proved too, but which words are call signs and squares is only tested.
+- **What counts as sent is what was planned.** The text is the standard wording of the planned message, under our own call sign. `sent` accepts exactly the latest plan, once, for its own slot, and before a later slot is heard. A hold withdraws the plan before it.
+- **No station is logged twice** by one sequencer, or after it was passed to `add_logged`.
+- **A contact is logged only after both of its reports were given, and each was then acknowledged** by the other station.
+- **A finished contact does get logged,** and the call that logs it returns its entry. It's finished when we've acknowledged their latest report, and they've acknowledged ours and not asked for it again. Only what was said since the station was last forgotten counts.
+- **A message to us in the other slots makes the matching reply fall due,** however often it's repeated: a report for a call, R and a report for a report, and for a logged station, RR73 for R and a report, and 73 for RR73. For any other message from a station that isn't logged, it's the step that's still missing. If a station says several things, the last one counts. A reply stays due until it's sent, the station calls for another, or the station is forgotten, which happens after `forget_after_slots` of silence and no sooner.
+- **No slot is wasted.** `plan` only holds for a reason that's true. It sends a station only the reply that's due, or an answer to a CQ that it called in the slot before. It calls CQ, or has nothing to say, only if there's no such station.
+- **The four steps keep their order, and within each a new region comes first** after any waiting repeats. The exception is a station that gives way, which is only sent to if all the others give way too. A region is new exactly if it's the square that the station last gave, and neither a logged contact nor `add_worked_region` has marked it as worked.
+- **A planned transmission passes over a waiting repeat only** for a further step, for a repeat in the same step whose station we last sent to no later, or while it gives way. Who is repeating and who gives way are proved to be as [described above](#when-a-station-repeats-itself), except that if a station has several messages in one call of `hear`, its tries are only proved for each message by itself.
+- **No transmission is planned** more than the set number of slots after the operator's last activity, before any, or after a halt. No call but `operator_active` counts as activity, and none changes the settings.
+- **A transmission is in our own slot and passband, and keeps its distance** from each signal that's remembered from our slots. Each decode but our own is remembered, whatever it says, for as long as [NOTES.md](NOTES.md) says. We keep our frequency while it's clear, and otherwise take the nearest to the preferred one, looking first among those that are clear in the other slots too.
+- **`new` accepts exactly the valid settings, and no call panics.** Running out of memory, or a `sends_in` that's neither even nor odd, still ends the process.
+
+The proofs take your program's word for the slot numbers, the decodes, the operator's activity and that a transmission went out. Each is about one call, so none says how long a station can be kept waiting. The claims define their terms in terms/ and in spec functions, which call none of the code that they judge.
+
+## What's only tested
+- Which words are call signs and squares, and the default settings.
+- That our report is the station's strength, and the slots in a log entry.
+- The ties that are left after steps, repeats and regions.
+- When our own CQs pause, how often a station that calls CQ is tried, and `answer_cqs_to`.
+- That over many slots, stations that can't hear us leave some for others.
+- Passing values to and from C.
+
+The tests run seven sequencers against each other on a band that loses a third of its messages, and one against stations that say anything at all. They check each log entry against the text that was on the air. Another test draws busy bands on which stations repeat every step, and checks who gets each slot. test/hosts.sh runs the C caller and the C tests, which include a slot with 100,000 callers. test/header.sh checks that each call, even one that's added later, has the claims on activity, the settings and the log. Nothing has been tried on a real radio.
