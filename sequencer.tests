@@ -122,6 +122,21 @@ test "a half-finished contact is kept for exactly as long as the settings say" {
   expect station.answer(u32(slot), ["S59ABC K1ABC R-03"]) == reply
 }
 
+test "a station that was already saying R before our report isn't logged for repeating that" {
+  var station = club(Settings { watchdog_slots: 1000 })
+  was_forgotten = each(false, true)
+  if was_forgotten {
+    _ = station.hear(1, [Decode { text: "S59ABC K1ABC FN42".bytes, snr: 5, hz: 700 }])
+    expect station.transmit(2) == "K1ABC S59ABC +05"
+  }
+
+  for slot in 31..43 by 2 {
+    expect station.answer(u32(slot), ["S59ABC K1ABC R-03"]) == "K1ABC S59ABC R-10"
+  }
+
+  expect station.hear_texts(43, ["S59ABC K1ABC RR73"]) == ["K1ABC"]
+}
+
 test "an RR73 that didn't go out logs nothing, and stays due" {
   var station = club()
   _ = station.answer(1, ["S59ABC K1ABC FN42"])
