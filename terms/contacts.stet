@@ -15,10 +15,13 @@ spec fn is_backed(exchange: Exchange, on_air: [Directed], us: Call, them: Call) 
     }
 }
 
-// Both of the entry's reports were on the air, and each was then acknowledged.
+// Both of the entry's reports were on the air, and each was then acknowledged, ours by more than a
+// repeat of what the station had been saying before it.
 pub spec fn Contacts.can_vouch_for(self, entry: LogEntry) -> Bool {
   was_acknowledged(@on_air, @own_call, entry.call, entry.report_sent)
     and was_acknowledged(@on_air, entry.call, @own_call, entry.report_received)
+    and @open.get(entry.call) is some(contact)
+    and they_heard_us(contact.exchange.talk, entry.report_sent)
 }
 
 // An exchange that isn't logged may need a step again, so only its first two replies are fixed. A

@@ -16,9 +16,13 @@ fn decibels(report: Int) -> Text {
   (if report < 0 { "-" } else { "+" }) + report.abs().zero_pad(2)
 }
 
-fn was_acknowledged(air: [Text], from: Str, to: Str, report: Int) -> Bool {
+fn find_report(air: [Text], from: Str, to: Str, report: Int) -> Int? {
   given = ["{to} {from} {decibels(report)}", "{to} {from} R{decibels(report)}"]
-  at = air.find_where(text => given.has(text)) else return false
+  air.find_where(text => given.has(text))
+}
+
+fn was_acknowledged(air: [Text], from: Str, to: Str, report: Int) -> Bool {
+  at = find_report(air, from, to, report) else return false
   air[at + 1..].any(text => text.starts_with("{from} {to} R"))
 }
 
@@ -100,6 +104,35 @@ test "on a band that loses a third of all messages, the club still works everyon
   }
 
   expect stations[0].log.size == 6
+}
+
+// The log is judged here by what reached the other station, which the sequencer can't see.
+test "however long the fades, a report is logged only if the other station received it" (
+  seed: u64,
+) {
+  var stations = List<Station>(), rng = random.new(seed)
+  for n in 0..4 {
+    settings = Settings {
+      sends_in: if n == 0 { :even } else { :odd },
+      max_tries: u8(1 + rng.below(8)),
+      forget_after_slots: u32(2 + rng.below(if n == 0 { 4 } else { 20 })),
+      preferred_hz: u16(500 + 300 * n),
+    }
+
+    stations.push(station("K{n}ABC", "FN4{n}", settings))
+  }
+
+  for slot in 0..100 {
+    run_slot(edit stations, u32(slot), loss_percent: 50, edit rng)
+  }
+
+  for logger in stations {
+    for entry in logger.log {
+      other = stations.first_where(found => found.call == entry.call) else panic("no such station")
+      expect find_report(other.air, from: logger.call, to: other.call, report: entry.report_sent)
+        is not none
+    }
+  }
 }
 
 // ---- Stations that say anything at all, and a caller that's late or fails to transmit ----
