@@ -55,7 +55,7 @@ These hold for every input to the calls that C makes. The header of a release li
 - **What counts as heard is what was decoded.** `hear` takes in each standard message to a station from the other slots, in order and however weak, except our own. Which message a text is read as is proved too, but which words are call signs and squares is only tested.
 - **What counts as sent is what was planned.** The text is the standard wording of the planned message, under our own call sign. `sent` accepts exactly the latest plan, once, for its own slot, and before a later slot is heard. A hold withdraws the plan before it.
 - **No station is logged twice** by one sequencer, or after it was passed to `add_logged`.
-- **A contact is logged only after both of its reports were given, and each was then acknowledged** by the other station.
+- **A contact is logged only after both of its reports were given, and each was then acknowledged** by the other station. R with a report doesn't count if the station has been sending that since before our report, so saying one thing over and over never gets a station logged.
 - **A finished contact does get logged,** and the call that logs it returns its entry. It's finished when we've acknowledged their latest report, and they've acknowledged ours and not asked for it again. Only what was said since the station was last forgotten counts.
 - **A message to us in the other slots makes the matching reply fall due,** however often it's repeated: a report for a call, R and a report for a report, and for a logged station, RR73 for R and a report, and 73 for RR73. For any other message from a station that isn't logged, it's the step that's still missing, or nothing if no report has gone either way. If a station says several things, the last one counts. A reply stays due until it's sent, the station calls for another, or the station is forgotten, which happens after `forget_after_slots` of silence and no sooner.
 - **`plan` only holds for a reason that's true.** It sends a station only the reply that's due, or an answer to a CQ that it called in the slot before. It calls CQ, or has nothing to say, only if there's no such station.
@@ -75,4 +75,4 @@ The proofs take your program's word for the slot numbers, the decodes, the opera
 - That over many slots, stations that can't hear us leave some for others.
 - Passing values to and from C.
 
-The tests run seven sequencers against each other on a band that loses a third of its messages, and one against stations that say anything at all. They check each log entry against the text that was on the air. Another test draws busy bands on which stations repeat every step, and checks who gets each slot. test/hosts.sh runs the C caller and the C tests, which include a slot with 100,000 callers. test/header.sh checks that each call, even one that's added later, has the claims on activity, the settings and the log. Nothing has been tried on a real radio.
+The tests run seven sequencers against each other on a band that loses a third of its messages, and one against stations that say anything at all. They check each log entry against the text that was on the air, and through long fades, against what the other station received. Another test draws busy bands on which stations repeat every step, and checks who gets each slot. test/hosts.sh runs the C caller and the C tests, which include a slot with 100,000 callers. test/header.sh checks that each call, even one that's added later, has the claims on activity, the settings and the log. Nothing has been tried on a real radio.

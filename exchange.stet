@@ -1,13 +1,17 @@
 // Follows the trade of reports with one station, and knows the reply to each of its messages.
 
 import ./message { Payload, Report }
-import ./terms/talk { Turn, they_acknowledged, they_reported, we_acknowledged, we_reported }
+import ./terms/talk {
+  Turn, they_acknowledged, they_ran_ahead, they_reported, we_acknowledged, we_reported,
+}
 
 pub type Exchange {
   // This never changes, so whichever copy the station acknowledges, it has the report that we log.
   pub readonly ours: Report,
   pub readonly is_ours_sent: Bool = false,
   pub readonly is_ours_acknowledged: Bool = false,
+  // The station sent R with a report before ours went out, so the same again is only a repeat.
+  has_run_ahead: Bool = false,
   pub readonly theirs: Report? = none,
   pub readonly is_theirs_acknowledged: Bool = false,
   // Each message that was passed to `hear` or `note_sent`, in order.
@@ -16,6 +20,7 @@ pub type Exchange {
   // No step of the exchange is missed.
   claim @is_ours_sent == we_reported(@talk, @ours)
   claim @is_ours_acknowledged == they_acknowledged(@talk, @ours)
+  claim @has_run_ahead == they_ran_ahead(@talk, @ours)
   claim (@theirs is not none) == they_reported(@talk)
   claim if we_acknowledged(@talk) { @theirs is not none and @is_theirs_acknowledged }
 
@@ -29,9 +34,18 @@ pub fn Exchange.hear(edit self, payload: Payload) {
     @is_theirs_acknowledged = false
   }
 
-  // A station that goes back to calling, or to a plain report, is saying that it lacks ours.
-  if payload is not :goodbye {
-    @is_ours_acknowledged = @is_ours_sent and payload.acknowledges()
+  match payload {
+    // A station that goes back to calling, or to a plain report, is saying that it lacks ours.
+    :calling(_) | :report(_) => {
+      @has_run_ahead = false
+      @is_ours_acknowledged = false
+    }
+    :roger_report(_) => {
+      if not @is_ours_sent { @has_run_ahead = true }
+      @is_ours_acknowledged = not @has_run_ahead
+    }
+    :roger => @is_ours_acknowledged = @is_ours_sent
+    :goodbye => {}
   }
 }
 
