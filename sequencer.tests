@@ -293,6 +293,20 @@ test "a signal in our slots is avoided for as long as we send over our chance to
   expect not station.band.our_slots.newer.is_empty()
 }
 
+test "a slot that we sent in isn't counted as listened to, though the next is planned already" {
+  var station = club(Settings { lowest_hz: 1400, highest_hz: 1500 })
+  station.hear_signal(0, 1500)
+  for slot in [u32(2), 4] {
+    expect station.transmit(slot) == cq
+    expect station.planned_hz(slot + 2) == 1440
+    _ = station.hear(slot, [])
+  }
+
+  // This drives us off our frequency, and the signal on the preferred one may still be there.
+  station.hear_signal(6, 1440)
+  expect station.plan(8) == :hold(:no_clear_frequency)
+}
+
 test "any signal in our slots is avoided, whatever it says and however weak it is" {
   text = each("", "TNX BOB GL", "CQ K1ABC FN42", "W1XYZ K1ABC -03", "S59ABC K1ABC 73")
   var station = club(Settings { lowest_hz: 1500 })
