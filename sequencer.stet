@@ -51,8 +51,8 @@ pub type Sequencer {
   latest_slot: u32? = none,
   // What `plan` last chose, until `sent` confirms it.
   planned: Planned? = none,
-  // The last slot with a transmission planned, in which the receiver may have been off.
-  keyed_slot: u32? = none,
+  // Each slot that has had a transmission planned, in which the receiver may have been off.
+  keyed_slots: Set<u32> = Set(),
 }
   // We only send under our own call sign.
   claim if @planned is some(planned) { planned.message.is_from(@contacts.own_call) }
@@ -175,7 +175,7 @@ export fn Sequencer.hear(edit self, slot: u32, decodes: [Decode]) -> List<LogEnt
   claim if fails { identical(self, old self) }
 
   // A late decode leaves the plan as it is, since that may be on the air already.
-  claim @planned == old @planned and @keyed_slot == old @keyed_slot and @hz == old @hz
+  claim @planned == old @planned and identical(@keyed_slots, old @keyed_slots) and @hz == old @hz
   claim if succeeds { @latest_slot == slot }
 
   // What counts as heard is each message to a station in the other slots, and nothing else.
@@ -231,7 +231,7 @@ export fn Sequencer.hear(edit self, slot: u32, decodes: [Decode]) -> List<LogEnt
   @forget_silent_stations(slot)
 
   is_ours = @settings.is_our_slot(slot)
-  if @keyed_slot != slot { @band.survey(is_ours).begin_slot(slot) }
+  if not @keyed_slots.has(slot) { @band.survey(is_ours).begin_slot(slot) }
 
   var entries = List<LogEntry>()
   for at, decode in decodes {
@@ -310,8 +310,11 @@ export fn Sequencer.plan(edit self, slot: u32) -> Plan {
   claim if result is :send(_) and @latest_slot is some(latest) { latest < slot }
   claim @latest_slot == old @latest_slot
 
-  // The slot that we last planned to send in won't count as listened to.
-  claim @keyed_slot == if result is :send(_) { slot } else { old @keyed_slot }
+  // No slot that we've ever planned to send in will count as listened to.
+  claim every other: u32 {
+    @keyed_slots.has(other)
+      == ((old @keyed_slots).has(other) or (other == slot and result is :send(_)))
+  }
 
   // We only hold for a reason that's true, so nobody waits while a slot goes unused.
   claim if result is :hold(:slot_is_over) { @latest_slot is some(latest) and slot <= latest }
@@ -365,7 +368,7 @@ export fn Sequencer.plan(edit self, slot: u32) -> Plan {
   chosen = @choose_message(slot) else return :hold(:nothing_to_say)
   hz = @band.choose(@hz, @settings) else return :hold(:no_clear_frequency)
   @hz = hz
-  @keyed_slot = slot
+  @keyed_slots.add(slot)
   @planned = Planned { slot, message: chosen }
   :send(Transmission { text: chosen.text(), hz })
 }
@@ -437,7 +440,7 @@ export fn Sequencer.sent(edit self, slot: u32) -> LogEntry? fails Refusal {
     }
   }
 
-  claim identical(@band, old @band) and @keyed_slot == old @keyed_slot and @hz == old @hz
+  claim identical(@band, old @band) and identical(@keyed_slots, old @keyed_slots) and @hz == old @hz
 
   // Sending makes no station's CQ any fresher, and drops none.
   claim @leads.has_same_cqs(old @leads)
