@@ -329,6 +329,12 @@ test "our own signal doesn't drive us away" {
   expect station.planned_hz(4) == 1500
 }
 
+test "a signal with our call sign is avoided if we weren't sending, and isn't answered" {
+  var station = club(Settings { lowest_hz: 1500 })
+  station.hear_signal(each(0, 1), 1500, each(cq, "K1ABC S59ABC -10", "S59ABC S59ABC JN76"))
+  expect station.plan(2) == :send(Transmission { text: cq, hz: 1560 })
+}
+
 test "with no clear frequency we listen, and the reply waits" {
   var station = club(Settings { lowest_hz: 1500, highest_hz: 1500 })
   station.hear_signal(0, 1520)
