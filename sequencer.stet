@@ -202,7 +202,8 @@ export fn Sequencer.hear(edit self, slot: u32, decodes: [Decode]) -> List<LogEnt
   claim if succeeds { @has_surveyed(old @band, decodes, slot) }
   claim if succeeds and @sends_in(slot) {
     every decode in decodes {
-      is_our_signal(decode, @contacts.own_call) or @band.our_slots.newer.has(decode.hz)
+      is_our_signal(decode, @contacts.own_call, @keyed_slots.has(slot))
+        or @band.our_slots.newer.has(decode.hz)
     }
   }
 

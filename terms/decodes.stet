@@ -22,17 +22,20 @@ pub spec fn cqs_in(decodes: [Decode], us: Call) -> [Cq] {
   if message_in(last.text) is some(:cq(cq)) and cq.from != us { earlier + [cq] } else { earlier }
 }
 
-pub spec fn is_our_signal(decode: Decode, us: Call) -> Bool {
-  message_in(decode.text) is some(message) and message.is_from(us)
+// Others may send under our call sign, so no signal is ours unless we may have been sending.
+pub spec fn is_our_signal(decode: Decode, us: Call, was_keyed: Bool) -> Bool {
+  was_keyed and message_in(decode.text) is some(message) and message.is_from(us)
 }
 
 // Text that isn't a message is still a signal.
-pub spec fn signals_in(decodes: [Decode], us: Call) -> [i32] {
-  claim every decode in decodes { is_our_signal(decode, us) or result.has(decode.hz) }
+pub spec fn signals_in(decodes: [Decode], us: Call, was_keyed: Bool) -> [i32] {
+  claim every decode in decodes {
+    is_our_signal(decode, us, was_keyed) or result.has(decode.hz)
+  }
 
   last = decodes.last() else return []
-  earlier = signals_in(decodes[..decodes.size - 1], us)
-  if is_our_signal(last, us) { earlier } else { earlier + [last.hz] }
+  earlier = signals_in(decodes[..decodes.size - 1], us, was_keyed)
+  if is_our_signal(last, us, was_keyed) { earlier } else { earlier + [last.hz] }
 }
 
 // The last square that a station gave, in a CQ or in a call to anyone.

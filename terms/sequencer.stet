@@ -37,7 +37,7 @@ spec fn Sequencer.answerable_cqs(self, decodes: [Decode], slot: u32) -> [Cq] {
 }
 
 spec fn Sequencer.has_surveyed(self, before: Band, decodes: [Decode], slot: u32) -> Bool {
-  signals = signals_in(decodes, @contacts.own_call)
+  signals = signals_in(decodes, @contacts.own_call, @keyed_slots.has(slot))
   listened_to: u32? = if @keyed_slots.has(slot) { none } else { slot }
   if @sends_in(slot) {
     @band.our_slots.has_taken_in(before.our_slots, signals, listened_to)

@@ -21,14 +21,16 @@ type Club {
 fn Club.hear(edit self, slot: u32, edit rng: random.Rng) {
   if not @planned_slots.has(slot) { @listened_slots.add(slot) }
 
-  var decodes = List<Decode>()
+  _ = @sequencer.hear(slot, [])
   if rng.below(3) == 0 {
     hz = i32(1440 + 60 * rng.below(3))
-    decodes.push(Decode { text: "CQ K1ABC FN42".bytes, snr: -10, hz })
-    @signals.push(Signal { slot, hz })
-  }
+    from = ["K1ABC", "S59ABC", "<S59ABC>", "<...>"][rng.below(4)]
+    text = "{["CQ", "W1XYZ", "S59ABC"][rng.below(3)]} {from} FN42"
+    _ = @sequencer.hear(slot, [Decode { text: text.bytes, snr: -10, hz }])
 
-  _ = @sequencer.hear(slot, decodes)
+    could_be_ours = from.contains("S59ABC") and @planned_slots.has(slot)
+    if not could_be_ours { @signals.push(Signal { slot, hz }) }
+  }
 }
 
 fn Club.plan(edit self, slot: u32) {
