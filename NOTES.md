@@ -29,6 +29,7 @@
 - A CQ is answered only in the very next slot, and not if its station is logged or has a contact open. After `max_tries` calls, that station is left alone for `forget_after_slots`.
 - Stations that send in our own slots are never answered, since they can't hear us. Which slots are ours is fixed when the sequencer is made.
 - A signal is remembered until two more slots of its kind, even or odd, have been listened to. Any slot that's passed to `hear` counts, unless we ever planned to send in it. We keep our frequency until a signal in our slots comes near it, and then take the clear one that's nearest to the preferred one.
+- A decode under our call sign is our own signal only in a slot that we planned to send in. In any other, it's a signal to avoid, and gets no reply.
 - Free text, contest exchanges, Fox and Hound's double messages and unresolved hashes (`<...>`) only count as signals to avoid.
 - A call sign has 3 to 11 letters, digits and slashes, and K1ABC/P isn't K1ABC. Angle brackets are dropped as it's read, so the caller's encoder decides what to send as a hash.
 - Each `plan` withdraws the one before it, even if it says to hold, and `sent` refuses a plan that was withdrawn. `halt` withdraws nothing, so a transmission that had already gone out can still be confirmed.

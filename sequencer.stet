@@ -232,7 +232,8 @@ export fn Sequencer.hear(edit self, slot: u32, decodes: [Decode]) -> List<LogEnt
   @forget_silent_stations(slot)
 
   is_ours = @settings.is_our_slot(slot)
-  if not @keyed_slots.has(slot) { @band.survey(is_ours).begin_slot(slot) }
+  was_keyed = @keyed_slots.has(slot)
+  if not was_keyed { @band.survey(is_ours).begin_slot(slot) }
 
   var entries = List<LogEntry>()
   for at, decode in decodes {
@@ -249,9 +250,12 @@ export fn Sequencer.hear(edit self, slot: u32, decodes: [Decode]) -> List<LogEnt
     }
 
     parsed = message.parse(decode.text)
-    if parsed?.sender() == @contacts.own_call { continue }  // The decoder heard our own signal.
+    has_our_call = parsed?.sender() == @contacts.own_call
+    if has_our_call and was_keyed { continue }  // The decoder heard our own signal.
 
     @band.survey(is_ours).add(decode.hz)
+    if has_our_call { continue }  // Another transmitter is using it.
+
     heard = parsed else continue
     spec before = @contacts
     if @take_in(heard, slot, decode.snr) is some(entry) { entries.push(entry) }

@@ -1,5 +1,5 @@
-// Says what there is in a slot's decodes, leaving out our own signal. The claims on `hear` use
-// this.
+// Says what there is in a slot's decodes, leaving out messages under our own call sign. The
+// claims on `hear` use this.
 
 import ../message { Call, Cq, Directed, Square }
 import ../sequencer { Decode }
