@@ -204,6 +204,21 @@ test "nothing is sent before any activity, after a halt, or on activity in the f
   expect station.transmit(2) == "(no_operator)"
 }
 
+test "activity from before the clock was set back doesn't start us up when its slot comes" {
+  var station = club()
+  station.operator_active(100)
+  for slot in 2..130 by 2 { expect station.transmit(u32(slot)) == "(no_operator)" }
+  station.operator_active(129)
+  expect station.transmit(130) == cq
+}
+
+test "activity still counts after a plan that came just too late for its slot" {
+  var station = club()
+  station.operator_active(5)
+  expect station.transmit(4) == "(no_operator)"
+  expect station.transmit(6) == cq
+}
+
 test "we send only in our own slots, and only to stations in the others" {
   var station = club(Settings { sends_in: :odd })
   expect station.answer(1, ["S59ABC W1XYZ FN42"]) == "(not_our_slot)"
