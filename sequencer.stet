@@ -297,6 +297,10 @@ export fn Sequencer.plan(edit self, slot: u32) -> Plan {
   claim (result is :hold(:no_operator))
     == not (@operator_seen_in is some(seen) and seen <= slot <= seen + @settings.watchdog_slots)
 
+  // Whatever its date, the activity came before this call. So it mustn't keep us on the air for
+  // longer than activity in the very next slot would.
+  claim if @operator_seen_in is some(seen) { seen <= slot + 1 }
+
   // We send in our own slots, inside the passband, and clear of what was heard in those slots.
   claim if result is :send(transmission) {
     @sends_in(slot)
