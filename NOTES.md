@@ -34,4 +34,4 @@
 - A call sign has 3 to 11 letters, digits and slashes, and K1ABC/P isn't K1ABC. Angle brackets are dropped as it's read, so the caller's encoder decides what to send as a hash.
 - Each `plan` withdraws the one before it, even if it says to hold, and `sent` refuses a plan that was withdrawn. `halt` withdraws nothing, so a transmission that had already gone out can still be confirmed.
 - `hear` and `sent` refuse a slot that's earlier than the last one they were given. After a clock that was far ahead is set back, make a new sequencer and give it the log.
-- Activity that's dated after a slot doesn't count for that slot. When the watchdog has stopped us, contacts can still be completed by what's heard.
+- Activity that's dated after a slot doesn't count for that slot. If it's dated two or more slots after one that's passed to `plan`, it's dropped, and nothing is sent until the operator is active again. When the watchdog has stopped us, contacts can still be completed by what's heard.

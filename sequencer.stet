@@ -368,7 +368,12 @@ export fn Sequencer.plan(edit self, slot: u32) -> Plan {
     every call: Call { is_fair_to(call, planned.message, @contacts, slot) }
   }
 
-  claim @continues(old self) and @operator_seen_in == old @operator_seen_in
+  // Planning doesn't count as activity, and drops none that's dated up to the next slot.
+  claim @continues(old self) and @operator_seen_in == (old self).activity_up_to(slot + 1)
+
+  // Activity from a clock that was ahead would start us up unattended when its slot came. One slot
+  // is allowed for, since a plan can be asked for just as its slot ends.
+  if @operator_seen_in is some(seen) and Int(seen) - slot > 1 { @operator_seen_in = none }
 
   @planned = none
   if @reason_to_hold(slot) is some(reason) { return :hold(reason) }

@@ -14,6 +14,11 @@ spec fn Sequencer.continues(self, before: Sequencer) -> Bool {
     and every call in before.contacts.logbook.calls { @contacts.logbook.calls.has(call) }
 }
 
+spec fn Sequencer.activity_up_to(self, slot: Int) -> u32? {
+  seen = try @operator_seen_in
+  if seen <= slot { seen } else { none }
+}
+
 spec fn Sequencer.only_logbook_changed(self, before: Sequencer) -> Bool {
   identical(self, Sequencer { ..before, contacts: @contacts })
     and @contacts.only_logbook_changed(before.contacts)

@@ -16,6 +16,7 @@ awk '
     activity = "== old @operator_seen_in"
     if (/_operator_active\(/) activity = "== slot"
     if (/_halt\(/) activity = "is none"
+    if (/_plan\(/) activity = "== (old self).activity_up_to(slot + 1)"
     wanted = "`@continues(old self) and @operator_seen_in " activity "`"
     if (!index(claims, wanted)) {
       print "This has to claim " wanted ": " $0
