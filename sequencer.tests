@@ -90,6 +90,19 @@ test "a CQ from a worked region waits for one from a new region, and for a calle
   expect station.answer(1, ["CQ K1ABC FN42", other]) == reply
 }
 
+test "a station that's in the log already doesn't take the slot of a new region" {
+  var station = club()
+  if each(true, false) {
+    expect station.add_logged("K1ABC")
+  } else {
+    _ = station.answer(1, ["S59ABC K1ABC -03"])
+    expect station.hear_texts(3, ["S59ABC K1ABC RR73"]) == ["K1ABC"]
+  }
+
+  expect station.answer(5, ["S59ABC K1ABC FN42", "CQ JA1XYZ PM95"]) == "JA1XYZ S59ABC JN76"
+  expect station.answer(7, []) == "K1ABC S59ABC -10"
+}
+
 test "a new region goes first in a later step too" {
   var station = club()
   expect station.add_worked_region("FN42")
