@@ -23,6 +23,9 @@ pub fn Logbook.enter(edit self, call: Call) -> Bool {
 
   claim @has_added_region(old self, if result { @squares.get(call) } else { none })
 
+  // A station is favored for its region exactly if logging it gains one.
+  claim (old self).knows_as_new(call) == (@worked_regions.size > old @worked_regions.size)
+
   if @calls.has(call) { return false }
   @calls.add(call)
   if @squares.get(call) is some(square) { @worked_regions.add(square) }
