@@ -17,7 +17,7 @@
 ## Other rules
 - The messages are the standard ones of FT8 and FT4.
 - One sequencer serves one band for one session, and logs each call sign at most once. A station that starts over is answered, but isn't logged again.
-- A region is a four-character Maidenhead square, such as JN76. It's new until a contact in it has been logged. A station is where it last said that it was. If it hasn't said, it isn't from a new region, and logging it marks no region as worked, even if it gives its square later.
+- A region is a four-character Maidenhead square, such as JN76. It's new until a contact in it has been logged. A station is where it last said that it was. If it hasn't said, it isn't from a new region, and logging it marks no region as worked, even if it gives its square later. A logged station is never favored for its region, since it won't be logged again.
 - Only R with a report, RRR and RR73 are acknowledgments. A bare 73 isn't, because a station that gives up sends it too.
 - A station that sends R with a report before ours has gone out, as after we've forgotten it, gets R and our report. Its R with a report then acknowledges nothing until it has gone back to a call or a plain report, so it's logged at its RRR or RR73. If two sequencers have each forgotten the other halfway, they trade reports until one is lost or a watchdog stops them, and neither logs.
 - Our own acknowledgment needn't be confirmed, so a contact counts once our RR73 has gone out. If it was lost, the other station repeats itself and gets another.

@@ -38,16 +38,18 @@ pub fn Logbook.square_of(self, call: Call) -> Square? { @squares.get(call) }
 
 pub fn Logbook.add_worked_region(edit self, square: Square) { @worked_regions.add(square) }
 
-// A station whose square is unknown isn't counted as new.
+// A station isn't counted as new if its square is unknown, or if it can't be logged again.
 pub fn Logbook.is_in_new_region(self, call: Call) -> Bool {
   claim result == @knows_as_new(call)
 
-  @squares.get(call) is some(square) and not @worked_regions.has(square)
+  not @calls.has(call) and @squares.get(call) is some(square) and not @worked_regions.has(square)
 }
 
-// The station has given a square, and it isn't any of those that we've worked.
+// The station isn't logged, and has given a square that isn't any of those that we've worked.
 pub spec fn Logbook.knows_as_new(self, call: Call) -> Bool {
-  @squares.has(call) and every worked in @worked_regions { worked != @squares[call] }
+  not @calls.has(call)
+    and @squares.has(call)
+    and every worked in @worked_regions { worked != @squares[call] }
 }
 
 // This region, if there is one, now counts as worked. All else that's known of regions is the same.
