@@ -291,6 +291,15 @@ test "a station that calls CQ after its RR73 was lost is asked for it again" {
   expect station.answer(3, ["CQ K1ABC FN42"]) == "K1ABC S59ABC R-10"
 }
 
+test "a station's CQ is answered after its stray RR73 or 73, or after it gave up calling us" {
+  var station = club(Settings { max_tries: 1 })
+  if each(false, true) { _ = station.hear_texts(1, ["S59ABC K1ABC FN42"]) }
+  expect station.answer(3, ["S59ABC K1ABC {each("RR73", "73")}"]) == cq
+  expect station.answer(5, ["CQ K1ABC FN42"]) == "K1ABC S59ABC JN76"
+  expect station.answer(7, ["S59ABC K1ABC -03"]) == "K1ABC S59ABC R-10"
+  expect station.hear_texts(9, ["S59ABC K1ABC RR73"]) == ["K1ABC"]
+}
+
 test "a directed CQ is answered only if we're in its audience" {
   var station = club()
   station.answer_cqs_to("eu")
