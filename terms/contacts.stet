@@ -49,8 +49,9 @@ pub spec fn Contacts.has_finished_with(self, call: Call) -> Bool {
   @open.get(call) is some(contact) and is_finished(contact.exchange.talk, contact.exchange.ours)
 }
 
+// The station isn't logged, and nothing that it has said calls for a reply.
 pub spec fn Contacts.is_stranger(self, call: Call) -> Bool {
-  not @open.has(call) and not @logbook.calls.has(call)
+  @open.get(call)?.reply is none and not @logbook.calls.has(call)
 }
 
 spec fn Contacts.is_past_its_tries(self, call: Call) -> Bool {
