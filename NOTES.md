@@ -26,7 +26,7 @@
 - Within a step, and after its waiting repeats, our next slot goes to a new region, a station that called us, the fewest tries, the one heard last and the strongest, in that order.
 - A station that has been sent the same message `max_tries` times gets it again only when it speaks, and gives way to all others for `max_tries` of our slots after each time. One that gives way is still answered if there's nobody else. Its tries start again when it calls for a different reply.
 - A logged station is sent nothing unless it speaks, and its 73 gets no reply. A stray RR73 or 73 from an unknown station gets none either.
-- A CQ is answered only in the very next slot, and not if its station is logged or has a contact open. After `max_tries` calls, that station is left alone for `forget_after_slots`.
+- A CQ is answered only in the very next slot, and not if its station is logged or has a contact under way, which a stray RR73 or 73 isn't. After `max_tries` calls, that station is left alone for `forget_after_slots`.
 - Stations that send in our own slots are never answered, since they can't hear us. Which slots are ours is fixed when the sequencer is made.
 - A signal is remembered until two more slots of its kind, even or odd, have been listened to. Any slot that's passed to `hear` counts, unless we ever planned to send in it. We keep our frequency until a signal in our slots comes near it, and then take the clear one that's nearest to the preferred one.
 - A decode under our call sign is our own signal only in a slot that we planned to send in. In any other, it's a signal to avoid, and gets no reply.

@@ -36,6 +36,7 @@ type Contact {
   last_sent: Sent? = none,
 }
   claim if @reply is some(:report(report) | :roger_report(report)) { report == @exchange.ours }
+  claim if @reply is none { @tries == 0 }
 
 fn Contact.new(slot: u32, snr: i32) -> Contact {
   Contact { exchange: Exchange(snr), first_heard_in: slot, heard_in: slot, snr }
@@ -231,8 +232,9 @@ fn Contacts.is_stalled(self, contact: Contact, slot: u32) -> Bool {
   contact.tries >= @max_tries and (is_resting or follows_extra_try)
 }
 
-pub fn Contacts.is_open_or_logged(self, call: Call) -> Bool {
-  @open.has(call) or @logbook.calls.has(call)
+// A stray RR73 or 73 leaves a record with no reply, which isn't a contact.
+pub fn Contacts.is_under_way_or_logged(self, call: Call) -> Bool {
+  @open.get(call)?.reply is not none or @logbook.calls.has(call)
 }
 
 pub fn Contacts.add_logged(edit self, call: Call) { _ = @logbook.enter(call) }

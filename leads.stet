@@ -86,7 +86,7 @@ pub fn Leads.candidates(self, slot: u32, contacts: Contacts) -> List<Candidate> 
   }
 
   @stations.filter_map((call, lead) => {
-    if Int(slot) - lead.heard_in != 1 or contacts.is_open_or_logged(call) { return none }
+    if Int(slot) - lead.heard_in != 1 or contacts.is_under_way_or_logged(call) { return none }
 
     Candidate {
       to: call,

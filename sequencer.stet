@@ -57,6 +57,7 @@ pub type Sequencer {
   // We only send under our own call sign.
   claim if @planned is some(planned) { planned.message.is_from(@contacts.own_call) }
   claim @contacts.max_tries == @settings.max_tries and @leads.max_tries == @settings.max_tries
+  claim @settings.max_tries >= 1
   claim @leads.own_square == @own_square
 
 export fn default_settings() -> Settings { Settings {} }
