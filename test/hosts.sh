@@ -10,3 +10,12 @@ done
 dist/test
 dist/replay S59ABC JN76 < hosts/c/evening.txt > dist/evening.out
 diff hosts/c/evening.expected dist/evening.out
+
+# The caller fails if it can't write its log, or can't read the recording.
+expect_failure() {
+  status=0
+  dist/replay S59ABC JN76 2> dist/replay.err || status=$?
+  [ "$status" = 1 ] && grep -q "$1" dist/replay.err || { echo "replay didn't say: $1" >&2; exit 1; }
+}
+expect_failure "couldn't write" < hosts/c/evening.txt >&-
+expect_failure "couldn't read" < hosts/c
