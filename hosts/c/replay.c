@@ -98,4 +98,6 @@ int main(int argc, char **argv) {
 
   replay(&made.ok);
   sequencer_drop_Sequencer(&made.ok);
+  if (ferror(stdin)) die("couldn't read the recording", "");
+  if (fflush(stdout) != 0 || ferror(stdout)) die("couldn't write the log", "");
 }
