@@ -68,12 +68,9 @@ spec fn has_waited_longer(a: Candidate, b: Candidate) -> Bool {
 }
 
 spec fn deserves_it_more(a: Candidate, b: Candidate) -> Bool {
-  not a.is_stalled
-    and (b.is_stalled
-      or is_further_step(a.payload, b.payload)
-      or (not is_further_step(b.payload, a.payload) and has_waited_longer(a, b))
-      or (not is_further_step(b.payload, a.payload)
-        and b.repeat_waiting_since is none
-        and a.is_new_region
-        and not b.is_new_region))
+  if a.is_stalled != b.is_stalled { return b.is_stalled }
+  if is_further_step(b.payload, a.payload) { return false }
+  is_further_step(a.payload, b.payload)
+    or has_waited_longer(a, b)
+    or (b.repeat_waiting_since is none and a.is_new_region and not b.is_new_region)
 }

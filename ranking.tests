@@ -28,6 +28,8 @@ test "each candidate beats all those after it, in either order" {
     Candidate { ..caller, tries: 1, snr: 20 },
     Candidate { ..caller, payload: :calling(none), snr: 20 },
     Candidate { ..caller, payload: :roger, is_new_region: true, is_stalled: true, tries: 3 },
+    Candidate { ..caller, is_new_region: true, is_stalled: true, tries: 3, snr: 0 },
+    Candidate { ..caller, is_stalled: true, tries: 3, snr: 20 },
   ]
   for at, winner in in_order {
     for loser in in_order[at + 1..] {

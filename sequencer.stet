@@ -359,7 +359,7 @@ export fn Sequencer.plan(edit self, slot: u32) -> Plan {
       and transmission.text.bytes == wording(planned.message)
   }
 
-  // Further steps go first, and new regions within a step, unless their station gives way.
+  // Further steps go first, and new regions within a step, but those that give way go last.
   claim if result is :send(_) and @planned is some(planned) {
     @is_best_use_of(slot, planned.message)
   }

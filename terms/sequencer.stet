@@ -78,13 +78,13 @@ spec fn Sequencer.has_nobody_to_send_to(self, slot: u32) -> Bool {
   every call: Call { @could_send(call, slot) is none }
 }
 
-// A station goes before one that gives way, before an earlier step, and if its region is new,
-// before one in its own step that's neither new nor repeating.
+// A station that doesn't give way goes before one that does. Otherwise it goes before an earlier
+// step, and if its region is new, before one in its own step that's neither new nor repeating.
 spec fn Sequencer.goes_before(self, call: Call, other: Directed, slot: u32) -> Bool {
   payload = @could_send(call, slot) else return false
-  if @contacts.gives_way(call, slot) { return false }
-  @contacts.gives_way(other.to, slot)
-    or is_further_step(payload, other.payload)
+  other_gives_way = @contacts.gives_way(other.to, slot)
+  if @contacts.gives_way(call, slot) != other_gives_way { return other_gives_way }
+  is_further_step(payload, other.payload)
     or (not is_further_step(other.payload, payload)
       and @contacts.logbook.knows_as_new(call)
       and not @contacts.logbook.knows_as_new(other.to)
