@@ -5,7 +5,7 @@ import ./logbook { Logbook }
 import ./message { Call, Directed, Payload, Report, Square }
 import ./ranking { Candidate }
 import ./terms/air { said, was_acknowledged, was_given }
-import ./terms/talk { Turn, is_finished, next_step, they_heard_us }
+import ./terms/talk { Turn, is_finished, next_step, they_heard_us, they_reported }
 
 part terms/contacts
 

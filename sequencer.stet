@@ -87,6 +87,11 @@ export fn Sequencer.new(call: [u8], square: [u8], settings: Settings) -> Sequenc
     result.contacts.logbook.calls.is_empty() and result.contacts.logbook.worked_regions.is_empty()
   }
 
+  // No slot is over or planned yet, and we have no frequency to keep.
+  claim if succeeds {
+    result.latest_slot is none and result.keyed_slots.is_empty() and result.hz is none
+  }
+
   claim if succeeds {
     every slot: u32 { result.has_nobody_to_send_to(slot) }
   }

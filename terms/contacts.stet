@@ -22,6 +22,7 @@ pub spec fn Contacts.can_vouch_for(self, entry: LogEntry) -> Bool {
     and was_acknowledged(@on_air, entry.call, @own_call, entry.report_received)
     and @open.get(entry.call) is some(contact)
     and they_heard_us(contact.exchange.talk, entry.report_sent)
+    and they_reported(contact.exchange.talk)
 }
 
 // An exchange that isn't logged may need a step again, so only its first two replies are fixed. A
