@@ -3,6 +3,12 @@
 ## Open questions about the spec
 - **Is a repeated CQ a repeat?** No. It isn't a message to us, so no reply falls due, and it ranks as any other CQ does.
 - **Is a station still repeating after we've forgotten it?** No. After `forget_after_slots` of silence we no longer know what we sent it, so it counts as never answered, even if it's logged.
+- **Should rule 8 go further?** Giving way only holds back a station that keeps calling for the same reply. Two that can't hear us, and switch between a call and a report, take every slot, as does one that sends both in each slot. So do twenty in new regions that call CQ, while a caller from a worked region is never answered. We could count tries for each reply, and ration our calls.
+- **Should a repeat's wait have a limit?** It has none. One new station that opens with a report every sixth slot, and then goes quiet, keeps a repeated call waiting for ever. We could let a repeat go before a further step to a quiet station.
+- **What if a station's last word came before our report?** A repeated R with a report acknowledges nothing. So two sequencers that have each forgotten the other halfway trade reports without logging, until they fade or a watchdog stops them. A repeated RRR or RR73 does count, since the station has no other way to answer. Refusing it would lose contacts in which our report went out but `sent` wasn't called.
+- **Should free text that looks like a message be refused?** It isn't: `S59ABC TNX73` is answered as a call from TNX73, and `CQ FT8` as a CQ. A stricter rule for call signs would also refuse special ones, such as HF100.
+- **Should we listen before we first send?** We don't have to. A frequency counts as clear until something has been heard on it, even in a new sequencer.
+- **Should a bad `sends_in` be refused like the other settings?** A value that's neither even nor odd ends the process in `new`. Refusing it takes a plain number or a Bool in place of `sequencer_Parity`, which C callers would have to follow.
 
 ## Rules that must always hold
 1. No station is logged twice, so a repeat never makes a second entry.
@@ -19,7 +25,7 @@
 - One sequencer serves one band for one session, and logs each call sign at most once. A station that starts over is answered, but isn't logged again.
 - A region is a four-character Maidenhead square, such as JN76. It's new until a contact in it has been logged. A station is where it last said that it was. If it hasn't said, it isn't from a new region, and logging it marks no region as worked, even if it gives its square later. A logged station is never favored for its region, since it won't be logged again.
 - Only R with a report, RRR and RR73 are acknowledgments. A bare 73 isn't, because a station that gives up sends it too.
-- A station that sends R with a report before ours has gone out, as after we've forgotten it, gets R and our report. Its R with a report then acknowledges nothing until it has gone back to a call or a plain report, so it's logged at its RRR or RR73. If two sequencers have each forgotten the other halfway, they trade reports until one is lost or a watchdog stops them, and neither logs.
+- A station that sends R with a report before ours has gone out, as after we've forgotten it, gets R and our report. Its R with a report then acknowledges nothing until it has gone back to a call or a plain report, so it's logged at its RRR or RR73.
 - Our own acknowledgment needn't be confirmed, so a contact counts once our RR73 has gone out. If it was lost, the other station repeats itself and gets another.
 - If no frequency is clear, we stay silent and listen. But only a signal in our own slots can collide with ours, so on a crowded band we share a frequency with the other slots.
 - Our report to a station is its strength when it first addressed us, kept within -30 and +49. It doesn't change during the exchange.
@@ -30,7 +36,7 @@
 - Stations that send in our own slots are never answered, since they can't hear us. Which slots are ours is fixed when the sequencer is made.
 - A signal is remembered until two more slots of its kind, even or odd, have been listened to. Any slot that's passed to `hear` counts, unless we ever planned to send in it. We keep our frequency until a signal in our slots comes near it, and then take the clear one that's nearest to the preferred one.
 - A decode under our call sign is our own signal only in a slot that we planned to send in. In any other, it's a signal to avoid, and gets no reply.
-- Free text, contest exchanges, Fox and Hound's double messages and unresolved hashes (`<...>`) only count as signals to avoid.
+- Free text that doesn't read as a standard message, QRZ and DE calls, contest exchanges, Fox and Hound's double messages and unresolved hashes (`<...>`) only count as signals to avoid.
 - A call sign has 3 to 11 letters, digits and slashes, and K1ABC/P isn't K1ABC. Angle brackets are dropped as it's read, so the caller's encoder decides what to send as a hash.
 - Each `plan` withdraws the one before it, even if it says to hold, and `sent` refuses a plan that was withdrawn. `halt` withdraws nothing, so a transmission that had already gone out can still be confirmed.
 - `hear` and `sent` refuse a slot that's earlier than the last one they were given. After a clock that was far ahead is set back, make a new sequencer and give it the log.

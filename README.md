@@ -34,7 +34,7 @@ Start from [hosts/c/replay.c](hosts/c/replay.c). The build writes dist/c/sequenc
 | A slot is about to begin | `plan`, and transmit the text that it returns, unless it says to hold |
 | That transmission went out in full | `sent`, and log the entry that it returns, if any |
 
-Free each result with its `sequencer_drop_…` function. A text has a size, and no zero byte after it. Use a sequencer from one thread at a time.
+Free each result with its `sequencer_drop_…` function. A text has a size, and no zero byte after it. Use a sequencer from one thread at a time. If your decoder knows that a decode is free text, pass it with an empty text, since some free text reads as a call.
 
 By default it sends in even slots between 300 and 2700 Hz, tries a quiet station 3 times, forgets it after 20 slots, and stops 24 slots after the operator's last activity. [NOTES.md](NOTES.md) has the finer rules.
 
@@ -55,10 +55,10 @@ These hold for every input to the calls that C makes. The header of a release li
 - **What counts as heard is what was decoded.** `hear` takes in each standard message to a station from the other slots, in order and however weak, except our own. Which message a text is read as is proved too, but which words are call signs and squares is only tested.
 - **What counts as sent is what was planned.** The text is the standard wording of the planned message, under our own call sign. `sent` accepts exactly the latest plan, once, for its own slot, and before a later slot is heard. A hold withdraws the plan before it.
 - **No station is logged twice** by one sequencer, or after it was passed to `add_logged`.
-- **A contact is logged only after both of its reports were given, and each was then acknowledged** by the other station. R with a report doesn't count if the station has been sending that since before our report, so saying one thing over and over never gets a station logged.
+- **A contact is logged only after both of its reports were given, and each was then acknowledged** by the other station. R with a report doesn't count if the station has been sending that since before our report, so a station that only ever says one thing is never logged.
 - **A finished contact does get logged,** and the call that logs it returns its entry. It's finished when we've acknowledged their latest report, and they've acknowledged ours and not asked for it again. Only what was said since the station was last forgotten counts.
 - **A message to us in the other slots makes the matching reply fall due,** however often it's repeated: a report for a call, R and a report for a report, and for a logged station, RR73 for R and a report, and 73 for RR73. For any other message from a station that isn't logged, it's the step that's still missing, or nothing if no report has gone either way. If a station says several things, the last one counts. A reply stays due until it's sent, the station calls for another, or the station is forgotten, which happens after `forget_after_slots` of silence and no sooner.
-- **`plan` only holds for a reason that's true.** It sends a station only the reply that's due, or an answer to a CQ that it called in the slot before. It calls CQ, or has nothing to say, only if there's no such station.
+- **`plan` only holds for a reason that's true.** It sends a station only the reply that's due, or an answer to a CQ that it called in the slot before. It calls CQ, or has nothing to say, only if no reply is due and there's no such CQ that [NOTES.md](NOTES.md) and the settings let us answer.
 - **The four steps keep their order, and within each a new region comes first** after any waiting repeats. The exception is a station that gives way, which is only sent to if all the others give way too, and then in the same order. A station is in a new region exactly if it isn't logged, it has given a square, and neither a logged contact nor `add_worked_region` has marked the last one that it gave as worked.
 - **A planned transmission passes over a waiting repeat only** for a further step, for a repeat in the same step whose station we last sent to no later, or while it gives way. Who is repeating and who gives way are proved to be as [described above](#when-a-station-repeats-itself), except that if a station has several messages in one call of `hear`, its tries are only proved for each message by itself.
 - **No transmission is planned** more than the set number of slots after the operator's last activity, before any, or after a halt. Activity that `plan` finds dated two or more slots ahead is dropped, so it can't start us up later. No call but `operator_active` counts as activity, and none changes the settings.
@@ -72,7 +72,7 @@ The proofs take your program's word for the slot numbers, the decodes, the opera
 - That our report is the station's strength, and the slots in a log entry.
 - The ties that are left after steps, repeats and regions.
 - When our own CQs pause, how often a station that calls CQ is tried, and `answer_cqs_to`.
-- That over many slots, stations that can't hear us leave some for others.
+- That over many slots, stations that keep repeating one message leave some for others. Other stations that can't hear us may not, as the questions in [NOTES.md](NOTES.md) say.
 - Passing values to and from C.
 
-The tests run seven sequencers against each other on a band that loses a third of its messages, and one against stations that say anything at all. They check each log entry against the text that was on the air, and through long fades, against what the other station received. Another test draws busy bands on which stations repeat every step, and checks who gets each slot. test/hosts.sh runs the C caller and the C tests, which include a slot with 100,000 callers. test/header.sh checks that each call, even one that's added later, has the claims on activity, the settings and the log. Nothing has been tried on a real radio.
+The tests run seven sequencers against each other on a band that loses a third of its messages, and one against stations that say anything at all. They check each log entry against the text that was on the air, and through long fades, against what the other station received. Another test draws busy bands on which stations repeat every step, and checks who gets each slot, and another makes the calls in any order, and checks that we keep off each signal. test/hosts.sh runs the C caller and the C tests, which include a slot with 100,000 callers. test/header.sh checks that each call, even one that's added later, has the claims on activity, the settings and the log. Nothing has been tried on a real radio.

@@ -1,11 +1,12 @@
-// What the operator chooses. The fields are plain numbers, so that a bad one from C is refused
+// What the operator chooses. The numbers have no ranged types, so that a bad one from C is refused
 // with a reason and doesn't stop the process.
 
 pub type Parity = even | odd
 
 // The defaults suit FT8, whose slots last 15 seconds.
 pub data Settings {
-  // We send in slots with these numbers, and hear our contacts in the others.
+  // We send in slots with these numbers, and hear our contacts in the others. Any value but even
+  // or odd ends the process.
   sends_in: Parity = :even,
   // Nothing is sent more than this many slots after the operator's last activity.
   watchdog_slots: u32 = 24,
