@@ -144,3 +144,57 @@ test "stations that give way are still answered in turn if there's nobody else" 
     expect station.answer(2 * turn + 1, [k1_calls, k2_calls]) == reply
   }
 }
+
+// ---- Tries are counted for each reply ----
+
+const k1_reports = "S59ABC K1ABC -03"
+const ja_reports = "S59ABC JA1XYZ -05"
+
+test "a station that both calls and reports in each slot uses up its tries" {
+  var station = club(worked: ["FN42"])
+  for slot in 1..=13 by 2 {
+    reply = if slot + 1 is 8 | 10 | 12 { "K1ABC S59ABC -12" } else { "JA1XYZ S59ABC R-10" }
+    expect station.answer(slot, [ja_calls, ja_reports, k1_calls]) == reply
+  }
+}
+
+test "two stations that switch between a call and a report use up their tries for both" {
+  var station = club(worked: ["FN42"], settings: Settings { max_tries: 1 })
+  first = [ja_calls, "S59ABC JA2XYZ -05", k1_calls]
+  second = [ja_reports, "S59ABC JA2XYZ PM95", k1_calls]
+  expect station.answer(1, first) == "JA2XYZ S59ABC R-11"
+  expect station.answer(3, second) == "JA1XYZ S59ABC R-10"
+  expect station.answer(5, first) == "JA2XYZ S59ABC R-11"
+  expect station.answer(7, second) == "JA2XYZ S59ABC -11"
+  expect station.answer(9, first) == ja_report
+  expect station.answer(11, second) == "JA2XYZ S59ABC -11"
+  expect station.answer(13, first) == "K1ABC S59ABC -12"
+}
+
+test "a station that goes back to calling has only the tries that were left for our report" {
+  var station = club()
+  expect station.answer(1, [k1_calls]) == k1_report
+  expect station.answer(3, [k1_calls]) == k1_report
+  expect station.answer(5, [k1_reports]) == "K1ABC S59ABC R-10"
+  expect station.answer(7, [k1_calls]) == k1_report
+  for slot in [9, 11] { expect station.answer(slot, []) == "CQ S59ABC JN76" }
+}
+
+// The late decodes come between the plan and its transmission.
+fn Sequencer.answer_despite(edit self, slot: Int, texts: [Str], late: [Str]) -> Text {
+  @operator_active(u32(slot))
+  @hear_texts(slot, texts)
+  :send(transmission) = @plan(u32(slot + 1)) else panic("nothing was planned")
+  @hear_texts(slot, late)
+  expect @sent(u32(slot + 1)) is none
+  transmission.text
+}
+
+test "stations whose late decodes always call for another reply still use up their tries" {
+  var station = club(worked: ["FN42"], settings: Settings { max_tries: 1 })
+  texts = [ja_reports, "S59ABC JA2XYZ -05", k1_calls]
+  late = [ja_calls, "S59ABC JA2XYZ PM95"]
+  for turn, to in ["JA1XYZ", "JA2XYZ", "JA1XYZ", "K1ABC"] {
+    expect station.answer_despite(2 * turn + 1, texts, late).starts_with(to)
+  }
+}
