@@ -5,7 +5,7 @@ import ./logbook { Logbook }
 import ./message { Call, Directed, Payload, Report, Square }
 import ./ranking { Candidate }
 import ./terms/air { said, was_acknowledged, was_given }
-import ./terms/talk { Turn, is_finished, next_step, they_heard_us, they_reported }
+import ./terms/talk { Turn, is_finished, next_step, they_heard_us, they_reported, tries_used }
 
 part terms/contacts
 
@@ -98,7 +98,12 @@ pub type Contacts {
   pub readonly on_air: ProofOnly<List<Directed>> = proof_only([]),
 }
   claim every call, contact in @open { is_backed(contact.exchange, @on_air, @own_call, call) }
-  claim every _, contact in @open { contact.tries <= @max_tries }
+  // Until a station is forgotten, nothing that it says gives it back a try.
+  claim every _, contact in @open {
+    if contact.reply is some(reply) {
+      contact.tries == min(tries_used(contact.exchange.talk, reply), @max_tries)
+    }
+  }
   // A finished contact is always logged.
   claim every call, contact in @open {
     if is_finished(contact.exchange.talk, contact.exchange.ours) { @logbook.calls.has(call) }

@@ -452,7 +452,7 @@ export fn Sequencer.sent(edit self, slot: u32) -> LogEntry? fails Refusal {
       == old @contacts.on_air + if planned.message is :directed(directed) { [directed] } else { [] }
   }
 
-  // It ends that station's wait, and uses up one of its tries if it's the reply that was due.
+  // It ends that station's wait, and uses up one of its tries for that reply.
   claim if succeeds and old @planned is some(planned) {
     match planned.message {
       :directed(sent) => @contacts.has_sent(old @contacts, sent.to, sent.payload, slot)

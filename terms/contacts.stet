@@ -55,8 +55,14 @@ pub spec fn Contacts.is_stranger(self, call: Call) -> Bool {
   @open.get(call)?.reply is none and not @logbook.calls.has(call)
 }
 
+// This goes by all that we've sent since the station was last forgotten, whatever it has said.
+spec fn Contacts.has_used_up(self, call: Call, reply: Payload) -> Bool {
+  @open.get(call) is some(contact) and tries_used(contact.exchange.talk, reply) >= @max_tries
+}
+
+// It has used up its tries for the reply that it now calls for.
 spec fn Contacts.is_past_its_tries(self, call: Call) -> Bool {
-  @open.get(call) is some(contact) and contact.tries >= @max_tries
+  @open.get(call)?.reply is some(reply) and @has_used_up(call, reply)
 }
 
 // A station that has gone quiet is due its reply again until it's logged or is past its tries.
@@ -80,13 +86,6 @@ pub spec fn Contacts.gives_way(self, call: Call, slot: u32) -> Bool {
   @is_past_its_tries(call)
     and ((@last_sent_to(call) is some(sent) and slot <= sent.slot + 2 * @max_tries)
       or (@extra_try_in is some(extra) and slot == extra + 2))
-}
-
-// The station has spoken. Its tries start again only if it calls for a different reply.
-spec fn Contacts.has_counted_message(self, before: Contact?, from: Call, slot: u32) -> Bool {
-  now = @open.get(from) else return false
-  tries = if before is some(was) and was.reply == now.reply { was.tries } else { 0 }
-  now.is_owed and now.heard_in == slot and now.tries == tries
 }
 
 // Stations that were last heard before `oldest` were forgotten, and then these messages came.
@@ -118,10 +117,9 @@ spec fn Contacts.has_heard_from(
     and now.is_owed
     and now.heard_in == slot
     and now.last_sent == before?.last_sent
-    and (payloads.size > 1 or @has_counted_message(before, call, slot))
 }
 
-// We've sent to the station, which only counts as a try if that was the reply that it called for.
+// We've sent to the station, which only answers it if that was the reply that it called for.
 // No other station is affected, except that an extra try makes those past their tries give way.
 pub spec fn Contacts.has_sent(
   self,
@@ -130,7 +128,7 @@ pub spec fn Contacts.has_sent(
   payload: Payload,
   slot: u32,
 ) -> Bool {
-  @extra_try_in == (if before.is_past_its_tries(to) { slot } else { before.extra_try_in })
+  @extra_try_in == (if before.has_used_up(to, payload) { slot } else { before.extra_try_in })
     and every call: Call {
       call == to or identical(@open.get(call), before.open.get(call))
     }
@@ -142,7 +140,6 @@ pub spec fn Contacts.has_sent(
         and now.reply == was.reply
         and now.heard_in == was.heard_in
         and now.is_owed == (was.is_owed and not is_reply)
-        and now.tries == if is_reply { min(was.tries + 1, @max_tries) } else { was.tries }
     } else {
       not @open.has(to)
     }

@@ -71,6 +71,21 @@ pub spec fn next_step(talk: [Turn], ours: Report) -> Payload? {
   }
 }
 
+// Both are the same one of our four replies, whatever reports they carry. A call isn't a reply.
+spec fn is_same_reply(a: Payload, b: Payload) -> Bool {
+  match a {
+    :calling(_) => false
+    :report(_) => b is :report(_)
+    :roger_report(_) => b is :roger_report(_)
+    :roger | :goodbye => a == b
+  }
+}
+
+// Each time that we've sent a reply was a try, whatever the station said before or after it.
+pub spec fn tries_used(talk: [Turn], reply: Payload) -> Int {
+  talk.count(turn => turn is :sent(payload) and is_same_reply(payload, reply))
+}
+
 // Both of the usual exchanges finish a contact, whatever was said before them.
 pub proof fn usual_exchanges_finish(
   earlier: [Turn],

@@ -24,7 +24,6 @@ type Peer {
   heard_in: Int,
   wants: Reply,
   is_unanswered: Bool = true,
-  tries: Int = 0,
   // Each reply that it has had, and the slot of the last one.
   replies: List<Reply> = [],
   sent_to_in: Int = 0,
@@ -40,9 +39,13 @@ type Club {
   extra_tries: Set<Int> = Set(),
 }
 
+fn Club.has_used_up(self, peer: Peer, reply: Reply) -> Bool {
+  peer.replies.count(earlier => earlier == reply) >= @settings.max_tries
+}
+
 fn Club.gives_way(self, peer: Peer, slot: Int) -> Bool {
   our_slots_since = (slot - peer.sent_to_in) / 2
-  peer.tries >= @settings.max_tries
+  @has_used_up(peer, peer.wants)
     and (our_slots_since <= @settings.max_tries or @extra_tries.has(slot - 2))
 }
 
@@ -66,10 +69,7 @@ fn Club.hear_peer(edit self, call: Str, slot: Int, edit rng: random.Rng) {
     :goodbye => peer.replies.has(:roger_report) or peer.replies.has(:roger)
   }
 
-  if rng.below(4) == 0 and is_possible and wants != peer.wants {
-    peer.wants = wants
-    peer.tries = 0
-  }
+  if rng.below(4) == 0 and is_possible { peer.wants = wants }
 
   peer.heard_in = slot
   peer.is_unanswered = true
@@ -79,14 +79,11 @@ fn Club.hear_peer(edit self, call: Str, slot: Int, edit rng: random.Rng) {
 
 fn Club.note_sent(edit self, to: Str, reply: Reply, slot: Int) {
   _ = @sequencer.sent(u32(slot))
+  if @peers.get(to) is some(tried) and @has_used_up(tried, reply) { @extra_tries.add(slot) }
   edit peer = @peers.get(to) else return
-  if peer.tries >= @settings.max_tries { @extra_tries.add(slot) }
   peer.replies.push(reply)
   peer.sent_to_in = slot
-  if reply == peer.wants {
-    peer.is_unanswered = false
-    peer.tries += 1
-  }
+  if reply == peer.wants { peer.is_unanswered = false }
 }
 
 fn Club.expect_no_repeat_is_passed_over(self, to: Str, reply: Reply, slot: Int) {
