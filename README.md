@@ -44,7 +44,7 @@ A repeat is a message that calls for the reply that we last sent to that station
 Our next slot goes to the furthest step: RR73, then R with a report, then 73, and then a call or a plain report. Within a step, a waiting repeat goes first, whatever the regions. These can still keep it waiting:
 - **A further step is due** to another station, even one that has gone quiet and has tries left. There's no limit to how long further steps can keep coming.
 - **Another repeat in its step has waited longer,** counted from when we last sent to each station.
-- **It gives way,** because it has used up its tries. That lasts for `max_tries` of our slots after each reply to it. It also gives way in our next slot after a reply to any station that had already used up its tries. It's still answered if there's nobody else.
+- **It gives way,** because it has used up its tries for the reply that it calls for. That lasts for `max_tries` of our slots after each reply to it. It also gives way in our next slot after a reply to any station that had already used up its tries. It's still answered if there's nobody else.
 - **Nothing goes out,** because the operator is away or has pressed stop, no frequency is clear, or the transmission wasn't confirmed with `sent`.
 
 A station that's silent for `forget_after_slots` is forgotten, along with its waiting repeat.
@@ -60,7 +60,8 @@ These hold for every input to the calls that C makes. The header of a release li
 - **A message to us in the other slots makes the matching reply fall due,** however often it's repeated: a report for a call, R and a report for a report, and for a logged station, RR73 for R and a report, and 73 for RR73. For any other message from a station that isn't logged, it's the step that's still missing, or nothing if no report has gone either way. If a station says several things, the last one counts. A reply stays due until it's sent, the station calls for another, or the station is forgotten, which happens after `forget_after_slots` of silence and no sooner.
 - **`plan` only holds for a reason that's true.** It sends a station only the reply that's due, or an answer to a CQ that it called in the slot before. It calls CQ, or has nothing to say, only if no reply is due and there's no such CQ that [NOTES.md](NOTES.md) and the settings let us answer.
 - **The four steps keep their order, and within each a new region comes first** after any waiting repeats. The exception is a station that gives way, which is only sent to if all the others give way too, and then in the same order. A station is in a new region exactly if it isn't logged, it has given a square, and neither a logged contact nor `add_worked_region` has marked the last one that it gave as worked.
-- **A planned transmission passes over a waiting repeat only** for a further step, for a repeat in the same step whose station we last sent to no later, or while it gives way. Who is repeating and who gives way are proved to be as [described above](#when-a-station-repeats-itself), except that if a station has several messages in one call of `hear`, its tries are only proved for each message by itself.
+- **A planned transmission passes over a waiting repeat only** for a further step, for a repeat in the same step whose station we last sent to no later, or while it gives way. Who is repeating and who gives way are proved to be as [described above](#when-a-station-repeats-itself).
+- **Nothing that a station says gives it back a try.** Its tries for each of our four replies are the times that we've sent it that reply since it was last forgotten.
 - **No transmission is planned** more than the set number of slots after the operator's last activity, before any, or after a halt. Activity that `plan` finds dated two or more slots ahead is dropped, so it can't start us up later. No call but `operator_active` counts as activity, and none changes the settings.
 - **A transmission is in our own slot and passband, and keeps its distance** from each signal that's remembered from our slots. Each decode but our own is remembered, whatever it says, for as long as [NOTES.md](NOTES.md) says. We keep our frequency while it's clear, and otherwise take the nearest to the preferred one, looking first among those that are clear in the other slots too.
 - **`new` accepts exactly the valid settings, and no call panics.** Running out of memory, or a `sends_in` that's neither even nor odd, still ends the process.

@@ -6,6 +6,7 @@ import ./message { Call, Directed, Payload, Report, Square }
 import ./ranking { Candidate }
 import ./terms/air { said, was_acknowledged, was_given }
 import ./terms/talk { Turn, is_finished, next_step, they_heard_us, they_reported, tries_used }
+import ./tries { Tries }
 
 part terms/contacts
 
@@ -31,12 +32,10 @@ type Contact {
   reply: Payload? = none,
   // The station has spoken since we last sent it the reply.
   is_owed: Bool = false,
-  // How often the reply has been sent, counted no further than the limit.
-  tries: u8 = 0,
+  tries: Tries = Tries(),
   last_sent: Sent? = none,
 }
   claim if @reply is some(:report(report) | :roger_report(report)) { report == @exchange.ours }
-  claim if @reply is none { @tries == 0 }
 
 fn Contact.new(slot: u32, snr: i32) -> Contact {
   Contact { exchange: Exchange(snr), first_heard_in: slot, heard_in: slot, snr }
@@ -44,9 +43,7 @@ fn Contact.new(slot: u32, snr: i32) -> Contact {
 
 fn Contact.hear(edit self, payload: Payload, slot: u32, snr: i32, is_logged: Bool) {
   @exchange.hear(payload)
-  reply = @exchange.reply(payload, is_logged)
-  if reply != @reply { @tries = 0 }
-  @reply = reply
+  @reply = @exchange.reply(payload, is_logged)
   @is_owed = true
   @heard_in = slot
   @snr = snr
@@ -55,11 +52,10 @@ fn Contact.hear(edit self, payload: Payload, slot: u32, snr: i32, is_logged: Boo
 fn Contact.note_sent(edit self, payload: Payload, slot: u32, max_tries: u8) {
   @exchange.note_sent(payload)
   @last_sent = Sent { payload, slot }
+  @tries.note_sent(payload, max_tries)
 
   // A late decode may have changed the reply while the earlier one was on the air.
-  if @reply != payload { return }
-  @is_owed = false
-  if @tries < max_tries { @tries += 1 }
+  if @reply == payload { @is_owed = false }
 }
 
 fn Contact.log_if_complete(self, call: Call, slot: u32, edit logbook: Logbook) -> LogEntry? {
@@ -78,7 +74,8 @@ fn Contact.log_if_complete(self, call: Call, slot: u32, edit logbook: Logbook) -
 
 // A station that has gone quiet is sent the reply again only while we still need its answer.
 fn Contact.reply_due(self, is_logged: Bool, max_tries: u8) -> Payload? {
-  if @is_owed or (not is_logged and @tries < max_tries) { @reply } else { none }
+  reply = try @reply
+  if @is_owed or (not is_logged and @tries.used(reply) < max_tries) { reply } else { none }
 }
 
 // If the station is asking again for the reply that we last sent it, returns when that was.
@@ -91,7 +88,7 @@ pub type Contacts {
   pub readonly own_call: Call,
   pub readonly max_tries: u8,
   open: Map<Call, Contact> = Map(),
-  // The last slot in which we sent to a station that had already used up its tries.
+  // The last slot in which we sent a station a reply for which it had already used up its tries.
   extra_try_in: u32? = none,
   pub readonly logbook: Logbook = Logbook(),
   // Each message that was passed to `hear` or `note_sent`, in order.
@@ -100,8 +97,8 @@ pub type Contacts {
   claim every call, contact in @open { is_backed(contact.exchange, @on_air, @own_call, call) }
   // Until a station is forgotten, nothing that it says gives it back a try.
   claim every _, contact in @open {
-    if contact.reply is some(reply) {
-      contact.tries == min(tries_used(contact.exchange.talk, reply), @max_tries)
+    every reply: Payload {
+      contact.tries.used(reply) == min(tries_used(contact.exchange.talk, reply), @max_tries)
     }
   }
   // A finished contact is always logged.
@@ -189,7 +186,7 @@ pub fn Contacts.note_sent(edit self, to: Call, payload: Payload, slot: u32) -> L
 
   @on_air = proof_only(@on_air + [Directed { to, from: @own_call, payload }])
   edit contact = try @open.get(to)
-  if contact.tries >= @max_tries { @extra_try_in = slot }
+  if contact.tries.used(payload) >= @max_tries { @extra_try_in = slot }
   contact.note_sent(payload, slot, @max_tries)
   contact.log_if_complete(to, slot, edit @logbook)
 }
@@ -216,13 +213,14 @@ pub fn Contacts.candidates(self, slot: u32) -> List<Candidate> {
 }
 
 fn Contacts.candidate(self, call: Call, contact: Contact, slot: u32) -> Candidate? {
+  reply = try contact.reply_due(@logbook.calls.has(call), @max_tries)
   Candidate {
     to: call,
-    payload: try contact.reply_due(@logbook.calls.has(call), @max_tries),
+    payload: reply,
     repeat_waiting_since: contact.repeat_waiting_since(),
     is_new_region: @logbook.is_in_new_region(call),
-    is_stalled: @is_stalled(contact, slot),
-    tries: contact.tries,
+    is_stalled: @is_stalled(contact, reply, slot),
+    tries: contact.tries.used(reply),
     heard_in: contact.heard_in,
     snr: contact.snr,
   }
@@ -231,10 +229,10 @@ fn Contacts.candidate(self, call: Call, contact: Contact, slot: u32) -> Candidat
 // A station that has used up its tries gives way to others, but only for that many of our slots.
 // Otherwise its repeats would never be answered on a busy band. Several such stations could still
 // fill every slot by turns, so they all give way straight after any of them has had an extra try.
-fn Contacts.is_stalled(self, contact: Contact, slot: u32) -> Bool {
+fn Contacts.is_stalled(self, contact: Contact, reply: Payload, slot: u32) -> Bool {
   is_resting = contact.last_sent is some(sent) and Int(slot) - sent.slot <= 2 * Int(@max_tries)
   follows_extra_try = @extra_try_in is some(extra) and Int(slot) - extra == 2
-  contact.tries >= @max_tries and (is_resting or follows_extra_try)
+  contact.tries.used(reply) >= @max_tries and (is_resting or follows_extra_try)
 }
 
 // A stray RR73 or 73 leaves a record with no reply, which isn't a contact.
