@@ -198,3 +198,61 @@ test "stations whose late decodes always call for another reply still use up the
     expect station.answer_despite(2 * turn + 1, texts, late).starts_with(to)
   }
 }
+
+// ---- An overdue station goes before those that haven't asked ----
+
+fn new_region_calls_cq(slot: Int) -> Text { "CQ JA{(slot + 1) / 2}XYZ PM95" }
+
+test "a caller waits for CQs from new regions only until it's overdue" {
+  var station = club(worked: ["FN42"])
+  for slot in 1..=9 by 2 {
+    reply: Text = if slot < 7 { "JA{(slot + 1) / 2}XYZ S59ABC JN76" } else { k1_report }
+    expect station.answer(slot, [k1_calls, new_region_calls_cq(slot)]) == reply
+  }
+}
+
+test "an overdue repeat goes before a further step to a station that has gone quiet" {
+  var station = club(worked: ["FN42"])
+  expect station.answer(1, [k1_calls]) == k1_report
+  expect station.answer(3, [k1_calls, "S59ABC DL1AA -05"]) == "DL1AA S59ABC R-11"
+  for slot in [5, 7] {
+    expect station.answer(slot, [k1_calls]) == "DL1AA S59ABC R-11"
+  }
+
+  expect station.answer(9, [k1_calls, "S59ABC DL2AA -05"]) == "DL2AA S59ABC R-11"
+  expect station.answer(11, [k1_calls]) == k1_report
+  expect station.answer(13, []) == "DL2AA S59ABC R-11"
+}
+
+test "an overdue station goes before a CQ, but not before another that's unanswered" {
+  var station = club(worked: ["FN42"], settings: Settings { max_tries: 1 })
+  expect station.answer(1, [k1_calls, "CQ JA1XYZ PM95"]) == "JA1XYZ S59ABC JN76"
+  expect station.answer(3, [k1_calls, "S59ABC JA2XYZ PM95"]) == "JA2XYZ S59ABC -11"
+  expect station.answer(5, [k1_calls, "CQ JA3XYZ PM95"]) == k1_report
+  expect station.answer(7, [k1_calls, "CQ JA4XYZ PM95"]) == "JA4XYZ S59ABC JN76"
+}
+
+test "a station becomes overdue though it calls only once, and we send nothing meanwhile" {
+  (slot, reply) = each((5, "JA3XYZ S59ABC JN76"), (7, k1_report))
+  var station = club(worked: ["FN42"])
+  station.hear_texts(1, [k1_calls])
+  expect station.answer(slot, [new_region_calls_cq(slot)]) == reply
+}
+
+test "changing its message doesn't start a station's wait again" {
+  var station = club(worked: ["FN42"])
+  station.hear_texts(1, [k1_calls])
+  station.hear_texts(3, [k1_reports])
+  expect station.answer(7, [k1_calls, "CQ JA1XYZ PM95"]) == k1_report
+}
+
+test "a station's wait starts again after no reply was due, or it was forgotten" {
+  (slot, reply) = each((11, "JA6XYZ S59ABC JN76"), (13, k1_report))
+  gives_up = each(true, false)
+  settings = Settings { forget_after_slots: if gives_up { 20 } else { 5 } }
+  var station = club(worked: ["FN42"], settings)
+  station.hear_texts(1, [k1_calls])
+  station.hear_texts(7, if gives_up { ["S59ABC K1ABC 73", k1_calls] } else { [k1_calls] })
+  station.hear_texts(9, [k1_calls])
+  expect station.answer(slot, [k1_calls, new_region_calls_cq(slot)]) == reply
+}
