@@ -30,12 +30,13 @@ type Contact {
   heard_in: u32,
   snr: i32,
   reply: Payload? = none,
-  // The station has spoken since we last sent it the reply.
-  is_owed: Bool = false,
+  // If the station has spoken since we last sent it the reply, the slot in which its wait began.
+  unanswered_since: u32? = none,
   tries: Tries = Tries(),
   last_sent: Sent? = none,
 }
   claim if @reply is some(:report(report) | :roger_report(report)) { report == @exchange.ours }
+  claim if @reply is none { @unanswered_since is none }
 
 fn Contact.new(slot: u32, snr: i32) -> Contact {
   Contact { exchange: Exchange(snr), first_heard_in: slot, heard_in: slot, snr }
@@ -44,7 +45,7 @@ fn Contact.new(slot: u32, snr: i32) -> Contact {
 fn Contact.hear(edit self, payload: Payload, slot: u32, snr: i32, is_logged: Bool) {
   @exchange.hear(payload)
   @reply = @exchange.reply(payload, is_logged)
-  @is_owed = true
+  @unanswered_since = if @reply is none { none } else { @unanswered_since else slot }
   @heard_in = slot
   @snr = snr
 }
@@ -55,7 +56,7 @@ fn Contact.note_sent(edit self, payload: Payload, slot: u32, max_tries: u8) {
   @tries.note_sent(payload, max_tries)
 
   // A late decode may have changed the reply while the earlier one was on the air.
-  if @reply == payload { @is_owed = false }
+  if @reply == payload { @unanswered_since = none }
 }
 
 fn Contact.log_if_complete(self, call: Call, slot: u32, edit logbook: Logbook) -> LogEntry? {
@@ -72,16 +73,18 @@ fn Contact.log_if_complete(self, call: Call, slot: u32, edit logbook: Logbook) -
   }
 }
 
+fn Contact.is_unanswered(self) -> Bool { @unanswered_since is not none }
+
 // A station that has gone quiet is sent the reply again only while we still need its answer.
 fn Contact.reply_due(self, is_logged: Bool, max_tries: u8) -> Payload? {
   reply = try @reply
-  if @is_owed or (not is_logged and @tries.used(reply) < max_tries) { reply } else { none }
+  if @is_unanswered() or (not is_logged and @tries.used(reply) < max_tries) { reply } else { none }
 }
 
 // If the station is asking again for the reply that we last sent it, returns when that was.
 fn Contact.repeat_waiting_since(self) -> u32? {
   sent = try @last_sent
-  if @is_owed and @reply == sent.payload { sent.slot } else { none }
+  if @is_unanswered() and @reply == sent.payload { sent.slot } else { none }
 }
 
 pub type Contacts {

@@ -45,6 +45,15 @@ spec fn Contact.continues(self, before: Contact?, turns: [Turn]) -> Bool {
   @exchange.talk == was.exchange.talk + turns and @exchange.ours == was.exchange.ours
 }
 
+// A station that has spoken is unanswered if it calls for a reply, and a wait that had begun goes
+// on. Only RRR, RR73 or 73 can leave no reply due, so that a later message here begins a new wait.
+spec fn Contact.keeps_waiting(self, before: Contact?, payloads: [Payload], slot: u32) -> Bool {
+  if @reply is none { return @unanswered_since is none }
+  @unanswered_since == (before?.unanswered_since else slot)
+    or (@unanswered_since == slot
+      and any at in 0..payloads.size - 1 { payloads[at] is :roger | :goodbye })
+}
+
 // This goes by all that was said since the station was last forgotten.
 pub spec fn Contacts.has_finished_with(self, call: Call) -> Bool {
   @open.get(call) is some(contact) and is_finished(contact.exchange.talk, contact.exchange.ours)
@@ -68,7 +77,7 @@ spec fn Contacts.is_past_its_tries(self, call: Call) -> Bool {
 // A station that has gone quiet is due its reply again until it's logged or is past its tries.
 pub spec fn Contacts.reply_due_to(self, call: Call) -> Payload? {
   contact = try @open.get(call)
-  if contact.is_owed { return contact.reply }
+  if contact.unanswered_since is not none { return contact.reply }
   if @logbook.calls.has(call) or @is_past_its_tries(call) { none } else { contact.reply }
 }
 
@@ -77,7 +86,8 @@ spec fn Contacts.last_sent_to(self, call: Call) -> Sent? { (try @open.get(call))
 // The station has spoken since we last sent to it, and is due the same again.
 pub spec fn Contacts.repeat_waiting_since(self, call: Call) -> u32? {
   sent = try @last_sent_to(call)
-  if @open[call].is_owed and @reply_due_to(call) == sent.payload { sent.slot } else { none }
+  if @open[call].unanswered_since is none { return none }
+  if @reply_due_to(call) == sent.payload { sent.slot } else { none }
 }
 
 // A station that's past its tries gives way for `max_tries` of our slots after each reply to it,
@@ -114,7 +124,7 @@ spec fn Contacts.has_heard_from(
   is_matching(last, @reply_due_to(call), @logbook.calls.has(call))
     and (@logbook.calls.has(call) or last is :calling(_) or now.reply == now.next_step())
     and now.continues(before, payloads.map(payload => Turn.heard(payload)))
-    and now.is_owed
+    and now.keeps_waiting(before, payloads, slot)
     and now.heard_in == slot
     and now.last_sent == before?.last_sent
 }
@@ -139,7 +149,7 @@ pub spec fn Contacts.has_sent(
         and now.last_sent == Sent { payload, slot }
         and now.reply == was.reply
         and now.heard_in == was.heard_in
-        and now.is_owed == (was.is_owed and not is_reply)
+        and now.unanswered_since == if is_reply { none } else { was.unanswered_since }
     } else {
       not @open.has(to)
     }
