@@ -374,6 +374,14 @@ export fn Sequencer.plan(edit self, slot: u32) -> Plan {
     every call: Call { is_fair_to(call, planned.message, @contacts, slot) }
   }
 
+  // No slot goes to a CQ, or to a station that has gone quiet, while a station that isn't giving
+  // way is overdue.
+  claim if result is :send(_) and @planned is some(planned) and @keeps_someone_overdue(slot) {
+    planned.message is :directed(sent)
+      and @contacts.is_unanswered(sent.to)
+      and @contacts.reply_due_to(sent.to) == sent.payload
+  }
+
   // Planning doesn't count as activity, and drops none that's dated up to the next slot.
   claim @continues(old self) and @operator_seen_in == (old self).activity_up_to(slot + 1)
 

@@ -74,10 +74,19 @@ spec fn Contacts.is_past_its_tries(self, call: Call) -> Bool {
   @open.get(call)?.reply is some(reply) and @has_used_up(call, reply)
 }
 
+pub spec fn Contacts.is_unanswered(self, call: Call) -> Bool {
+  @open.get(call)?.unanswered_since is not none
+}
+
+// Its wait began in one of the other slots, and `max_tries` of ours lie between that and this one.
+pub spec fn Contacts.is_overdue(self, call: Call, slot: u32) -> Bool {
+  @open.get(call)?.unanswered_since is some(since) and since + 2 * @max_tries < slot
+}
+
 // A station that has gone quiet is due its reply again until it's logged or is past its tries.
 pub spec fn Contacts.reply_due_to(self, call: Call) -> Payload? {
   contact = try @open.get(call)
-  if contact.unanswered_since is not none { return contact.reply }
+  if @is_unanswered(call) { return contact.reply }
   if @logbook.calls.has(call) or @is_past_its_tries(call) { none } else { contact.reply }
 }
 
@@ -86,8 +95,7 @@ spec fn Contacts.last_sent_to(self, call: Call) -> Sent? { (try @open.get(call))
 // The station has spoken since we last sent to it, and is due the same again.
 pub spec fn Contacts.repeat_waiting_since(self, call: Call) -> u32? {
   sent = try @last_sent_to(call)
-  if @open[call].unanswered_since is none { return none }
-  if @reply_due_to(call) == sent.payload { sent.slot } else { none }
+  if @is_unanswered(call) and @reply_due_to(call) == sent.payload { sent.slot } else { none }
 }
 
 // A station that's past its tries gives way for `max_tries` of our slots after each reply to it,

@@ -78,6 +78,12 @@ spec fn Sequencer.has_nobody_to_send_to(self, slot: u32) -> Bool {
   every call: Call { @could_send(call, slot) is none }
 }
 
+spec fn Sequencer.keeps_someone_overdue(self, slot: u32) -> Bool {
+  any call: Call {
+    @contacts.is_overdue(call, slot) and not @contacts.gives_way(call, slot)
+  }
+}
+
 // A station that doesn't give way goes before one that does. Otherwise it goes before an earlier
 // step, and if its region is new, before one in its own step that's neither new nor repeating.
 spec fn Sequencer.goes_before(self, call: Call, other: Directed, slot: u32) -> Bool {

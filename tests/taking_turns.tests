@@ -23,7 +23,9 @@ fn reply_in(word: Str) -> Reply {
 type Peer {
   heard_in: Int,
   wants: Reply,
-  is_unanswered: Bool = true,
+  is_unanswered: Bool = false,
+  // Our slots that have gone by since it became unanswered.
+  slots_waited: Int = 0,
   // Each reply that it has had, and the slot of the last one.
   replies: List<Reply> = [],
   sent_to_in: Int = 0,
@@ -72,6 +74,7 @@ fn Club.hear_peer(edit self, call: Str, slot: Int, edit rng: random.Rng) {
   if rng.below(4) == 0 and is_possible { peer.wants = wants }
 
   peer.heard_in = slot
+  if not peer.is_unanswered { peer.slots_waited = 0 }
   peer.is_unanswered = true
   text = "S59ABC {call} {peer.wants.called_for_by}"
   @hear(slot, text, edit rng)
@@ -104,6 +107,15 @@ fn Club.expect_no_slot_is_hogged(self, to: Str, slot: Int, was_cq_heard: Bool) {
   }
 }
 
+fn Club.expect_nobody_overdue_waits_in_vain(self, to: Str, slot: Int) {
+  for _, peer in @peers {
+    is_overdue = peer.is_unanswered and peer.slots_waited >= @settings.max_tries
+    if is_overdue and not @gives_way(peer, slot) {
+      expect @peers.get(to) is some(chosen) and chosen.is_unanswered
+    }
+  }
+}
+
 test "on any busy band, each of our slots goes to a station whose turn it is" (seed: u64) {
   var rng = random.new(seed)
   settings = Settings {
@@ -131,9 +143,11 @@ test "on any busy band, each of our slots goes to a station whose turn it is" (s
     [to, _, word] = transmission.text.words().list() else panic("not a standard message")
     club.expect_no_repeat_is_passed_over(to, reply_in(word), slot)
     club.expect_no_slot_is_hogged(to, slot, was_cq_heard)
+    club.expect_nobody_overdue_waits_in_vain(to, slot)
 
     // A decode may come late, and the transmitter may fail.
     if rng.below(4) == 0 { club.hear_peer("K{rng.below(4)}ABC", slot - 1, edit rng) }
     if rng.below(8) > 0 { club.note_sent(to, reply_in(word), slot) }
+    for _, edit peer in club.peers { peer.slots_waited += 1 }
   }
 }
