@@ -3,8 +3,8 @@
 ## Open questions about the spec
 - **Is a repeated CQ a repeat?** No. It isn't a message to us, so no reply falls due, and it ranks as any other CQ does.
 - **Is a station still repeating after we've forgotten it?** No. After `forget_after_slots` of silence we no longer know what we sent it, so it counts as never answered, even if it's logged.
-- **Should rule 8 go further?** Twenty stations in new regions that call CQ take every slot, while a caller from a worked region is never answered. We could ration our calls.
-- **Should a repeat's wait have a limit?** It has none. One new station that opens with a report every sixth slot, and then goes quiet, keeps a repeated call waiting for ever. We could let a repeat go before a further step to a quiet station.
+- **Should stations that all give way take turns?** They keep the order of steps. So if one that can't hear us keeps sending a report, and a caller misses all its tries, the first gets every later slot that nobody else wants. The caller isn't answered again, even when it's overdue. We could give such a slot to the one that we sent to longest ago.
+- **Is a try counted for the reply that went out, if a late decode has called for another?** Yes, and that reply also decides whether it was an extra try. Going by the late decode would let two stations that can't hear us take every slot, against rule 8.
 - **What if a station's last word came before our report?** A repeated R with a report acknowledges nothing. So two sequencers that have each forgotten the other halfway trade reports without logging, until they fade or a watchdog stops them. A repeated RRR or RR73 does count, since the station has no other way to answer. Refusing it would lose contacts in which our report went out but `sent` wasn't called.
 - **Should free text that looks like a message be refused?** It isn't: `S59ABC TNX73` is answered as a call from TNX73, and `CQ FT8` as a CQ. A stricter rule for call signs would also refuse special ones, such as HF100.
 - **Should we listen before we first send?** We don't have to. A frequency counts as clear until something has been heard on it, even in a new sequencer.
@@ -16,10 +16,11 @@
 3. A station that repeats its last message gets the matching reply, even after it was logged.
 4. Nothing is sent once the set number of slots has passed without operator activity.
 5. We send only in our own slots, inside our passband, and never on top of a signal that we last heard in those slots.
-6. A nearly finished exchange comes before a new one. The steps are RR73, then R with a report, then 73, and then a call or a plain report. Within a step, waiting repeats come first, and then new regions. A station that has used up its tries gives way for a while.
+6. A nearly finished exchange comes before a new one. The steps are RR73, then R with a report, then 73, and then a call or a plain report. Within a step, waiting repeats come first, and then new regions. A station that has used up its tries gives way for a while. Rule 10 outweighs this order.
 7. A waiting repeat ([README.md](README.md#when-a-station-repeats-itself) says what that is) is passed over only for a further step, for a repeat in its own step whose station we last sent to longer ago, or while it gives way.
 8. Stations that can't hear us mustn't take every slot between them. So when we've sent a reply to a station that had already used up its tries, all such stations give way in our next slot.
 9. Until a station is forgotten, nothing that it says gives it back a try.
+10. No slot goes to a CQ, or to a station that has gone quiet, while a station that isn't giving way is overdue. [README.md](README.md#when-a-station-is-overdue) says when that is.
 
 ## Other rules
 - The messages are the standard ones of FT8 and FT4.
@@ -33,7 +34,6 @@
 - Within a step, and after its waiting repeats, our next slot goes to a new region, a station that called us, the fewest tries, the one heard last and the strongest, in that order.
 - A station has `max_tries` tries for each of our four replies: a report, R with a report, RR73 and 73. The counts start again only when it's forgotten. Where a rule speaks of its tries, it means those for the reply that it now calls for.
 - A station that has used up its tries gets that reply again only when it speaks, and gives way to all others for `max_tries` of our slots after anything that we send it. One that gives way is still answered if there's nobody else.
-- A transmission is a try, or an extra try, of the reply that went out, even if a late decode has called for another.
 - A logged station is sent nothing unless it speaks, and its 73 gets no reply. A stray RR73 or 73 from an unknown station gets none either.
 - A CQ is answered only in the very next slot, and not if its station is logged or has a contact under way, which a stray RR73 or 73 isn't. After `max_tries` calls, that station is left alone for `forget_after_slots`.
 - Stations that send in our own slots are never answered, since they can't hear us. Which slots are ours is fixed when the sequencer is made.

@@ -41,13 +41,22 @@ By default it sends in even slots between 300 and 2700 Hz, tries a quiet station
 ## When a station repeats itself
 A repeat is a message that calls for the reply that we last sent to that station. It's waiting while that reply is due and hasn't gone out again. A caller that we've never answered isn't repeating, and nor is a station that has only gone quiet.
 
-Our next slot goes to the furthest step: RR73, then R with a report, then 73, and then a call or a plain report. Within a step, a waiting repeat goes first, whatever the regions. These can still keep it waiting:
-- **A further step is due** to another station, even one that has gone quiet and has tries left. There's no limit to how long further steps can keep coming.
-- **Another repeat in its step has waited longer,** counted from when we last sent to each station.
-- **It gives way,** because it has used up its tries for the reply that it calls for. That lasts for `max_tries` of our slots after each reply to it. It also gives way in our next slot after a reply to any station that had already used up its tries. It's still answered if there's nobody else.
+Our next slot goes to the furthest step: RR73, then R with a report, then 73, and then a call or a plain report. Within a step, a waiting repeat goes first, whatever the regions.
+
+## When a station is overdue
+A station is unanswered from its first message that makes a reply fall due, until the reply that's due goes out, none is due, or it's forgotten. Repeating or changing its message doesn't start the count again. It's overdue once `max_tries` of our slots have gone by, whether or not we sent in them. By default, a station that called in slot 1 is overdue in slot 8.
+
+While a station that isn't giving way is overdue, we answer no CQ, and send nothing to a station that has gone quiet, which is one that has said nothing to us since its reply went out. The stations that are left keep their usual order.
+
+## What can still keep a station waiting
+Being overdue doesn't put one unanswered station before another, so there's no limit to a wait.
+- **A further step is due to another unanswered station.** A new station that opens with a report in every slot keeps a caller waiting for as long as that goes on. So do stations that can't hear us, if each is silent for long enough to be forgotten, and comes back with new tries.
+- **Another unanswered station goes first in its step.** A repeat only waits for one that has waited longer, counted from when we last sent to each station. Any other station waits for repeats and new regions, and for those that win the ties in [NOTES.md](NOTES.md), such as a stronger new caller in every slot.
+- **It isn't overdue yet.** Until it or another station is, a CQ or a station that has gone quiet can go first too.
+- **It gives way,** because it has used up its tries for the reply that it calls for. That lasts for `max_tries` of our slots after each reply to it. It also gives way in our next slot after a reply to any station that had already used up its tries. Meanwhile, being overdue does nothing for it. It's still answered if there's nobody else, but stations that all give way keep their usual order, so one at a further step can take all of those slots.
 - **Nothing goes out,** because the operator is away or has pressed stop, no frequency is clear, or the transmission wasn't confirmed with `sent`.
 
-A station that's silent for `forget_after_slots` is forgotten, along with its waiting repeat.
+A station that's silent for `forget_after_slots` is forgotten, along with its wait and its tries.
 
 ## What's proved
 These hold for every input to the calls that C makes. The header of a release lists the same claims as proved, each above its call. After a plain `stet build`, which proves nothing, it says that none is.
@@ -59,9 +68,10 @@ These hold for every input to the calls that C makes. The header of a release li
 - **A finished contact does get logged,** and the call that logs it returns its entry. It's finished when we've acknowledged their latest report, and they've acknowledged ours and not asked for it again. Only what was said since the station was last forgotten counts.
 - **A message to us in the other slots makes the matching reply fall due,** however often it's repeated: a report for a call, R and a report for a report, and for a logged station, RR73 for R and a report, and 73 for RR73. For any other message from a station that isn't logged, it's the step that's still missing, or nothing if no report has gone either way. If a station says several things, the last one counts. A reply stays due until it's sent, the station calls for another, or the station is forgotten, which happens after `forget_after_slots` of silence and no sooner.
 - **`plan` only holds for a reason that's true.** It sends a station only the reply that's due, or an answer to a CQ that it called in the slot before. It calls CQ, or has nothing to say, only if no reply is due and there's no such CQ that [NOTES.md](NOTES.md) and the settings let us answer.
-- **The four steps keep their order, and within each a new region comes first** after any waiting repeats. The exception is a station that gives way, which is only sent to if all the others give way too, and then in the same order. A station is in a new region exactly if it isn't logged, it has given a square, and neither a logged contact nor `add_worked_region` has marked the last one that it gave as worked.
-- **A planned transmission passes over a waiting repeat only** for a further step, for a repeat in the same step whose station we last sent to no later, or while it gives way. Who is repeating and who gives way are proved to be as [described above](#when-a-station-repeats-itself).
+- **The four steps keep their order, and within each a new region comes first** after any waiting repeats. There are two exceptions. A station that gives way is only sent to if all the others give way too, and then in the same order. And CQs and quiet stations are left out while a station that isn't giving way is overdue. A station is in a new region exactly if it isn't logged, it has given a square, and neither a logged contact nor `add_worked_region` has marked the last one that it gave as worked.
+- **A planned transmission passes over a waiting repeat only** for a further step, for a repeat in the same step whose station we last sent to no later, or while it gives way. Who is repeating and who gives way are proved to be as described above.
 - **Nothing that a station says gives it back a try.** Its tries for each of our four replies are the times that we've sent it that reply since it was last forgotten.
+- **No slot goes to a CQ, or to a station that has gone quiet, while a station that isn't giving way is overdue.** Who is unanswered, and since when, is proved to be as [described above](#when-a-station-is-overdue), with one exception. If a station sends RRR, RR73 or 73 and then something else in one call of `hear`, its wait is only proved either to go on or to start again.
 - **No transmission is planned** more than the set number of slots after the operator's last activity, before any, or after a halt. Activity that `plan` finds dated two or more slots ahead is dropped, so it can't start us up later. No call but `operator_active` counts as activity, and none changes the settings.
 - **A transmission is in our own slot and passband, and keeps its distance** from each signal that's remembered from our slots. Each decode but our own is remembered, whatever it says, for as long as [NOTES.md](NOTES.md) says. We keep our frequency while it's clear, and otherwise take the nearest to the preferred one, looking first among those that are clear in the other slots too.
 - **`new` accepts exactly the valid settings, and no call panics.** Running out of memory, or a `sends_in` that's neither even nor odd, still ends the process.
@@ -73,7 +83,7 @@ The proofs take your program's word for the slot numbers, the decodes, the opera
 - That our report is the station's strength, and the slots in a log entry.
 - The ties that are left after steps, repeats and regions.
 - When our own CQs pause, how often a station that calls CQ is tried, and `answer_cqs_to`.
-- That over many slots, stations that keep repeating one message leave some for others. Other stations that can't hear us may not, as the questions in [NOTES.md](NOTES.md) say.
+- That over many slots, stations that can't hear us leave a caller its tries, whether they repeat or switch their messages, call CQ or go quiet. [Some still don't.](#what-can-still-keep-a-station-waiting)
 - Passing values to and from C.
 
 The tests run seven sequencers against each other on a band that loses a third of its messages, and one against stations that say anything at all. They check each log entry against the text that was on the air, and through long fades, against what the other station received. Another test draws busy bands on which stations repeat every step, and checks who gets each slot, and another makes the calls in any order, and checks that we keep off each signal. test/hosts.sh runs the C caller and the C tests, which include a slot with 100,000 callers. test/header.sh checks that each call, even one that's added later, has the claims on activity, the settings and the log. Nothing has been tried on a real radio.

@@ -3,7 +3,7 @@
 import ./exchange { Exchange }
 import ./logbook { Logbook }
 import ./message { Call, Directed, Payload, Report, Square }
-import ./ranking { Candidate }
+import ./ranking { Candidate, Wait }
 import ./terms/air { said, was_acknowledged, was_given }
 import ./terms/talk { Turn, is_finished, next_step, they_heard_us, they_reported, tries_used }
 import ./tries { Tries }
@@ -79,6 +79,12 @@ fn Contact.is_unanswered(self) -> Bool { @unanswered_since is not none }
 fn Contact.reply_due(self, is_logged: Bool, max_tries: u8) -> Payload? {
   reply = try @reply
   if @is_unanswered() or (not is_logged and @tries.used(reply) < max_tries) { reply } else { none }
+}
+
+// Every other slot is ours, and counts whether or not we sent in it.
+fn Contact.wait(self, slot: u32, max_tries: u8) -> Wait {
+  since = @unanswered_since else return :has_not_asked
+  if Int(slot) - since > 2 * Int(max_tries) { :overdue } else { :unanswered }
 }
 
 // If the station is asking again for the reply that we last sent it, returns when that was.
@@ -203,6 +209,8 @@ pub fn Contacts.forget_before(edit self, slot: Int) {
 pub fn Contacts.candidates(self, slot: u32) -> List<Candidate> {
   claim every candidate in result {
     @reply_due_to(candidate.to) == candidate.payload
+      and @is_unanswered(candidate.to) == (candidate.wait is not :has_not_asked)
+      and @is_overdue(candidate.to, slot) == (candidate.wait is :overdue)
       and @repeat_waiting_since(candidate.to) == candidate.repeat_waiting_since
       and @gives_way(candidate.to, slot) == candidate.is_stalled
       and @logbook.knows_as_new(candidate.to) == candidate.is_new_region
@@ -220,6 +228,7 @@ fn Contacts.candidate(self, call: Call, contact: Contact, slot: u32) -> Candidat
   Candidate {
     to: call,
     payload: reply,
+    wait: contact.wait(slot, @max_tries),
     repeat_waiting_since: contact.repeat_waiting_since(),
     is_new_region: @logbook.is_in_new_region(call),
     is_stalled: @is_stalled(contact, reply, slot),

@@ -76,6 +76,7 @@ pub fn Leads.candidates(self, slot: u32, contacts: Contacts) -> List<Candidate> 
   claim every candidate in result {
     @may_call(candidate.to, slot, contacts)
       and candidate.payload == :calling(@own_square)
+      and candidate.wait is :has_not_asked
       and candidate.is_new_region == contacts.logbook.knows_as_new(candidate.to)
       and candidate.repeat_waiting_since is none
       and not candidate.is_stalled
@@ -91,6 +92,7 @@ pub fn Leads.candidates(self, slot: u32, contacts: Contacts) -> List<Candidate> 
     Candidate {
       to: call,
       payload: :calling(@own_square),
+      wait: :has_not_asked,
       repeat_waiting_since: none,
       is_new_region: contacts.logbook.is_in_new_region(call),
       is_stalled: false,

@@ -2,10 +2,14 @@
 
 import ./message { Call, Payload }
 
+// A station hasn't asked if it called CQ, or has said nothing to us since its reply went out.
+pub type Wait = has_not_asked | unanswered | overdue
+
 // Something that we could send.
 pub data Candidate {
   to: Call,
   payload: Payload,
+  wait: Wait,
   // If the station has asked again for what we last sent it, the slot in which we sent that.
   repeat_waiting_since: u32?,
   is_new_region: Bool,
@@ -27,9 +31,13 @@ table closeness(payload: Payload) -> Int {
 }
 
 // An earlier item outweighs all the later ones.
-fn rank(candidate: Candidate) -> (Bool, Int, Bool, Int, Bool, Bool, Int, u32, i32) {
+fn rank(
+  candidate: Candidate,
+  is_someone_overdue: Bool,
+) -> (Bool, Bool, Int, Bool, Int, Bool, Bool, Int, u32, i32) {
   has_called_us = candidate.payload is not :calling(_)
   (
+    not (is_someone_overdue and candidate.wait is :has_not_asked),
     not candidate.is_stalled,
     closeness(candidate.payload),
     candidate.repeat_waiting_since is not none,
@@ -45,11 +53,20 @@ fn rank(candidate: Candidate) -> (Bool, Int, Bool, Int, Bool, Bool, Int, u32, i3
 pub fn best(candidates: [Candidate]) -> Candidate? {
   claim (result is none) == candidates.is_empty()
   claim if result is some(chosen) { candidates.has(chosen) }
+  claim if result is some(chosen) { not is_held_back(chosen, candidates) }
   claim if result is some(chosen) {
-    every other in candidates { not deserves_it_more(other, chosen) }
+    every other in candidates {
+      is_held_back(other, candidates) or not deserves_it_more(other, chosen)
+    }
   }
 
-  candidates.max_by(rank)
+  is_someone_overdue = candidates.any(other => other.wait is :overdue and not other.is_stalled)
+  candidates.max_by(candidate => rank(candidate, is_someone_overdue))
+}
+
+spec fn is_held_back(candidate: Candidate, candidates: [Candidate]) -> Bool {
+  candidate.wait is :has_not_asked
+    and any other in candidates { other.wait is :overdue and not other.is_stalled }
 }
 
 pub spec fn is_further_step(a: Payload, b: Payload) -> Bool {

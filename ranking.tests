@@ -1,6 +1,7 @@
 const caller = Candidate {
   to: "K1ABC",
   payload: :report(-10),
+  wait: :unanswered,
   repeat_waiting_since: none,
   is_new_region: false,
   is_stalled: false,
@@ -36,6 +37,22 @@ test "each candidate beats all those after it, in either order" {
       expect best([winner, loser]) == winner and best([loser, winner]) == winner
     }
   }
+}
+
+test "those that haven't asked wait for an overdue station, unless it gives way" {
+  unasked = Candidate {
+    ..caller,
+    payload: each(Payload.roger, :calling(none)),
+    wait: :has_not_asked,
+    is_new_region: true,
+  }
+
+  overdue = Candidate { ..caller, wait: :overdue }
+  stronger = Candidate { ..caller, snr: 0 }
+  expect best([unasked, caller]) == unasked
+  expect best([unasked, overdue]) == overdue
+  expect best([unasked, overdue, stronger]) == stronger
+  expect best([unasked, Candidate { ..overdue, is_stalled: true }, stronger]) == unasked
 }
 
 expect best([]) is none

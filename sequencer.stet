@@ -364,7 +364,8 @@ export fn Sequencer.plan(edit self, slot: u32) -> Plan {
       and transmission.text.bytes == wording(planned.message)
   }
 
-  // Further steps go first, and new regions within a step, but those that give way go last.
+  // Further steps go first, and new regions within a step, but those that give way go last. That
+  // leaves out those that haven't asked, if someone is overdue.
   claim if result is :send(_) and @planned is some(planned) {
     @is_best_use_of(slot, planned.message)
   }

@@ -10,7 +10,8 @@ pub data Settings {
   sends_in: Parity = :even,
   // Nothing is sent more than this many slots after the operator's last activity.
   watchdog_slots: u32 = 24,
-  // How often each message is sent to a station that doesn't answer. At least 1.
+  // How often each message is sent to a station that doesn't answer, and how many of our slots a
+  // station waits for its reply before it's overdue. At least 1.
   max_tries: u8 = 3,
   // A half-finished contact is dropped after this many slots of silence. At least 2.
   forget_after_slots: u32 = 20,

@@ -84,10 +84,12 @@ spec fn Sequencer.keeps_someone_overdue(self, slot: u32) -> Bool {
   }
 }
 
-// A station that doesn't give way goes before one that does. Otherwise it goes before an earlier
-// step, and if its region is new, before one in its own step that's neither new nor repeating.
+// While we keep someone overdue, a station that hasn't asked goes before nobody. Of the others, one
+// that doesn't give way goes before one that does. Otherwise it goes before an earlier step, and if
+// its region is new, before one in its own step that's neither new nor repeating.
 spec fn Sequencer.goes_before(self, call: Call, other: Directed, slot: u32) -> Bool {
   payload = @could_send(call, slot) else return false
+  if @keeps_someone_overdue(slot) and not @contacts.is_unanswered(call) { return false }
   other_gives_way = @contacts.gives_way(other.to, slot)
   if @contacts.gives_way(call, slot) != other_gives_way { return other_gives_way }
   is_further_step(payload, other.payload)

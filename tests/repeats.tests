@@ -256,3 +256,30 @@ test "a station's wait starts again after no reply was due, or it was forgotten"
   station.hear_texts(9, [k1_calls])
   expect station.answer(slot, [k1_calls, new_region_calls_cq(slot)]) == reply
 }
+
+// ---- Long runs among stations that can't hear us ----
+
+type Crowd = says_both | switches | calls_cq | goes_quiet
+
+fn Crowd.texts(self, turn: Int) -> List<Text> {
+  match self {
+    :says_both => [ja_calls, ja_reports]
+    :switches if turn % 2 == 0 => [ja_calls, "S59ABC JA2XYZ -05"]
+    :switches => [ja_reports, "S59ABC JA2XYZ PM95"]
+    :calls_cq => List.filled_by(20, n => "CQ JA{n}XYZ PM95")
+    :goes_quiet => if turn % 3 == 1 { ["S59ABC DL{turn}AA -05"] } else { [] }
+  }
+}
+
+test "a caller from a worked region gets all of its tries, whichever crowd it's in" {
+  crowd = each(Crowd.all)
+  var station = club(worked: ["FN42"]), reports = 0
+  for turn in 0..200 {
+    texts = crowd.texts(turn) + [k1_calls]
+    if station.answer(2 * turn + 1, texts.map(text => text[..])).starts_with("K1ABC") {
+      reports += 1
+    }
+  }
+
+  expect reports >= 3
+}
