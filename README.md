@@ -74,6 +74,7 @@ These hold for every input to the calls that C makes. The header of a release li
 - **No slot goes to a CQ, or to a station that has gone quiet, while a station that isn't giving way is overdue.** Who is unanswered, and since when, is proved to be as [described above](#when-a-station-is-overdue), with one exception. If a station sends RRR, RR73 or 73 and then something else in one call of `hear`, its wait is only proved either to go on or to start again.
 - **No transmission is planned** more than the set number of slots after the operator's last activity, before any, or after a halt. Activity that `plan` finds dated two or more slots ahead is dropped, so it can't start us up later. No call but `operator_active` counts as activity, and none changes the settings.
 - **A transmission is in our own slot and passband, and keeps its distance** from each signal that's remembered from our slots. Each decode but our own is remembered, whatever it says, for as long as [NOTES.md](NOTES.md) says. We keep our frequency while it's clear, and otherwise take the nearest to the preferred one, looking first among those that are clear in the other slots too.
+- **A new sequencer answers no directed CQ, and has had no extra try** for a station to give way to.
 - **`new` accepts exactly the valid settings, and no call panics.** Running out of memory, or a `sends_in` that's neither even nor odd, still ends the process.
 
 The proofs take your program's word for the slot numbers, the decodes, the operator's activity and that a transmission went out. Each is about one call, so none says how long a station can be kept waiting. The claims define their terms in terms/ and in spec functions, which call none of the code that they judge.

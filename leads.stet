@@ -31,6 +31,8 @@ pub spec fn Leads.has_heard(self, before: Leads, oldest: Int, cqs: [Cq], slot: u
   }
 }
 
+pub spec fn Leads.is_in_no_audience(self) -> Bool { @audiences.is_empty() }
+
 pub spec fn Leads.only_audiences_changed(self, before: Leads) -> Bool {
   identical(self, Leads { ..before, audiences: @audiences })
 }

@@ -96,6 +96,11 @@ export fn Sequencer.new(call: [u8], square: [u8], settings: Settings) -> Sequenc
     every slot: u32 { result.has_nobody_to_send_to(slot) }
   }
 
+  // We answer no directed CQ, and nobody is to give way for an extra try.
+  claim if succeeds {
+    result.leads.is_in_no_audience() and result.contacts.has_had_no_extra_try()
+  }
+
   own_call = message.parse_call(call) else fail :call
   own_square = message.parse_square(square) else fail :square
   settings.check()

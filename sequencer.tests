@@ -300,6 +300,11 @@ test "a station's CQ is answered after its stray RR73 or 73, or after it gave up
   expect station.hear_texts(9, ["S59ABC K1ABC RR73"]) == ["K1ABC"]
 }
 
+test "a new sequencer answers no directed CQ" {
+  var station = club()
+  expect station.answer(1, ["CQ JA JA1XYZ PM95"]) == cq
+}
+
 test "a directed CQ is answered only if we're in its audience" {
   var station = club()
   station.answer_cqs_to("eu")

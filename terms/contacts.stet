@@ -106,6 +106,8 @@ pub spec fn Contacts.gives_way(self, call: Call, slot: u32) -> Bool {
       or (@extra_try_in is some(extra) and slot == extra + 2))
 }
 
+pub spec fn Contacts.has_had_no_extra_try(self) -> Bool { @extra_try_in is none }
+
 // Stations that were last heard before `oldest` were forgotten, and then these messages came.
 pub spec fn Contacts.has_heard(
   self,

@@ -127,6 +127,13 @@ test "stations that have used up their tries all give way after one of them is a
   }
 }
 
+test "no station gives way for an extra try that never happened" {
+  var station = club(worked: ["FN42"], settings: Settings { max_tries: 1 })
+  expect station.answer(997, [k1_calls]) == k1_report
+  expect station.answer(999, []) == "CQ S59ABC JN76"
+  expect station.answer(1001, [k1_calls, "CQ JA1XYZ PM95"]) == k1_report
+}
+
 test "stations that can't hear our RR73 don't take every slot between them" {
   var station = club(settings: Settings { max_tries: 1 })
   expect station.add_logged("K1ABC") and station.add_logged("K2ABC")
