@@ -160,7 +160,7 @@ pub fn Contacts.hear(edit self, message: Directed, slot: u32, snr: i32) -> LogEn
       or identical(@open.get(call), (old @open).get(call))
   }
 
-  // Only a station's own message to us can begin or end its wait here.
+  // Only a station's own message to us can begin or end the wait of its repeat here.
   claim every call: Call {
     @last_sent_to(call) == (old self).last_sent_to(call)
       and ((call == message.from and message.to == @own_call)
@@ -184,7 +184,7 @@ pub fn Contacts.note_sent(edit self, to: Call, payload: Payload, slot: u32) -> L
   claim @logbook.has_added_region(old @logbook, result?.square)
   claim @has_sent(old self, to, payload, slot)
 
-  // This ends the station's wait, and nobody else's.
+  // This ends the wait of the station's repeat, and nobody else's.
   claim @repeat_waiting_since(to) is none
   claim if (old @open).has(to) { @last_sent_to(to) == Sent { payload, slot } }
   claim every call: Call {

@@ -466,7 +466,7 @@ export fn Sequencer.sent(edit self, slot: u32) -> LogEntry? fails Refusal {
       == old @contacts.on_air + if planned.message is :directed(directed) { [directed] } else { [] }
   }
 
-  // It ends that station's wait, and uses up one of its tries for that reply.
+  // It uses up one of that station's tries for the reply, and answers it if that reply is due.
   claim if succeeds and old @planned is some(planned) {
     match planned.message {
       :directed(sent) => @contacts.has_sent(old @contacts, sent.to, sent.payload, slot)
