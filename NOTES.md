@@ -1,20 +1,35 @@
 # Notes
 
 ## Open questions about the spec
-- **Should stations that all give way take turns?** They keep the order of steps. So if one that can't hear us keeps sending a report, and a caller misses all its tries, the first gets every later slot that nobody else wants. The caller isn't answered again, even when it's overdue. We could give such a slot to the one that we sent to longest ago.
-- **Is a try counted for the reply that went out, if a late decode has called for another?** Yes, and that reply also decides whether it was an extra try. Going by the late decode would let two stations that can't hear us take every slot, against rule 8.
+None.
 
 ## Rules that must always hold
 1. No station is logged twice, so a repeat never makes a second entry.
 2. A contact is logged only after both reports were exchanged and acknowledged, and with the reports that were on the air.
-3. A station that repeats its last message gets the matching reply, even after it was logged.
+3. A station that repeats its last message gets the matching reply, even after it was logged. Rule 11 can make it wait, and a change of slots drops that reply.
 4. Nothing is sent once the set number of slots has passed without operator activity.
-5. We send only in our own slots, inside our passband, and never on top of a signal that we last heard in those slots.
+5. We send only in our own slots, inside our passband, and never on top of a signal that we last heard in those slots. That holds after a change of slots too.
 6. A nearly finished exchange comes before a new one. The steps are RR73, then R with a report, then 73, and then a call or a plain report. Within a step, waiting repeats come first, and then new regions. A station that has used up its tries gives way for a while. Rule 10 outweighs this order.
 7. A waiting repeat ([README.md](README.md#when-a-station-repeats-itself) says what that is) is passed over only for a further step, for a repeat in its own step whose station we last sent to longer ago, or while it gives way.
 8. Stations that can't hear us mustn't take every slot between them. So when we've sent a reply to a station that had already used up its tries, all such stations give way in our next slot.
 9. Until a station is forgotten, nothing that it says gives it back a try.
 10. No slot goes to a CQ, or to a station that has gone quiet, while a station that isn't giving way is overdue. [README.md](README.md#when-a-station-is-overdue) says when that is.
+11. While there's a pick, or we're waiting to change slots, we send only to partners and the picked station, and call no CQ. Partners go first, and rules 6, 7 and 10 then apply as if there were no other stations. With no partner, we hold if we're waiting to change slots, and otherwise send to the picked station, even past its tries. This outweighs rules 6 to 8 and 10.
+12. We never change slots while there's a partner, and never send in two slots running.
+13. If nothing is ever picked, the slots of `sends_in` stay ours, and rule 11 never applies.
+
+## Picking a station
+- A station is heard when it sends a standard message, to anyone, in any slot. Our own call sign is never heard, so it can't be picked.
+- A pick is refused if it isn't a call sign, is logged, or hasn't been heard in the last `forget_after_slots`, and the first of those is the reason. They're counted back from the slot that's passed to `pick`, or from the last one passed to `hear` or `sent` if that's later. A refusal changes nothing.
+- A new pick, even of the same station, replaces the old one and has all of `pick_tries` again. It gives back no try for a reply.
+- A pick ends when it's cancelled, when the station is logged, even by `add_logged`, when it hasn't been heard for more than `forget_after_slots`, or after `pick_tries` confirmed transmissions to it. Its silence is noticed by `hear`, and by any plan that doesn't hold for the operator or because its slot is over.
+- Picking isn't operator activity, and neither a halt nor the watchdog ends a pick. Picking and cancelling withdraw no plan, and a transmission counts for the pick that stands when it's confirmed.
+- A partner is a station that's due a reply, has tries left for it, and has had any confirmed transmission from us in this session, even before it was last forgotten.
+- The picked station gets the reply that it last called for. If there's none, or that contact has been forgotten, it gets a call, whatever it's sending and whatever our settings say about CQs.
+- With a pick, we want the slots opposite to the one in which it was last heard, and without one, those of `sends_in`. We're waiting to change whenever those aren't ours. That's given as the reason for a hold only in a slot that's ours.
+- We change when a plan is asked for in a slot that we want, if there's no partner and the two slots before it were both listened to. A plan that holds for the operator, or because its slot is over, makes no change.
+- A change forgets every contact, with its reply, its wait and its tries. The log, the pick, the signals, our frequency and the count of our calls to each station's CQ stay.
+- "Our slots" are those that are ours when a call is made. So a station in the slot just before a change is answered only if its decode comes after the change.
 
 ## Other rules
 - The messages are the standard ones of FT8 and FT4.
@@ -27,11 +42,13 @@
 - Our report to a station is its strength when it first addressed us, kept within -30 and +49. It doesn't change during the exchange.
 - Within a step, and after its waiting repeats, our next slot goes to a new region, a station that called us, the fewest tries, the one heard last and the strongest, in that order.
 - A station has `max_tries` tries for each of our four replies: a report, R with a report, RR73 and 73. The counts start again only when it's forgotten. Where a rule speaks of its tries, it means those for the reply that it now calls for.
-- A station that has used up its tries gets that reply again only when it speaks, and gives way to all others for `max_tries` of our slots after anything that we send it. One that gives way is still answered if there's nobody else.
-- A repeated CQ isn't a repeat, and ranks as any other CQ does. A station that we've forgotten counts as never answered, even if it's logged.
+- Unless it's picked, a station that has used up its tries gets that reply again only when it speaks, and gives way to all others for `max_tries` of our slots after anything that we send it. One that gives way is still answered if there's nobody else.
+- Stations that all give way don't take turns. They keep the order of steps, so one at a further step can get every slot that nobody else wants, even while another is overdue.
+- If a late decode has called for another reply, the try is still counted for the reply that went out, which also decides whether it was an extra try.
+- A repeated CQ isn't a repeat, and ranks as any other CQ does. A station that we've forgotten isn't repeating either, even if it's logged.
 - A logged station is sent nothing unless it speaks, and its 73 gets no reply. A stray RR73 or 73 from an unknown station gets none either.
-- A CQ is answered only in the very next slot, and not if its station is logged or has a contact under way, which a stray RR73 or 73 isn't. After `max_tries` calls, that station is left alone for `forget_after_slots`.
-- Stations that send in our own slots are never answered, since they can't hear us. Which slots are ours is fixed when the sequencer is made, and a `sends_in` that's neither even nor odd ends the process.
+- Unless its station is picked, a CQ is answered only in the very next slot, and not if its station is logged or has a contact under way, which a stray RR73 or 73 isn't. After `max_tries` calls, that station is left alone for `forget_after_slots`.
+- Stations that send in our own slots are never answered, since they can't hear us. Those of `sends_in` are ours at first, and a `sends_in` that's neither even nor odd ends the process.
 - A new sequencer may send before it has listened, since a frequency counts as clear until something has been heard on it.
 - A signal is remembered until two more slots of its kind, even or odd, have been listened to. Any slot that's passed to `hear` counts, unless we ever planned to send in it. We keep our frequency until a signal in our slots comes near it, and then take the clear one that's nearest to the preferred one.
 - A decode under our call sign is our own signal only in a slot that we planned to send in. In any other, it's a signal to avoid, and gets no reply.
