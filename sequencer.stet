@@ -12,6 +12,7 @@ import ./contacts { Contacts, LogEntry, one_more_message }
 import ./leads { Leads }
 import ./logbook { Logbook }
 import ./message { Call, Cq, Directed, Message, Payload, Square }
+import ./picker { Picker }
 import ./ranking { is_further_step }
 import ./settings { BadSetting, Settings }
 import ./terms/decodes { cqs_in, directed_in, is_our_signal, signals_in, square_given }
@@ -32,6 +33,9 @@ pub type Plan = send(Transmission) | hold(Hold)
 // A call that's refused changes nothing.
 pub type Refusal = out_of_order | not_planned
 
+// Why a pick was refused.
+pub type BadPick = not_a_call_sign | logged | not_heard
+
 type Planned { slot: u32, message: Message }
 
 // CQs that were sent in consecutive slots of ours.
@@ -43,6 +47,7 @@ pub type Sequencer {
   own_square: Square,
   contacts: Contacts,
   leads: Leads,
+  picker: Picker = Picker(),
   band: Band = Band {},
   hz: u16? = none,
   cq_run: CqRun? = none,
@@ -137,6 +142,7 @@ export fn Sequencer.add_logged(edit self, call: [u8]) -> Bool {
 
   parsed = message.parse_call(call) else return false
   @contacts.add_logged(parsed)
+  @picker.end_if_logged(@contacts.logbook)
   true
 }
 
@@ -177,6 +183,29 @@ export fn Sequencer.halt(edit self) {
 
   @operator_seen_in = none
 }
+
+// Picks a station to work, in place of any earlier pick. Pass the current slot. This isn't operator
+// activity, and a refusal changes nothing.
+export fn Sequencer.pick(edit self, slot: u32, call: [u8]) fails BadPick {
+  claim @continues(old self) and @operator_seen_in == old @operator_seen_in
+
+  parsed = message.parse_call(call) else fail :not_a_call_sign
+  if @contacts.logbook.calls.has(parsed) { fail :logged }
+
+  now = max(slot, @latest_slot else slot)
+  if not @picker.has_heard_since(parsed, @oldest_remembered(now)) { fail :not_heard }
+  @picker.start(parsed)
+}
+
+// Ends the pick, if there is one. This isn't operator activity.
+export fn Sequencer.cancel_pick(edit self) {
+  claim @continues(old self) and @operator_seen_in == old @operator_seen_in
+
+  @picker.end()
+}
+
+// Returns the station that's picked, if any. A pick also ends by itself, so ask after each slot.
+export fn Sequencer.picked(self) -> Call? { @picker.picked }
 
 // Takes in what was decoded in a slot, and returns the contacts to log. Call it again with the same
 // slot for each later pass of the decoder, until a later slot has been passed to `hear` or `sent`.
@@ -239,8 +268,12 @@ export fn Sequencer.hear(edit self, slot: u32, decodes: [Decode]) -> List<LogEnt
   // Nothing that's heard counts as operator activity.
   claim @continues(old self) and @operator_seen_in == old @operator_seen_in
 
+  is_first_pass = @latest_slot != slot
   @advance_to(slot)
   @forget_silent_stations(slot)
+
+  // This goes through every station on the band, so it isn't done for each pass of the decoder.
+  if is_first_pass { @picker.forget_before(@oldest_remembered(slot)) }
 
   is_ours = @settings.is_our_slot(slot)
   was_keyed = @keyed_slots.has(slot)
@@ -283,10 +316,12 @@ export fn Sequencer.hear(edit self, slot: u32, decodes: [Decode]) -> List<LogEnt
     }
   }
 
+  @picker.end_if_logged(@contacts.logbook)
   entries
 }
 
 fn Sequencer.take_in(edit self, heard: Message, slot: u32, snr: i32) -> LogEntry? {
+  @picker.note_heard(heard.sender(), slot)
   if heard.square() is some(square) { @contacts.locate(heard.sender(), square) }
 
   // A station that sends when we do can't hear us.
@@ -510,7 +545,9 @@ export fn Sequencer.sent(edit self, slot: u32) -> LogEntry? fails Refusal {
   match planned.message {
     :directed(directed) => {
       if directed.payload is :calling(_) { @leads.note_called(directed.to) }
-      @contacts.note_sent(directed.to, directed.payload, slot)
+      entry = @contacts.note_sent(directed.to, directed.payload, slot)
+      @picker.end_if_logged(@contacts.logbook)
+      entry
     }
     :cq(_) => {
       @cq_run = CqRun { first_slot: @start_of_cq_run(slot), last_slot: slot }
@@ -524,8 +561,12 @@ fn Sequencer.advance_to(edit self, slot: u32) fails Refusal {
   @latest_slot = slot
 }
 
+// A station that was last heard before the slot that this returns has been silent for too long.
+fn Sequencer.oldest_remembered(self, slot: u32) -> Int { Int(slot) - @settings.forget_after_slots }
+
 fn Sequencer.forget_silent_stations(edit self, slot: u32) {
-  oldest = Int(slot) - @settings.forget_after_slots
+  oldest = @oldest_remembered(slot)
   @contacts.forget_before(oldest)
   @leads.forget_before(oldest)
+  @picker.end_if_silent_since(oldest)
 }

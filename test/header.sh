@@ -24,7 +24,7 @@ awk '
     }
   }
   END {
-    if (calls < 8) print "Only " calls + 0 " calls were found in the header."
-    exit has_failed || calls < 8
+    if (calls < 10) print "Only " calls + 0 " calls were found in the header."
+    exit has_failed || calls < 10
   }
 ' dist/header/sequencer.h

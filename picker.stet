@@ -1,0 +1,35 @@
+// Keeps the station that the operator has picked, and remembers the stations that could be.
+
+import ./logbook { Logbook }
+import ./message { Call }
+
+pub type Picker {
+  pub readonly picked: Call? = none,
+  // The last slot in which each station sent a standard message, to anyone.
+  pub readonly heard_in: Map<Call, u32> = Map(),
+}
+
+pub fn Picker.new() -> Picker { Picker {} }
+
+pub fn Picker.note_heard(edit self, take call: Call, slot: u32) { @heard_in[call] = slot }
+
+pub fn Picker.has_heard_since(self, call: Call, oldest: Int) -> Bool {
+  @heard_in.get(call) is some(slot) and slot >= oldest
+}
+
+pub fn Picker.forget_before(edit self, oldest: Int) {
+  @end_if_silent_since(oldest)
+  @heard_in.retain((_, slot) => slot >= oldest)
+}
+
+pub fn Picker.start(edit self, take call: Call) { @picked = call }
+
+pub fn Picker.end(edit self) { @picked = none }
+
+pub fn Picker.end_if_silent_since(edit self, oldest: Int) {
+  if @picked is some(call) and not @has_heard_since(call, oldest) { @end() }
+}
+
+pub fn Picker.end_if_logged(edit self, logbook: Logbook) {
+  if @picked is some(call) and logbook.calls.has(call) { @end() }
+}
