@@ -99,6 +99,8 @@ pub type Contacts {
   open: Map<Call, Contact> = Map(),
   // The last slot in which we sent a station a reply for which it had already used up its tries.
   extra_try_in: u32? = none,
+  // Each station that we've sent anything to, even if it has been forgotten since.
+  pub readonly sent_to: Set<Call> = Set(),
   pub readonly logbook: Logbook = Logbook(),
   // Each message that was passed to `hear` or `note_sent`, in order.
   pub readonly on_air: ProofOnly<List<Directed>> = proof_only([]),
@@ -194,6 +196,7 @@ pub fn Contacts.note_sent(edit self, to: Call, payload: Payload, slot: u32) -> L
   }
 
   @on_air = proof_only(@on_air + [Directed { to, from: @own_call, payload }])
+  @sent_to.add(to)
   edit contact = try @open.get(to)
   if contact.tries.used(payload) >= @max_tries { @extra_try_in = slot }
   contact.note_sent(payload, slot, @max_tries)
@@ -222,6 +225,14 @@ pub fn Contacts.candidates(self, slot: u32) -> List<Candidate> {
 
   @open.filter_map((call, contact) => @candidate(call, contact, slot))
 }
+
+// These are the stations that we finish with before we turn to a pick.
+pub fn Contacts.partners(self, slot: u32) -> List<Candidate> {
+  @candidates(slot).filter(candidate => @sent_to.has(candidate.to) and candidate.tries < @max_tries)
+}
+
+// Returns the reply that a station last called for, whether or not it's still due.
+pub fn Contacts.last_called_for(self, call: Call) -> Payload? { @open.get(call)?.reply }
 
 fn Contacts.candidate(self, call: Call, contact: Contact, slot: u32) -> Candidate? {
   reply = try contact.reply_due(@logbook.calls.has(call), @max_tries)

@@ -5,6 +5,8 @@ import ./message { Call }
 
 pub type Picker {
   pub readonly picked: Call? = none,
+  // How many more transmissions the picked station gets.
+  pub readonly tries_left: u32 = 0,
   // The last slot in which each station sent a standard message, to anyone.
   pub readonly heard_in: Map<Call, u32> = Map(),
 }
@@ -22,9 +24,17 @@ pub fn Picker.forget_before(edit self, oldest: Int) {
   @heard_in.retain((_, slot) => slot >= oldest)
 }
 
-pub fn Picker.start(edit self, take call: Call) { @picked = call }
+pub fn Picker.start(edit self, take call: Call, tries: u32) {
+  @picked = call
+  @tries_left = tries
+}
 
 pub fn Picker.end(edit self) { @picked = none }
+
+pub fn Picker.note_sent(edit self, to: Call) {
+  if @picked != to { return }
+  if @tries_left > 1 { @tries_left -= 1 } else { @end() }
+}
 
 pub fn Picker.end_if_silent_since(edit self, oldest: Int) {
   if @picked is some(call) and not @has_heard_since(call, oldest) { @end() }

@@ -76,7 +76,8 @@ export fn Sequencer.new(call: [u8], square: [u8], settings: Settings) -> Sequenc
       and settings.max_tries >= 1
       and settings.forget_after_slots >= 2
       and settings.spacing_hz >= 1
-      and settings.lowest_hz <= settings.preferred_hz <= settings.highest_hz)
+      and settings.lowest_hz <= settings.preferred_hz <= settings.highest_hz
+      and settings.pick_tries >= 1)
 
   claim if succeeds {
     result.settings == settings
@@ -194,7 +195,7 @@ export fn Sequencer.pick(edit self, slot: u32, call: [u8]) fails BadPick {
 
   now = max(slot, @latest_slot else slot)
   if not @picker.has_heard_since(parsed, @oldest_remembered(now)) { fail :not_heard }
-  @picker.start(parsed)
+  @picker.start(parsed, @settings.pick_tries)
 }
 
 // Ends the pick, if there is one. This isn't operator activity.
@@ -434,7 +435,12 @@ export fn Sequencer.plan(edit self, slot: u32) -> Plan {
   if @reason_to_hold(slot) is some(reason) { return :hold(reason) }
 
   @forget_silent_stations(slot)
-  chosen = @choose_message(slot) else return :hold(:nothing_to_say)
+  chosen = if @picker.picked is some(picked) {
+    @choose_during_pick(picked, slot)
+  } else {
+    @choose_message(slot) else return :hold(:nothing_to_say)
+  }
+
   hz = @band.choose(@hz, @settings) else return :hold(:no_clear_frequency)
   @hz = hz
   @keyed_slots.add(slot)
@@ -452,6 +458,16 @@ fn Sequencer.reason_to_hold(self, slot: u32) -> Hold? {
 // Activity that's dated after the slot doesn't count, or a wrong clock could keep us on the air.
 fn Sequencer.is_attended(self, slot: u32) -> Bool {
   @operator_seen_in is some(seen) and seen <= slot and slot - seen <= @settings.watchdog_slots
+}
+
+fn Sequencer.choose_during_pick(self, picked: Call, slot: u32) -> Message {
+  from = @contacts.own_call
+  if ranking.best(@contacts.partners(slot)) is some(partner) {
+    return :directed(Directed { to: partner.to, from, payload: partner.payload })
+  }
+
+  payload = @contacts.last_called_for(picked) else :calling(@own_square)
+  :directed(Directed { to: picked, from, payload })
 }
 
 fn Sequencer.choose_message(self, slot: u32) -> Message? {
@@ -546,6 +562,7 @@ export fn Sequencer.sent(edit self, slot: u32) -> LogEntry? fails Refusal {
     :directed(directed) => {
       if directed.payload is :calling(_) { @leads.note_called(directed.to) }
       entry = @contacts.note_sent(directed.to, directed.payload, slot)
+      @picker.note_sent(directed.to)
       @picker.end_if_logged(@contacts.logbook)
       entry
     }

@@ -408,6 +408,7 @@ test "bad settings are refused" {
   expect club(Settings { forget_after_slots: 1 }) fails :forget_after_slots
   expect club(Settings { preferred_hz: each(299, 2701) }) fails :frequencies
   expect club(Settings { spacing_hz: 0 }) fails :frequencies
+  expect club(Settings { pick_tries: 0 }) fails :pick_tries
 }
 
 test "the defaults are the ones that README.md and the header give" {
@@ -422,5 +423,6 @@ test "the defaults are the ones that README.md and the header give" {
     preferred_hz: 1500,
     highest_hz: 2700,
     spacing_hz: 60,
+    pick_tries: 10,
   }
 }

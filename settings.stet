@@ -26,9 +26,11 @@ pub data Settings {
   highest_hz: u16 = 2700,
   // The least distance from another signal, which is a signal's width and a margin. At least 1.
   spacing_hz: u16 = 60,
+  // A pick ends after this many confirmed transmissions to its station. At least 1.
+  pick_tries: u32 = 10,
 }
 
-pub type BadSetting = call | square | max_tries | forget_after_slots | frequencies
+pub type BadSetting = call | square | max_tries | forget_after_slots | frequencies | pick_tries
 
 pub fn Settings.check(self) fails BadSetting {
   if @max_tries == 0 { fail :max_tries }
@@ -36,6 +38,7 @@ pub fn Settings.check(self) fails BadSetting {
   // An answer to our reply comes two slots after the message that we replied to.
   if @forget_after_slots < 2 { fail :forget_after_slots }
   if not @lowest_hz <= @preferred_hz <= @highest_hz or @spacing_hz == 0 { fail :frequencies }
+  if @pick_tries == 0 { fail :pick_tries }
 }
 
 pub fn Settings.is_our_slot(self, slot: u32) -> Bool { (slot % 2 == 0) == (@sends_in is :even) }

@@ -5,6 +5,9 @@ import ../settings { Settings }
 
 const vk_is_busy = "W9XX VK9XX RR73"
 const k1_calls = "S59ABC K1ABC FN42"
+const ja_calls = "S59ABC JA1XYZ PM95"
+const call_vk = "VK9XX S59ABC JN76"
+const cq = "CQ S59ABC JN76"
 
 // Runs a sequencer as a C program would. Slots 1 and 2 are only listened to.
 type Club {
@@ -142,4 +145,96 @@ test "a pick ends when its station is marked as logged" {
   var club = club_with_pick(busy_in: 1)
   expect club.sequencer.add_logged("K1ABC") and club.picked() == "VK9XX"
   expect club.sequencer.add_logged("VK9XX") and club.picked() == "nobody"
+}
+
+// ---- Who gets the slot ----
+
+test "a picked station is worked while an overdue caller waits" {
+  var club = Club()
+  club.will_hear(vk_is_busy, [1])
+  club.will_hear("S59ABC VK9XX -15", [9])
+  club.will_hear("S59ABC VK9XX RR73", [11])
+  club.will_hear(k1_calls, [1, 3, 5, 7, 9, 11, 13])
+  _ = club.run_to(2)
+  club.pick("VK9XX")
+  expect club.run_to(11)
+    == ["4 {call_vk}", "6 {call_vk}", "8 {call_vk}", "10 VK9XX S59ABC R-10", "11 log VK9XX"]
+  expect club.picked() == "nobody"
+  expect club.run_to(14) == ["12 VK9XX S59ABC 73", "14 K1ABC S59ABC -11"]
+}
+
+test "a picked station gets its reply past its tries, until the pick has used up its own" {
+  var club = club_with_pick(busy_in: 1, Settings { pick_tries: 5 })
+  club.will_hear("S59ABC VK9XX -15", [5])
+  reply = "VK9XX S59ABC R-10"
+  expect club.run_to(12) == ["4 {call_vk}", "6 {reply}", "8 {reply}", "10 {reply}", "12 {reply}"]
+  expect club.picked() == "nobody"
+  expect club.run_to(14) == ["14 {cq}"]
+}
+
+test "picking isn't activity, and the watchdog doesn't end a pick" {
+  var club = club_with_pick(busy_in: 1, Settings { watchdog_slots: 4 })
+  club.is_attended = false
+  expect club.run_to(7) == ["4 {call_vk}", "6 {call_vk}", "7 (no_operator)"]
+  club.pick("VK9XX")
+  expect club.run_to(8) == ["8 (no_operator)"]
+  club.sequencer.operator_active(9)
+  expect club.run_to(10) == ["10 {call_vk}"]
+}
+
+test "picking the same station again starts its count afresh" {
+  var club = club_with_pick(busy_in: 1, Settings { pick_tries: 2 })
+  expect club.run_to(5) == ["4 {call_vk}"]
+  club.pick("VK9XX")
+  expect club.run_to(10) == ["6 {call_vk}", "8 {call_vk}", "10 {cq}"]
+}
+
+test "a transmission that isn't confirmed neither counts for the pick nor makes a partner" {
+  var club = Club(Settings { pick_tries: 1 })
+  club.will_hear(vk_is_busy, [1])
+  club.will_hear(k1_calls, [1])
+  _ = club.run_to(3)
+  expect club.sequencer.plan(4) is :send(planned) and planned.text == "K1ABC S59ABC -11"
+  club.pick("VK9XX")
+  expect club.sequencer.plan(4) is :send(replaced) and replaced.text == call_vk
+  expect club.run_to(6) == ["4 {call_vk}", "6 K1ABC S59ABC -11"]
+}
+
+test "a picked station is called whatever the settings say about CQs" {
+  var club = Club(Settings { answers_cqs: false, cqs_in_a_row: 0 })
+  club.will_hear("CQ JA VK9XX QH29", [1])
+  _ = club.run_to(2)
+  club.pick("VK9XX")
+  expect club.run_to(4) == ["4 {call_vk}"]
+}
+
+test "a partner's slots don't count for the pick, and a repeat past its tries has to wait" {
+  var club = Club(Settings { max_tries: 2, pick_tries: 2 })
+  club.will_hear(k1_calls, [3, 5, 7, 9, 11])
+  club.will_hear(vk_is_busy, [3])
+  report = "K1ABC S59ABC -10"
+  expect club.run_to(4) == ["4 {report}"]
+  club.pick("VK9XX")
+  expect club.run_to(12) == ["6 {report}", "8 {call_vk}", "10 {call_vk}", "12 {report}"]
+}
+
+test "a station whose CQ we answered is a partner once it replies, however much later" {
+  var club = Club(Settings { forget_after_slots: 4 })
+  club.will_hear("CQ K1ABC FN42", [3])
+  club.will_hear(vk_is_busy, [3, 7, 11])
+  club.will_hear("S59ABC K1ABC -03", [9])
+  expect club.run_to(4) == ["4 K1ABC S59ABC JN76"]
+  club.pick("VK9XX")
+  expect club.run_to(10) == ["6 {call_vk}", "8 {call_vk}", "10 K1ABC S59ABC R-10"]
+}
+
+test "partners keep their order, though a station that isn't one is overdue" {
+  var club = Club(Settings { max_tries: 2 })
+  club.will_hear("S59ABC K1ABC -03", [5])
+  club.will_hear(ja_calls, [3, 7])
+  club.will_hear("S59ABC W1XYZ", [1])
+  club.will_hear(vk_is_busy, [1])
+  expect club.run_to(6) == ["4 JA1XYZ S59ABC -10", "6 K1ABC S59ABC R-10"]
+  club.pick("VK9XX")
+  expect club.run_to(12) == ["8 K1ABC S59ABC R-10", "10 JA1XYZ S59ABC -10", "12 {call_vk}"]
 }
