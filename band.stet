@@ -6,7 +6,8 @@ import ./settings { Settings }
 // enough, since a station may fade or pause for a turn. These age by listening and not by the
 // clock, because we learn nothing about our own slots while we send in them.
 pub type Survey {
-  slot: u32? = none,
+  // The last slot that was listened to.
+  pub readonly slot: u32? = none,
   pub readonly newer: List<i32> = [],
   pub readonly older: List<i32> = [],
 }
@@ -48,6 +49,16 @@ pub data Band { our_slots: Survey = Survey(), their_slots: Survey = Survey() }
 
 pub fn Band.survey(self, is_our_slot: Bool) -> edit Survey {
   if is_our_slot { @our_slots } else { @their_slots }
+}
+
+pub fn Band.change_slots(edit self) { swap(edit @our_slots, edit @their_slots) }
+
+// Says whether we've just listened to both of the slots before this one, which isn't ours.
+pub fn Band.is_surveyed_before(self, slot: u32) -> Bool {
+  @our_slots.slot is some(ours)
+    and @their_slots.slot is some(theirs)
+    and Int(slot) - ours == 1
+    and Int(slot) - theirs == 2
 }
 
 // We stay where we are if we can. Otherwise we take a frequency that's clear in the other slots too

@@ -209,6 +209,8 @@ pub fn Contacts.forget_before(edit self, slot: Int) {
   @open.retain((_, contact) => contact.heard_in >= slot)
 }
 
+pub fn Contacts.forget_all(edit self) { @open = Map() }
+
 pub fn Contacts.candidates(self, slot: u32) -> List<Candidate> {
   claim every candidate in result {
     @reply_due_to(candidate.to) == candidate.payload
@@ -226,7 +228,7 @@ pub fn Contacts.candidates(self, slot: u32) -> List<Candidate> {
   @open.filter_map((call, contact) => @candidate(call, contact, slot))
 }
 
-// These are the stations that we finish with before we turn to a pick.
+// These are the stations that we finish with before we turn to a pick, or change slots.
 pub fn Contacts.partners(self, slot: u32) -> List<Candidate> {
   @candidates(slot).filter(candidate => @sent_to.has(candidate.to) and candidate.tries < @max_tries)
 }

@@ -2,6 +2,7 @@
 
 import ./logbook { Logbook }
 import ./message { Call }
+import ./settings { Parity, parity_of }
 
 pub type Picker {
   pub readonly picked: Call? = none,
@@ -30,6 +31,9 @@ pub fn Picker.start(edit self, take call: Call, tries: u32) {
 }
 
 pub fn Picker.end(edit self) { @picked = none }
+
+// Returns the slots in which the picked station is listening, if there's a pick.
+pub fn Picker.wanted_slots(self) -> Parity? { parity_of(try @heard_in.get(try @picked)).opposite() }
 
 pub fn Picker.note_sent(edit self, to: Call) {
   if @picked != to { return }

@@ -14,7 +14,7 @@ import ./logbook { Logbook }
 import ./message { Call, Cq, Directed, Message, Payload, Square }
 import ./picker { Picker }
 import ./ranking { is_further_step }
-import ./settings { BadSetting, Settings }
+import ./settings { BadSetting, Parity, Settings, parity_of }
 import ./terms/decodes { cqs_in, directed_in, is_our_signal, signals_in, square_given }
 import ./terms/wording { call_in, square_in, wording }
 
@@ -26,7 +26,13 @@ pub data Decode { text: [u8], snr: i32, hz: i32 }
 pub data Transmission { text: Text, hz: u16 }
 
 // Why nothing is to be sent.
-pub type Hold = no_operator | slot_is_over | not_our_slot | nothing_to_say | no_clear_frequency
+pub type Hold =
+  | no_operator
+  | slot_is_over
+  | not_our_slot
+  | nothing_to_say
+  | no_clear_frequency
+  | changing_slots
 
 pub type Plan = send(Transmission) | hold(Hold)
 
@@ -45,6 +51,8 @@ type CqRun { first_slot: u32, last_slot: u32 }
 pub type Sequencer {
   settings: Settings,
   own_square: Square,
+  // The slots that we now send in.
+  ours: Parity,
   contacts: Contacts,
   leads: Leads,
   picker: Picker = Picker(),
@@ -113,6 +121,7 @@ export fn Sequencer.new(call: [u8], square: [u8], settings: Settings) -> Sequenc
   Sequencer {
     settings,
     own_square,
+    ours: settings.sends_in,
     contacts: Contacts(own_call, settings.max_tries),
     leads: Leads(own_square, settings.max_tries),
   }
@@ -208,6 +217,11 @@ export fn Sequencer.cancel_pick(edit self) {
 // Returns the station that's picked, if any. A pick also ends by itself, so ask after each slot.
 export fn Sequencer.picked(self) -> Call? { @picker.picked }
 
+// Returns the slots that we now send in. Only `plan` changes them.
+export fn Sequencer.our_slots(self) -> Parity { @ours }
+
+fn Sequencer.is_our_slot(self, slot: u32) -> Bool { parity_of(slot) == @ours }
+
 // Takes in what was decoded in a slot, and returns the contacts to log. Call it again with the same
 // slot for each later pass of the decoder, until a later slot has been passed to `hear` or `sent`.
 // Call it for a slot in which nothing was decoded too, since that's how a frequency becomes clear.
@@ -276,7 +290,7 @@ export fn Sequencer.hear(edit self, slot: u32, decodes: [Decode]) -> List<LogEnt
   // This goes through every station on the band, so it isn't done for each pass of the decoder.
   if is_first_pass { @picker.forget_before(@oldest_remembered(slot)) }
 
-  is_ours = @settings.is_our_slot(slot)
+  is_ours = @is_our_slot(slot)
   was_keyed = @keyed_slots.has(slot)
   if not was_keyed { @band.survey(is_ours).begin_slot(slot) }
 
@@ -326,7 +340,7 @@ fn Sequencer.take_in(edit self, heard: Message, slot: u32, snr: i32) -> LogEntry
   if heard.square() is some(square) { @contacts.locate(heard.sender(), square) }
 
   // A station that sends when we do can't hear us.
-  if @settings.is_our_slot(slot) { return none }
+  if @is_our_slot(slot) { return none }
 
   match heard {
     :directed(directed) => @contacts.hear(directed, slot, snr)
@@ -338,7 +352,7 @@ fn Sequencer.take_in(edit self, heard: Message, slot: u32, snr: i32) -> LogEntry
 }
 
 // Says what to send in a slot that's about to begin. Asking again, as after a late decode, replaces
-// the plan.
+// the plan. Ask in the other slots too, since that's when we change to them for a pick, and back.
 export fn Sequencer.plan(edit self, slot: u32) -> Plan {
   // The watchdog stops us exactly when it should.
   claim (result is :hold(:no_operator))
@@ -434,9 +448,15 @@ export fn Sequencer.plan(edit self, slot: u32) -> Plan {
   @planned = none
   if @reason_to_hold(slot) is some(reason) { return :hold(reason) }
 
+  @picker.end_if_silent_since(@oldest_remembered(slot))
+  if not @is_our_slot(slot) {
+    if not @can_change_slots(slot) { return :hold(:not_our_slot) }
+    @change_slots()
+  }
+
   @forget_silent_stations(slot)
-  chosen = if @picker.picked is some(picked) {
-    @choose_during_pick(picked, slot)
+  chosen = if @picker.picked is not none or @is_waiting_to_change() {
+    @choose_partner_or_pick(slot) else return :hold(:changing_slots)
   } else {
     @choose_message(slot) else return :hold(:nothing_to_say)
   }
@@ -451,7 +471,6 @@ export fn Sequencer.plan(edit self, slot: u32) -> Plan {
 fn Sequencer.reason_to_hold(self, slot: u32) -> Hold? {
   if not @is_attended(slot) { return :no_operator }
   if @latest_slot is some(latest) and slot <= latest { return :slot_is_over }
-  if not @settings.is_our_slot(slot) { return :not_our_slot }
   none
 }
 
@@ -460,12 +479,34 @@ fn Sequencer.is_attended(self, slot: u32) -> Bool {
   @operator_seen_in is some(seen) and seen <= slot and slot - seen <= @settings.watchdog_slots
 }
 
-fn Sequencer.choose_during_pick(self, picked: Call, slot: u32) -> Message {
+fn Sequencer.is_waiting_to_change(self) -> Bool {
+  (@picker.wanted_slots() else @settings.sends_in) != @ours
+}
+
+// Having listened to both slots, we know who is in the new ones, and didn't send in the last.
+fn Sequencer.can_change_slots(self, slot: u32) -> Bool {
+  oldest = @oldest_remembered(slot)
+  @is_waiting_to_change()
+    and @band.is_surveyed_before(slot)
+    and not @contacts.partners(slot).any(partner => partner.heard_in >= oldest)
+}
+
+// The stations that we were working send in our new slots, so they can no longer hear us.
+fn Sequencer.change_slots(edit self) {
+  @ours = @ours.opposite()
+  @band.change_slots()
+  @contacts.forget_all()
+}
+
+// Returns none if there's no partner and we're waiting to change slots.
+fn Sequencer.choose_partner_or_pick(self, slot: u32) -> Message? {
   from = @contacts.own_call
   if ranking.best(@contacts.partners(slot)) is some(partner) {
     return :directed(Directed { to: partner.to, from, payload: partner.payload })
   }
 
+  if @is_waiting_to_change() { return none }
+  picked = try @picker.picked
   payload = @contacts.last_called_for(picked) else :calling(@own_square)
   :directed(Directed { to: picked, from, payload })
 }

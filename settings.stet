@@ -3,10 +3,18 @@
 
 pub type Parity = even | odd
 
+pub fn parity_of(slot: u32) -> Parity {
+  if slot % 2 == 0 { :even } else { :odd }
+}
+
+pub fn Parity.opposite(self) -> Parity {
+  if self is :even { :odd } else { :even }
+}
+
 // The defaults suit FT8, whose slots last 15 seconds.
 pub data Settings {
-  // We send in slots with these numbers, and hear our contacts in the others. Any value but even
-  // or odd ends the process.
+  // We send in slots with these numbers, and hear our contacts in the others, unless a pick makes
+  // us change. Any value but even or odd ends the process.
   sends_in: Parity = :even,
   // Nothing is sent more than this many slots after the operator's last activity.
   watchdog_slots: u32 = 24,
@@ -40,5 +48,3 @@ pub fn Settings.check(self) fails BadSetting {
   if not @lowest_hz <= @preferred_hz <= @highest_hz or @spacing_hz == 0 { fail :frequencies }
   if @pick_tries == 0 { fail :pick_tries }
 }
-
-pub fn Settings.is_our_slot(self, slot: u32) -> Bool { (slot % 2 == 0) == (@sends_in is :even) }

@@ -54,7 +54,7 @@ spec fn Sequencer.has_surveyed(self, before: Band, decodes: [Decode], slot: u32)
 }
 
 spec fn Sequencer.sends_in(self, slot: u32) -> Bool {
-  slot % 2 == if @settings.sends_in is :even { 0 } else { 1 }
+  slot % 2 == if @ours is :even { 0 } else { 1 }
 }
 
 // What we could send to a station: the reply that it's due, or else an answer to its CQ.

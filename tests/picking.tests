@@ -1,12 +1,13 @@
 // The operator picks a station.
 
 import ../sequencer { Decode, Sequencer }
-import ../settings { Settings }
+import ../settings { Parity, Settings }
 
 const vk_is_busy = "W9XX VK9XX RR73"
 const k1_calls = "S59ABC K1ABC FN42"
 const ja_calls = "S59ABC JA1XYZ PM95"
 const call_vk = "VK9XX S59ABC JN76"
+const changing = "(changing_slots)"
 const cq = "CQ S59ABC JN76"
 
 // Runs a sequencer as a C program would. Slots 1 and 2 are only listened to.
@@ -19,6 +20,7 @@ type Club {
   band: List<(Int, Text, i32)> = [],
   // What we've sent and logged, and each hold in a slot of ours, since the last `run_to`.
   events: List<Text> = [],
+  frequencies_used: Set<u16> = Set(),
 }
 
 fn Club.new(settings: Settings = Settings {}) -> Club {
@@ -49,6 +51,7 @@ fn Club.transmit(edit self) -> Bool {
     }
     :send(transmission) => {
       @events.push("{@now} {transmission.text}")
+      @frequencies_used.add(transmission.hz)
       if @sequencer.sent(@now) is some(entry) { @events.push("{@now} log {entry.call}") }
       true
     }
@@ -237,4 +240,143 @@ test "partners keep their order, though a station that isn't one is overdue" {
   expect club.run_to(6) == ["4 JA1XYZ S59ABC -10", "6 K1ABC S59ABC R-10"]
   club.pick("VK9XX")
   expect club.run_to(12) == ["8 K1ABC S59ABC R-10", "10 JA1XYZ S59ABC -10", "12 {call_vk}"]
+}
+
+// ---- Changing slots ----
+
+test "we change slots for a picked station, clear of their signals, and change back after its 73" {
+  var club = Club()
+  club.will_hear("W9XX DL1AA 73", [1], hz: 1510)
+  club.will_hear("CQ JA VK9XX QH29", [2])
+  club.will_hear("S59ABC VK9XX -15", [4])
+  club.will_hear("S59ABC VK9XX RR73", [6])
+  _ = club.run_to(2)
+  club.pick("VK9XX")
+  expect club.sequencer.our_slots() == :even
+  expect club.run_to(3) == ["3 {call_vk}"] and club.sequencer.our_slots() == :odd
+  expect club.run_to(9)
+    == ["5 VK9XX S59ABC R-10", "6 log VK9XX", "7 VK9XX S59ABC 73", "9 {changing}"]
+  expect club.sequencer.our_slots() == :odd
+  expect club.run_to(10) == ["10 {cq}"] and club.sequencer.our_slots() == :even
+  expect club.frequencies_used.keys() == [1450]
+}
+
+test "a partner is finished, and its repeat answered, before we change" {
+  var club = Club()
+  club.will_hear(vk_is_busy, [2])
+  club.will_hear(k1_calls, [3])
+  club.will_hear("S59ABC K1ABC R-03", [5, 7])
+  club.will_hear(ja_calls, [5, 7, 9])
+  expect club.run_to(4) == ["4 K1ABC S59ABC -10"]
+  club.pick("VK9XX")
+  roger = "K1ABC S59ABC RR73"
+  expect club.run_to(11)
+    == ["6 {roger}", "6 log K1ABC", "8 {roger}", "10 {changing}", "11 {call_vk}"]
+}
+
+test "a quiet partner gets its tries before we change, though a caller is overdue" {
+  var club = Club()
+  club.will_hear(vk_is_busy, [2])
+  club.will_hear(k1_calls, [3])
+  club.will_hear(ja_calls, [1, 3, 5, 7, 9])
+  report = "K1ABC S59ABC -10"
+  expect club.run_to(4) == ["4 {report}"]
+  club.pick("VK9XX")
+  expect club.run_to(11) == ["6 {report}", "8 {report}", "10 {changing}", "11 {call_vk}"]
+}
+
+test "we change back when the picked station falls silent, and drop a caller in the other slots" {
+  var club = club_with_pick(busy_in: 2, Settings { forget_after_slots: 6 })
+  club.will_hear(ja_calls, [6])
+  expect club.run_to(8) == ["3 {call_vk}", "5 {call_vk}", "7 {call_vk}"]
+  expect club.picked() == "VK9XX"
+  expect club.sequencer.plan(9) == :hold(:changing_slots) and club.picked() == "nobody"
+  expect club.run_to(12) == ["9 {changing}", "10 {cq}", "12 {cq}"]
+}
+
+test "refused picks leave us changing for the old one, and we change back when it's cancelled" {
+  var club = Club()
+  club.will_hear("W9XX K1ABC 73", [1])
+  club.will_hear(vk_is_busy, [2])
+  _ = club.run_to(2)
+  expect club.sequencer.add_logged("K1ABC")
+  club.pick("vk9xx")
+  expect club.pick("HELLO") fails :not_a_call_sign
+  expect club.pick("K1ABC") fails :logged
+  expect club.pick("W9XX") fails :not_heard
+  expect club.picked() == "VK9XX" and club.run_to(3) == ["3 {call_vk}"]
+  club.sequencer.cancel_pick()
+  expect club.run_to(6) == ["5 {changing}", "6 {cq}"]
+}
+
+test "we follow a picked station that moves to our slots" {
+  var club = club_with_pick(busy_in: 1, Settings { sends_in: each(Parity.even, :odd) })
+  club.will_hear(vk_is_busy, [4])
+  club.sequencer.halt()
+  club.is_attended = false
+  _ = club.run_to(4)
+  club.is_attended = true
+  expect club.run_to(7) == ["5 {call_vk}", "7 {call_vk}"]
+}
+
+test "we change only straight after listening to both slots" {
+  var station = Sequencer("S59ABC", "JN76", Settings {})
+  station.operator_active(0)
+  _ = station.hear(0, [Decode { text: vk_is_busy.bytes, snr: -10, hz: 700 }])
+  if each(false, true) { _ = station.hear(each(1, 3, 4), []) }
+  station.pick(4, "VK9XX")
+  expect station.plan(5) == :hold(:not_our_slot) and station.our_slots() == :even
+}
+
+test "a slot that we planned to send in wasn't listened to, even if the plan was withdrawn" {
+  var club = Club()
+  club.will_hear(vk_is_busy, [2])
+  _ = club.run_to(3)
+  expect club.sequencer.plan(4) is :send(_)
+  club.pick("VK9XX")
+  expect club.run_to(7) == ["4 {changing}", "6 {changing}", "7 {call_vk}"]
+}
+
+test "a plan that holds for the operator, or whose slot is over, makes no change" {
+  var club = club_with_pick(busy_in: 2)
+  club.sequencer.halt()
+  expect club.sequencer.plan(3) == :hold(:no_operator)
+  club.sequencer.operator_active(3)
+  _ = club.sequencer.hear(3, [])
+  expect club.sequencer.plan(3) == :hold(:slot_is_over) and club.sequencer.our_slots() == :even
+}
+
+test "a partner stops a change for as long as it's remembered, though we've only listened" {
+  (forget_after_slots, event) = each((u32(4), "8 {changing}"), (u32(3), "7 {call_vk}"))
+  var club = Club(Settings { forget_after_slots })
+  club.will_hear(k1_calls, [3])
+  club.will_hear(vk_is_busy, [6])
+  _ = club.run_to(4)
+  club.sequencer.halt()
+  club.is_attended = false
+  _ = club.run_to(6)
+  club.pick("VK9XX")
+  club.is_attended = true
+  expect club.run_to(8) == [event]
+}
+
+test "a slot that's planned as usual after a change may have no clear frequency" {
+  var club = Club(Settings { lowest_hz: 1500, highest_hz: 1500 })
+  club.will_hear("TNX BOB GL", [1], hz: 1500)
+  club.will_hear(vk_is_busy, [2])
+  _ = club.run_to(2)
+  club.pick("VK9XX")
+  expect club.run_to(7) == ["3 (no_clear_frequency)", "5 (no_clear_frequency)", "7 {call_vk}"]
+}
+
+test "a station that we've sent to is a partner again after we've changed and changed back" {
+  var club = Club(Settings { max_tries: 1 })
+  club.will_hear(vk_is_busy, [2])
+  club.will_hear(k1_calls, [3, 11])
+  club.will_hear("W9XX JA1XYZ 73", [1])
+  _ = club.run_to(4)
+  club.pick("VK9XX")
+  expect club.run_to(7) == ["6 {changing}", "7 {call_vk}"]
+  club.pick("JA1XYZ")
+  expect club.run_to(12) == ["9 {changing}", "10 JA1XYZ S59ABC JN76", "12 K1ABC S59ABC -10"]
 }
