@@ -8,8 +8,10 @@ for program in test replay; do
 done
 
 dist/test
-dist/replay S59ABC JN76 < hosts/c/evening.txt > dist/evening.out
-diff hosts/c/evening.expected dist/evening.out
+for recording in evening pick; do
+  dist/replay S59ABC JN76 < "hosts/c/$recording.txt" > "dist/$recording.out"
+  diff "hosts/c/$recording.expected" "dist/$recording.out"
+done
 
 # The caller fails if it can't write its log, or can't read the recording.
 expect_failure() {

@@ -6,6 +6,8 @@
 //
 //     7 -12 1450 S59ABC K1ABC FN42    a decode, with its SNR and its frequency
 //     7 operator                      the operator did something
+//     7 pick VK9XX                    the operator picked a station
+//     7 pick                          the operator cancelled the pick
 //     9                               nothing happened, but time has passed
 //     # a comment
 #include <inttypes.h>
@@ -54,6 +56,17 @@ static bool begin_slot(sequencer_Sequencer *station, uint32_t slot) {
   return true;
 }
 
+static void pick(sequencer_Sequencer *station, uint32_t slot, const char *call) {
+  static const char *const reasons[] = {
+      [sequencer_BadPick_not_a_call_sign] = "not a call sign",
+      [sequencer_BadPick_logged] = "logged",
+      [sequencer_BadPick_not_heard] = "not heard",
+  };
+  sequencer_NothingOrBadPick picked = sequencer_Sequencer_pick(station, slot, bytes(call));
+  if (picked.kind == sequencer_NothingOrBadPick_ok) return;
+  printf("%3" PRIu32 " pick %s refused: %s\n", slot, call, reasons[picked.failed]);
+}
+
 static void replay(sequencer_Sequencer *station) {
   bool has_begun = false, is_transmitting = false;
   uint32_t now = 0;
@@ -83,6 +96,12 @@ static void replay(sequencer_Sequencer *station) {
       hear(station, now, (sequencer_DecodeSlice){&decode, 1});
     } else if (strcmp(rest, " operator") == 0) {
       sequencer_Sequencer_operator_active(station, now);
+    } else if (strcmp(rest, " pick") == 0) {
+      sequencer_Sequencer_operator_active(station, now);
+      sequencer_Sequencer_cancel_pick(station);
+    } else if (strncmp(rest, " pick ", strlen(" pick ")) == 0) {
+      sequencer_Sequencer_operator_active(station, now);
+      pick(station, now, rest + strlen(" pick "));
     } else if (*rest) {
       die("bad line: ", line);
     }

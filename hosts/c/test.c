@@ -81,8 +81,47 @@ static void test_a_huge_pileup(void) {
   sequencer_drop_Sequencer(&station);
 }
 
+// The pick's text is overwritten before it's used, and none of the callers delays the change.
+static void test_a_pick_in_a_huge_pileup(void) {
+  enum { CALLERS = 100000 };
+  char(*texts)[32] = calloc(CALLERS, sizeof *texts);
+  sequencer_Decode *decodes = calloc(CALLERS, sizeof *decodes);
+  EXPECT(texts && decodes);
+  sequencer_Sequencer station = club(0);
+  for (uint32_t slot = 1; slot <= 2; slot++) {
+    for (int i = 0; i < CALLERS; i++) {
+      snprintf(texts[i], sizeof texts[i], "S59ABC %c%dA FN42", slot == 1 ? 'K' : 'W', i);
+      decodes[i] = (sequencer_Decode){.text = bytes(texts[i]), .snr = -10, .hz = 700};
+    }
+    hear_without_logging(&station, slot, decodes, CALLERS);
+  }
+  free(texts);
+  free(decodes);
+
+  EXPECT(!sequencer_Sequencer_picked(&station).is_some);
+  char call[] = "w54321a";
+  EXPECT(sequencer_Sequencer_pick(&station, 2, bytes(call)).kind == sequencer_NothingOrBadPick_ok);
+  call[0] = 0;
+  sequencer_NothingOrBadPick garbage = sequencer_Sequencer_pick(&station, UINT32_MAX, bytes("K1\xff\xfe"));
+  EXPECT(garbage.kind == sequencer_NothingOrBadPick_failed && garbage.failed == sequencer_BadPick_not_a_call_sign);
+
+  sequencer_TextOrNone picked = sequencer_Sequencer_picked(&station);
+  EXPECT(picked.is_some && picked.value.size == 7 && memcmp(picked.value.data, "W54321A", 7) == 0);
+  sequencer_drop_TextOrNone(&picked);
+
+  EXPECT(sequencer_Sequencer_our_slots(&station) == sequencer_Parity_even);
+  EXPECT(plans(&station, 3, "W54321A S59ABC JN76"));
+  EXPECT(sequencer_Sequencer_our_slots(&station) == sequencer_Parity_odd);
+
+  sequencer_Sequencer_cancel_pick(&station);
+  sequencer_Plan plan = sequencer_Sequencer_plan(&station, 5);
+  EXPECT(plan.kind == sequencer_Plan_hold && plan.hold == sequencer_Hold_changing_slots);
+  sequencer_drop_Sequencer(&station);
+}
+
 int main(void) {
   test_mistakes_are_refused();
   test_garbage_and_extremes_stop_nothing();
   test_a_huge_pileup();
+  test_a_pick_in_a_huge_pileup();
 }
