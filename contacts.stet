@@ -156,7 +156,7 @@ pub fn Contacts.hear(edit self, message: Directed, slot: u32, snr: i32) -> LogEn
     @has_heard_from(message.from, (old @open).get(message.from), [message.payload], slot)
   }
 
-  claim @extra_try_in == old @extra_try_in
+  claim @extra_try_in == old @extra_try_in and identical(@sent_to, old @sent_to)
   claim every call: Call {
     (call == message.from and message.to == @own_call and call != @own_call)
       or identical(@open.get(call), (old @open).get(call))
@@ -185,6 +185,9 @@ pub fn Contacts.note_sent(edit self, to: Call, payload: Payload, slot: u32) -> L
   claim if result is some(entry) { entry.square == @logbook.squares.get(entry.call) }
   claim @logbook.has_added_region(old @logbook, result?.square)
   claim @has_sent(old self, to, payload, slot)
+  claim every call: Call {
+    @sent_to.has(call) == (call == to or (old @sent_to).has(call))
+  }
 
   // This ends the wait of the station's repeat, and nobody else's.
   claim @repeat_waiting_since(to) is none
@@ -219,6 +222,8 @@ pub fn Contacts.candidates(self, slot: u32) -> List<Candidate> {
       and @repeat_waiting_since(candidate.to) == candidate.repeat_waiting_since
       and @gives_way(candidate.to, slot) == candidate.is_stalled
       and @logbook.knows_as_new(candidate.to) == candidate.is_new_region
+      and @is_past_its_tries(candidate.to) == (candidate.tries >= @max_tries)
+      and @open.get(candidate.to)?.heard_in == candidate.heard_in
   }
 
   claim every call: Call {

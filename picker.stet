@@ -11,6 +11,23 @@ pub type Picker {
   // The last slot in which each station sent a standard message, to anyone.
   pub readonly heard_in: Map<Call, u32> = Map(),
 }
+  claim if @picked is some(call) { @heard_in.has(call) }
+
+// The last slot in which the station was heard, unless that was before `oldest`.
+pub spec fn Picker.remembered(self, call: Call, oldest: Int) -> u32? {
+  slot = try @heard_in.get(call)
+  if slot < oldest { none } else { slot }
+}
+
+// The pick, unless its station has been silent since before `oldest`.
+pub spec fn Picker.still_picked(self, oldest: Int) -> Call? {
+  call = try @picked
+  if @remembered(call, oldest) is none { none } else { call }
+}
+
+pub spec fn Picker.only_pick_changed(self, before: Picker) -> Bool {
+  identical(self, Picker { ..before, picked: @picked })
+}
 
 pub fn Picker.new() -> Picker { Picker {} }
 
@@ -26,6 +43,8 @@ pub fn Picker.forget_before(edit self, oldest: Int) {
 }
 
 pub fn Picker.start(edit self, take call: Call, tries: u32) {
+  proved require @heard_in.has(call)
+
   @picked = call
   @tries_left = tries
 }

@@ -7,7 +7,7 @@
 // A panic would stop the C program, perhaps with its transmitter keyed.
 must not panic
 
-import ./band { Band }
+import ./band { Band, Survey }
 import ./contacts { Contacts, LogEntry, one_more_message }
 import ./leads { Leads }
 import ./logbook { Logbook }
@@ -15,7 +15,7 @@ import ./message { Call, Cq, Directed, Message, Payload, Square }
 import ./picker { Picker }
 import ./ranking { is_further_step }
 import ./settings { BadSetting, Parity, Settings, parity_of }
-import ./terms/decodes { cqs_in, directed_in, is_our_signal, signals_in, square_given }
+import ./terms/decodes { cqs_in, directed_in, is_our_signal, signals_in, square_given, was_heard }
 import ./terms/wording { call_in, square_in, wording }
 
 part terms/sequencer
@@ -66,12 +66,24 @@ pub type Sequencer {
   planned: Planned? = none,
   // Each slot that has had a transmission planned, in which the receiver may have been off.
   keyed_slots: Set<u32> = Set(),
+  // The last slot that `sent` accepted.
+  sent_in: ProofOnly<u32?> = proof_only(none),
 }
   // We only send under our own call sign.
   claim if @planned is some(planned) { planned.message.is_from(@contacts.own_call) }
   claim @contacts.max_tries == @settings.max_tries and @leads.max_tries == @settings.max_tries
   claim @settings.max_tries >= 1
   claim @leads.own_square == @own_square
+  claim @has_really_listened(@band.our_slots, true)
+    and @has_really_listened(@band.their_slots, false)
+  claim if @planned is some(planned) { @sends_in(planned.slot) and @keyed_slots.has(planned.slot) }
+  // The slots that we last sent in stay ours until a later slot is over.
+  claim if @sent_in is some(sent) {
+    @keyed_slots.has(sent)
+      and @latest_slot is some(latest)
+      and (sent < latest or (sent == latest and @sends_in(sent)))
+      and not (@planned is some(planned) and planned.slot == sent + 1)
+  }
 
 export fn default_settings() -> Settings { Settings {} }
 
@@ -115,6 +127,14 @@ export fn Sequencer.new(call: [u8], square: [u8], settings: Settings) -> Sequenc
     result.leads.is_in_no_audience() and result.contacts.has_had_no_extra_try()
   }
 
+  // Nobody has been heard, picked or sent to, and the slots are those of the settings.
+  claim if succeeds {
+    result.picker.picked is none
+      and result.picker.heard_in.is_empty()
+      and result.contacts.sent_to.is_empty()
+      and result.ours == settings.sends_in
+  }
+
   own_call = message.parse_call(call) else fail :call
   own_square = message.parse_square(square) else fail :square
   settings.check()
@@ -147,7 +167,10 @@ export fn Sequencer.add_logged(edit self, call: [u8]) -> Bool {
     },
   )
 
-  claim @only_logbook_changed(old self)
+  // This ends a pick of that station.
+  claim @picker.picked
+    == if result { @unless_logged(old @picker.picked) } else { old @picker.picked }
+  claim @only_logbook_changed(old self) and @picker.only_pick_changed(old @picker)
   claim @continues(old self) and @operator_seen_in == old @operator_seen_in
 
   parsed = message.parse_call(call) else return false
@@ -161,7 +184,7 @@ export fn Sequencer.add_worked_region(edit self, square: [u8]) -> Bool {
   claim result == (square_in(square) is not none)
   claim @contacts.logbook.has_added_region(old @contacts.logbook, square_in(square))
   claim identical(@contacts.logbook.calls, old @contacts.logbook.calls)
-  claim @only_logbook_changed(old self)
+  claim @only_logbook_changed(old self) and identical(@picker, old @picker)
   claim @continues(old self) and @operator_seen_in == old @operator_seen_in
 
   parsed = message.parse_square(square) else return false
@@ -197,6 +220,22 @@ export fn Sequencer.halt(edit self) {
 // Picks a station to work, in place of any earlier pick. Pass the current slot. This isn't operator
 // activity, and a refusal changes nothing.
 export fn Sequencer.pick(edit self, slot: u32, call: [u8]) fails BadPick {
+  spec oldest = max(slot, old @latest_slot else slot) - old @settings.forget_after_slots
+  claim if call_in(call) is some(station) {
+    if @contacts.logbook.calls.has(station) {
+      fails :logged
+    } else if @picker.remembered(station, oldest) is none {
+      fails :not_heard
+    } else {
+      succeeds and @picker.picked == station and @picker.tries_left == @settings.pick_tries
+    }
+  } else {
+    fails :not_a_call_sign
+  }
+
+  claim if fails { identical(self, old self) }
+  claim identical(self, Sequencer { ..old self, picker: @picker })
+  claim identical(@picker.heard_in, old @picker.heard_in)
   claim @continues(old self) and @operator_seen_in == old @operator_seen_in
 
   parsed = message.parse_call(call) else fail :not_a_call_sign
@@ -209,16 +248,26 @@ export fn Sequencer.pick(edit self, slot: u32, call: [u8]) fails BadPick {
 
 // Ends the pick, if there is one. This isn't operator activity.
 export fn Sequencer.cancel_pick(edit self) {
+  claim @picker.picked is none and @picker.only_pick_changed(old @picker)
+  claim identical(self, Sequencer { ..old self, picker: @picker })
   claim @continues(old self) and @operator_seen_in == old @operator_seen_in
 
   @picker.end()
 }
 
 // Returns the station that's picked, if any. A pick also ends by itself, so ask after each slot.
-export fn Sequencer.picked(self) -> Call? { @picker.picked }
+export fn Sequencer.picked(self) -> Call? {
+  claim result == @picker.picked
+
+  @picker.picked
+}
 
 // Returns the slots that we now send in. Only `plan` changes them.
-export fn Sequencer.our_slots(self) -> Parity { @ours }
+export fn Sequencer.our_slots(self) -> Parity {
+  claim (result is :even) == @sends_in(0)
+
+  @ours
+}
 
 fn Sequencer.is_our_slot(self, slot: u32) -> Bool { parity_of(slot) == @ours }
 
@@ -249,6 +298,16 @@ export fn Sequencer.hear(edit self, slot: u32, decodes: [Decode]) -> List<LogEnt
   claim if succeeds {
     @leads.has_heard(old @leads, oldest, @answerable_cqs(decodes, slot), slot)
   }
+
+  // Each station that sent a standard message has been heard. A pick ends only if its station had
+  // been silent for too long, or is now logged.
+  claim if succeeds { @has_noted_senders(old @picker, oldest, decodes, slot) }
+  claim if succeeds {
+    @picker.picked == @unless_logged((old @picker).still_picked(oldest))
+  }
+
+  claim @picker.tries_left == old @picker.tries_left and @ours == old @ours
+  claim identical(@contacts.sent_to, old @contacts.sent_to) and @sent_in == old @sent_in
 
   // We learn each square that's given, and a region is only worked by logging a contact in it.
   claim if succeeds { @has_noted_regions(old @contacts.logbook, decodes, result) }
@@ -300,6 +359,9 @@ export fn Sequencer.hear(edit self, slot: u32, decodes: [Decode]) -> List<LogEnt
     invariant @contacts.on_air == old @contacts.on_air + @answerable(decodes[..at], slot)
     invariant @contacts.has_heard(old @contacts, oldest, @answerable(decodes[..at], slot), slot)
     invariant @leads.has_heard(old @leads, oldest, @answerable_cqs(decodes[..at], slot), slot)
+    invariant @has_noted_senders(old @picker, oldest, decodes[..at], slot)
+    invariant @picker.picked == (old @picker).still_picked(oldest)
+    invariant identical(@contacts.sent_to, old @contacts.sent_to)
     invariant @has_noted_regions(old @contacts.logbook, decodes[..at], entries)
     invariant @has_surveyed(old @band, decodes[..at], slot)
     invariant every entry in entries { @contacts.can_vouch_for(entry) }
@@ -389,7 +451,11 @@ export fn Sequencer.plan(edit self, slot: u32) -> Plan {
   // We only hold for a reason that's true, so nobody waits while a slot goes unused.
   claim if result is :hold(:slot_is_over) { @latest_slot is some(latest) and slot <= latest }
   claim if result is :hold(:not_our_slot) { not @sends_in(slot) }
-  claim if result is :hold(:nothing_to_say) { @has_nobody_to_send_to(slot) }
+  claim if result is :hold(:nothing_to_say) { not @is_reserved() and @has_nobody_to_send_to(slot) }
+  claim (result is :hold(:changing_slots))
+    == (result is not :hold(:no_operator | :slot_is_over | :not_our_slot)
+      and not @wants(slot)
+      and not @has_partner())
   claim if result is :hold(:no_clear_frequency) {
     every hz in @settings.lowest_hz..=@settings.highest_hz {
       not @band.our_slots.leaves_room(hz, @settings.spacing_hz)
@@ -397,16 +463,48 @@ export fn Sequencer.plan(edit self, slot: u32) -> Plan {
   }
 
   // Planning puts nothing on the air, and logs nobody.
-  claim identical(@band, old @band) and identical(@contacts.logbook, old @contacts.logbook)
-  claim @contacts.on_air == old @contacts.on_air
+  claim identical(@contacts.logbook, old @contacts.logbook)
+  claim @contacts.on_air == old @contacts.on_air and @sent_in == old @sent_in
 
-  // A station is forgotten after the set number of silent slots, and no sooner.
+  // What we know of even and of odd slots stays, whichever are now ours.
+  claim every other: u32 { identical(@survey_of(other), (old self).survey_of(other)) }
+
+  // A pick ends only if its station has been silent for too long.
   spec oldest = slot - old @settings.forget_after_slots
+  claim @picker.only_pick_changed(old @picker)
+  claim @picker.picked
+    == if result is :hold(:no_operator | :slot_is_over) {
+      old @picker.picked
+    } else {
+      (old @picker).still_picked(oldest)
+    }
+
+  // We change slots exactly when we should, and so never while there's a partner.
+  claim (@ours != old @ours)
+    == (result is not :hold(:no_operator)
+      and not (@latest_slot is some(latest) and slot <= latest)
+      and @wants(slot)
+      and not (old self).sends_in(slot)
+      and (old self).has_just_listened_to(slot - 1)
+      and (old self).has_just_listened_to(slot - 2)
+      and not (old @contacts).has_partner_since(oldest))
+
+  // We never send in two slots running, even if the first transmission wasn't confirmed.
+  claim if result is :send(_) and @sent_in is some(sent) { slot > sent + 1 }
+  claim if @ours != old @ours {
+    every keyed in @keyed_slots { keyed != slot - 1 and keyed != slot - 2 }
+  }
+
+  // A station is forgotten after the set number of silent slots, and no sooner unless we change.
   claim if result is :hold(:no_operator | :slot_is_over | :not_our_slot) {
     identical(@contacts, old @contacts) and identical(@leads, old @leads)
   } else {
-    @contacts.has_forgotten(old @contacts, oldest)
-      and @leads.has_heard(old @leads, oldest, [], slot)
+    @leads.has_heard(old @leads, oldest, [], slot)
+      and if @ours == old @ours {
+        @contacts.has_forgotten(old @contacts, oldest)
+      } else {
+        @contacts.has_forgotten_all(old @contacts)
+      }
   }
 
   // A hold withdraws any earlier plan, so that `sent` can't confirm it.
@@ -425,9 +523,17 @@ export fn Sequencer.plan(edit self, slot: u32) -> Plan {
     @is_best_use_of(slot, planned.message)
   }
 
+  // During a pick, and until we've changed back, we call no CQ and take on no other station.
+  claim if result is :send(_) and @planned is some(planned) and @is_reserved() {
+    planned.message is :directed(sent)
+      and (@picker.picked == sent.to or @contacts.sent_to.has(sent.to))
+  }
+
   // No repeat is passed over out of turn.
   claim if result is :send(_) and @planned is some(planned) {
-    every call: Call { is_fair_to(call, planned.message, @contacts, slot) }
+    every call: Call {
+      if @is_in_the_running(call) { is_fair_to(call, planned.message, @contacts, slot) }
+    }
   }
 
   // No slot goes to a CQ, or to a station that has gone quiet, while a station that isn't giving
@@ -493,6 +599,8 @@ fn Sequencer.can_change_slots(self, slot: u32) -> Bool {
 
 // The stations that we were working send in our new slots, so they can no longer hear us.
 fn Sequencer.change_slots(edit self) {
+  proved require @planned is none and (@sent_in is none or @sent_in != @latest_slot)
+
   @ours = @ours.opposite()
   @band.change_slots()
   @contacts.forget_all()
@@ -500,6 +608,20 @@ fn Sequencer.change_slots(edit self) {
 
 // Returns none if there's no partner and we're waiting to change slots.
 fn Sequencer.choose_partner_or_pick(self, slot: u32) -> Message? {
+  proved require @is_reserved() and @sends_in(slot)
+  claim (result is none) == (not @wants(slot) and not @has_partner())
+  claim if result is some(chosen) { @is_best_use_of(slot, chosen) }
+  claim if result is some(chosen) { chosen.is_from(@contacts.own_call) }
+  claim if result is some(chosen) and @keeps_someone_overdue(slot) {
+    chosen is :directed(sent) and @contacts.is_unanswered(sent.to)
+  }
+
+  claim if result is some(chosen) {
+    every call: Call {
+      if @contacts.is_partner(call) { is_fair_to(call, chosen, @contacts, slot) }
+    }
+  }
+
   from = @contacts.own_call
   if ranking.best(@contacts.partners(slot)) is some(partner) {
     return :directed(Directed { to: partner.to, from, payload: partner.payload })
@@ -512,6 +634,8 @@ fn Sequencer.choose_partner_or_pick(self, slot: u32) -> Message? {
 }
 
 fn Sequencer.choose_message(self, slot: u32) -> Message? {
+  proved require not @is_reserved()
+
   // We neither call CQ nor sit idle while someone is waiting for a reply.
   claim if result is not some(:directed(_)) {
     every call: Call { @contacts.reply_due_to(call) is none }
@@ -519,6 +643,11 @@ fn Sequencer.choose_message(self, slot: u32) -> Message? {
 
   claim if result is some(chosen) {
     every call: Call { is_fair_to(call, chosen, @contacts, slot) }
+  }
+
+  claim if result is some(chosen) { chosen.is_from(@contacts.own_call) }
+  claim if result is some(chosen) and @keeps_someone_overdue(slot) {
+    chosen is :directed(sent) and @contacts.is_unanswered(sent.to)
   }
 
   claim if result is some(chosen) {
@@ -568,6 +697,22 @@ export fn Sequencer.sent(edit self, slot: u32) -> LogEntry? fails Refusal {
 
   claim identical(@band, old @band) and identical(@keyed_slots, old @keyed_slots) and @hz == old @hz
 
+  // The station can be a partner from now on. If it's picked, it has used one of the pick's tries,
+  // and the pick ends with the last of those, or once it's logged.
+  claim if succeeds and old @planned is some(planned) {
+    match planned.message {
+      :directed(sent) => @has_counted(old self, sent.to)
+      :cq(_) => identical(@picker, old @picker)
+    }
+  }
+
+  // We never send in two slots running.
+  claim if succeeds {
+    @sent_in == slot and not (old @sent_in is some(last) and slot == last + 1)
+  }
+
+  claim @ours == old @ours
+
   // Sending makes no station's CQ any fresher, and drops none.
   claim @leads.has_same_cqs(old @leads)
 
@@ -598,6 +743,7 @@ export fn Sequencer.sent(edit self, slot: u32) -> LogEntry? fails Refusal {
   if planned.slot != slot { fail :not_planned }
   @advance_to(slot)
   @planned = none
+  @sent_in = proof_only(slot)
 
   match planned.message {
     :directed(directed) => {

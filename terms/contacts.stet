@@ -106,6 +106,21 @@ pub spec fn Contacts.gives_way(self, call: Call, slot: u32) -> Bool {
       or (@extra_try_in is some(extra) and slot == extra + 2))
 }
 
+// We've sent it something, it's due a reply, and it has tries left for that reply.
+pub spec fn Contacts.is_partner(self, call: Call) -> Bool {
+  @sent_to.has(call) and @reply_due_to(call) is not none and not @is_past_its_tries(call)
+}
+
+// This leaves out those that were last heard before `oldest`, and are about to be forgotten.
+pub spec fn Contacts.has_partner_since(self, oldest: Int) -> Bool {
+  any call: Call { @is_partner(call) and @remembered(call, oldest) is not none }
+}
+
+// It's the reply that the station last called for, or a call if there's none.
+pub spec fn Contacts.is_next_for_pick(self, sent: Directed, own_square: Square) -> Bool {
+  sent.payload == (@open.get(sent.to)?.reply else :calling(own_square))
+}
+
 pub spec fn Contacts.has_had_no_extra_try(self) -> Bool { @extra_try_in is none }
 
 // Stations that were last heard before `oldest` were forgotten, and then these messages came.
@@ -174,6 +189,10 @@ pub spec fn Contacts.has_forgotten(self, before: Contacts, oldest: Int) -> Bool 
 spec fn Contacts.remembered(self, call: Call, oldest: Int) -> Contact? {
   contact = try @open.get(call)
   if contact.heard_in < oldest { none } else { contact }
+}
+
+pub spec fn Contacts.has_forgotten_all(self, before: Contacts) -> Bool {
+  identical(self, Contacts { ..before, open: @open }) and @open.is_empty()
 }
 
 pub spec fn Contacts.only_logbook_changed(self, before: Contacts) -> Bool {

@@ -53,3 +53,10 @@ pub spec fn square_given(decodes: [Decode], us: Call, station: Call) -> Square? 
     square_given(decodes[..decodes.size - 1], us, station)
   }
 }
+
+// The station sent a standard message, to anyone.
+pub spec fn was_heard(decodes: [Decode], us: Call, station: Call) -> Bool {
+  last = decodes.last() else return false
+  (station != us and message_in(last.text) is some(message) and message.is_from(station))
+    or was_heard(decodes[..decodes.size - 1], us, station)
+}

@@ -20,8 +20,42 @@ spec fn Sequencer.activity_up_to(self, slot: Int) -> u32? {
 }
 
 spec fn Sequencer.only_logbook_changed(self, before: Sequencer) -> Bool {
-  identical(self, Sequencer { ..before, contacts: @contacts })
+  identical(self, Sequencer { ..before, contacts: @contacts, picker: @picker })
     and @contacts.only_logbook_changed(before.contacts)
+}
+
+spec fn Sequencer.unless_logged(self, picked: Call?) -> Call? {
+  call = try picked
+  if @contacts.logbook.calls.has(call) { none } else { call }
+}
+
+// A transmission to this station has been confirmed.
+spec fn Sequencer.has_counted(self, before: Sequencer, to: Call) -> Bool {
+  tries_left = before.picker.tries_left - if before.picker.picked == to { 1 } else { 0 }
+  is_used_up = before.picker.picked == to and tries_left <= 0
+  @picker.picked == (if is_used_up { none } else { @unless_logged(before.picker.picked) })
+    and (@picker.picked is none or @picker.tries_left == tries_left)
+    and identical(@picker.heard_in, before.picker.heard_in)
+    and every call: Call {
+      @contacts.sent_to.has(call) == (call == to or before.contacts.sent_to.has(call))
+    }
+}
+
+spec fn Sequencer.has_noted_senders(
+  self,
+  before: Picker,
+  oldest: Int,
+  decodes: [Decode],
+  slot: u32,
+) -> Bool {
+  every call: Call {
+    @picker.remembered(call, oldest)
+      == if was_heard(decodes, @contacts.own_call, call) {
+        slot
+      } else {
+        before.remembered(call, oldest)
+      }
+  }
 }
 
 spec fn Sequencer.times_logged(self, call: Call) -> Int {
@@ -57,14 +91,64 @@ spec fn Sequencer.sends_in(self, slot: u32) -> Bool {
   slot % 2 == if @ours is :even { 0 } else { 1 }
 }
 
+spec fn Sequencer.wants(self, slot: u32) -> Bool {
+  if @picker.picked is some(call) and @picker.heard_in.get(call) is some(heard_in) {
+    slot % 2 != heard_in % 2
+  } else {
+    slot % 2 == if @settings.sends_in is :even { 0 } else { 1 }
+  }
+}
+
+// What we know of the signals in even slots, if this one is even, and otherwise in odd ones.
+spec fn Sequencer.survey_of(self, slot: u32) -> Survey {
+  if @sends_in(slot) { @band.our_slots } else { @band.their_slots }
+}
+
+spec fn Sequencer.has_just_listened_to(self, slot: Int) -> Bool {
+  (@band.our_slots.slot is some(ours) and ours == slot)
+    or (@band.their_slots.slot is some(theirs) and theirs == slot)
+}
+
+// The last slot that the survey listened to is over, and we never planned to send in it.
+spec fn Sequencer.has_really_listened(self, survey: Survey, is_ours: Bool) -> Bool {
+  slot = survey.slot else return true
+  @sends_in(slot) == is_ours
+    and not @keyed_slots.has(slot)
+    and @latest_slot is some(latest)
+    and slot <= latest
+}
+
+// There's a pick, or we're waiting to change back after one.
+spec fn Sequencer.is_reserved(self) -> Bool {
+  @picker.picked is not none or @ours != @settings.sends_in
+}
+
+spec fn Sequencer.has_partner(self) -> Bool {
+  any call: Call { @contacts.is_partner(call) }
+}
+
+// While our slots are reserved, the usual order is kept as if there were only partners.
+spec fn Sequencer.is_in_the_running(self, call: Call) -> Bool {
+  not @is_reserved() or @contacts.is_partner(call)
+}
+
 // What we could send to a station: the reply that it's due, or else an answer to its CQ.
 spec fn Sequencer.could_send(self, call: Call, slot: u32) -> Payload? {
+  if not @is_in_the_running(call) { return none }
   if @leads.may_call(call, slot, @contacts) { return :calling(@own_square) }
   @contacts.reply_due_to(call)
 }
 
-// We send a station nothing else, and call CQ only if there's nobody to send to.
+// We send a station nothing else, and call CQ only if there's nobody to send to. But a reserved
+// slot that no partner needs is for the picked station, if it can hear us.
 spec fn Sequencer.is_best_use_of(self, slot: u32, chosen: Message) -> Bool {
+  if @is_reserved() and not @has_partner() {
+    return @wants(slot)
+      and chosen is :directed(sent)
+      and @picker.picked == sent.to
+      and @contacts.is_next_for_pick(sent, @own_square)
+  }
+
   match chosen {
     :cq(cq) => cq.audience is none and cq.square == @own_square and @has_nobody_to_send_to(slot)
     :directed(sent) => {
@@ -80,7 +164,9 @@ spec fn Sequencer.has_nobody_to_send_to(self, slot: u32) -> Bool {
 
 spec fn Sequencer.keeps_someone_overdue(self, slot: u32) -> Bool {
   any call: Call {
-    @contacts.is_overdue(call, slot) and not @contacts.gives_way(call, slot)
+    @is_in_the_running(call)
+      and @contacts.is_overdue(call, slot)
+      and not @contacts.gives_way(call, slot)
   }
 }
 
