@@ -21,6 +21,30 @@ In this part of what it prints, an RR73 is lost. It's sent again, and the contac
  10 TX  1450 Hz  JA1XYZ S59ABC RR73
 ```
 
+In hosts/c/pick.txt the operator picks a station that sends in our own slots. `2 pick VK9XX` picks it, and `2 pick` would cancel.
+
+```
+1 -10 1510 W9XX DL1AA 73
+2 -10 700 CQ JA VK9XX QH29
+2 pick VK9XX
+4 -10 700 S59ABC VK9XX -15
+6 -10 700 S59ABC VK9XX RR73
+```
+
+We change to the odd slots, keep clear of DL1AA, work VK9XX and change back.
+
+```
+  1 RX  1510 Hz  W9XX DL1AA 73
+  2 RX   700 Hz  CQ JA VK9XX QH29
+  3 TX  1450 Hz  VK9XX S59ABC JN76
+  4 RX   700 Hz  S59ABC VK9XX -15
+  5 TX  1450 Hz  VK9XX S59ABC R-10
+  6 RX   700 Hz  S59ABC VK9XX RR73
+  6 LOG VK9XX in QH29, sent -10, received -15
+  7 TX  1450 Hz  VK9XX S59ABC 73
+ 10 TX  1450 Hz  CQ S59ABC JN76
+```
+
 ## Call it from C
 Start from [hosts/c/replay.c](hosts/c/replay.c). The build writes dist/c/sequencer.h, which describes each call and setting. Number the slots in order, for FT8 as Unix time / 15, and make one sequencer for each band and session.
 
@@ -30,13 +54,27 @@ Start from [hosts/c/replay.c](hosts/c/replay.c). The build writes dist/c/sequenc
 | To carry on from a log | `add_logged` for this session's calls, and `add_worked_region` for the squares that you have |
 | To answer CQ EU, CQ POTA and the like | `answer_cqs_to` |
 | The operator does something, or presses stop | `operator_active`, or `halt` |
+| The operator picks a station, or cancels | `pick` with the current slot, or `cancel_pick`. Neither is activity, so call `operator_active` too |
+| To show who is picked, and which slots are ours | `picked` and `our_slots` |
 | A slot has been decoded, even if it was empty | `hear`, and log the entries that it returns |
-| A slot is about to begin | `plan`, and transmit the text that it returns, unless it says to hold |
+| Any slot is about to begin, ours or not | `plan`, and transmit the text that it returns, unless it says to hold |
 | That transmission went out in full | `sent`, and log the entry that it returns, if any |
 
 Free each result with its `sequencer_drop_…` function. A text has a size, and no zero byte after it. Use a sequencer from one thread at a time. If your decoder knows that a decode is free text, pass it with an empty text, since some free text reads as a call.
 
-By default it sends in even slots between 300 and 2700 Hz, tries a quiet station 3 times, forgets it after 20 slots, and stops 24 slots after the operator's last activity. [NOTES.md](NOTES.md) has the finer rules.
+By default it sends in even slots between 300 and 2700 Hz, tries a quiet station 3 times, forgets it after 20 slots, sends to a picked station 10 times, and stops 24 slots after the operator's last activity. [NOTES.md](NOTES.md) has the finer rules.
+
+## When the operator picks a station
+Any station can be picked that isn't logged, and has sent a standard message, to anyone, in the last `forget_after_slots`. We hear nothing while we send, so on a busy band the operator halts for a turn to see who is in our slots. The pick ends when it's cancelled or replaced, when the station is logged or has been silent for longer than that, or after `pick_tries` confirmed transmissions to it.
+
+A partner is a station that we've sent anything to in this session, that's due a reply, and that has tries left for it. While there's a pick, or we're waiting to change slots, each of our slots goes to the first of these:
+1. A partner, in the usual order, as if there were no other stations.
+2. Nobody, if we're waiting to change slots. `plan` holds with `changing_slots`.
+3. The picked station. It gets the reply that it last called for, even past its tries, or else a call.
+
+Nobody else is sent anything meanwhile, and we call no CQ. Other stations are still heard and logged, and their replies stay due.
+
+We want the slots opposite to the one in which the picked station was last heard, and with no pick, those of `sends_in`. We change when `plan` is asked for one of them, if there's no partner and both slots before it were listened to. So a program that only plans its own slots, or doesn't pass empty ones to `hear`, may never change. A change drops every half-finished contact, since those stations can no longer hear us.
 
 ## When a station repeats itself
 A repeat is a message that calls for the reply that we last sent to that station. It's waiting while that reply is due and hasn't gone out again. A caller that we've never answered isn't repeating, and nor is a station that has only gone quiet.
@@ -54,9 +92,10 @@ Being overdue doesn't put one unanswered station before another, so there's no l
 - **Another unanswered station goes first in its step.** A repeat only waits for one that has waited longer, counted from when we last sent to each station. Any other station waits for repeats and new regions, and for those that win the ties in [NOTES.md](NOTES.md), such as a stronger new caller in every slot.
 - **It isn't overdue yet.** Until it or another station is, a CQ or a station that has gone quiet can go first too.
 - **It gives way,** because it has used up its tries for the reply that it calls for. That lasts for `max_tries` of our slots after each reply to it. It also gives way in our next slot after a reply to any station that had already used up its tries. Meanwhile, being overdue does nothing for it. It's still answered if there's nobody else, but stations that all give way keep their usual order, so one at a further step can take all of those slots.
+- **There's a pick, or we're waiting to change slots,** and it isn't a partner or the picked station. The picked station in turn waits for every partner.
 - **Nothing goes out,** because the operator is away or has pressed stop, no frequency is clear, or the transmission wasn't confirmed with `sent`.
 
-A station that's silent for `forget_after_slots` is forgotten, along with its wait and its tries.
+A station that's silent for `forget_after_slots` is forgotten, along with its wait and its tries. So is every station when we change slots.
 
 ## What's proved
 These hold for every input to the calls that C makes. The header of a release lists the same claims as proved, each above its call. After a plain `stet build`, which proves nothing, it says that none is.
@@ -66,14 +105,18 @@ These hold for every input to the calls that C makes. The header of a release li
 - **No station is logged twice** by one sequencer, or after it was passed to `add_logged`.
 - **A contact is logged only after both of its reports were given, and each was then acknowledged** by the other station. R with a report doesn't count if the station has been sending that since before our report, so a station that only ever says one thing is never logged.
 - **A finished contact does get logged,** and the call that logs it returns its entry. It's finished when we've acknowledged their latest report, and they've acknowledged ours and not asked for it again. Only what was said since the station was last forgotten counts.
-- **A message to us in the other slots makes the matching reply fall due,** however often it's repeated: a report for a call, R and a report for a report, and for a logged station, RR73 for R and a report, and 73 for RR73. For any other message from a station that isn't logged, it's the step that's still missing, or nothing if no report has gone either way. If a station says several things, the last one counts. A reply stays due until it's sent, the station calls for another, or the station is forgotten, which happens after `forget_after_slots` of silence and no sooner.
-- **`plan` only holds for a reason that's true.** It sends a station only the reply that's due, or an answer to a CQ that it called in the slot before. It calls CQ, or has nothing to say, only if no reply is due and there's no such CQ that [NOTES.md](NOTES.md) and the settings let us answer.
+- **A message to us in the other slots makes the matching reply fall due,** however often it's repeated: a report for a call, R and a report for a report, and for a logged station, RR73 for R and a report, and 73 for RR73. For any other message from a station that isn't logged, it's the step that's still missing, or nothing if no report has gone either way. If a station says several things, the last one counts. A reply stays due until it's sent, the station calls for another, or the station is forgotten, which happens after `forget_after_slots` of silence or at a change of slots, and no sooner.
+- **`plan` only holds for a reason that's true.** Apart from the picked station, it sends a station only the reply that's due, or an answer to a CQ that it called in the slot before. It calls CQ, or has nothing to say, only if no reply is due and there's no such CQ that [NOTES.md](NOTES.md) and the settings let us answer.
 - **The four steps keep their order, and within each a new region comes first** after any waiting repeats. There are two exceptions. A station that gives way is only sent to if all the others give way too, and then in the same order. And CQs and quiet stations are left out while a station that isn't giving way is overdue. A station is in a new region exactly if it isn't logged, it has given a square, and neither a logged contact nor `add_worked_region` has marked the last one that it gave as worked.
 - **A planned transmission passes over a waiting repeat only** for a further step, for a repeat in the same step whose station we last sent to no later, or while it gives way. Who is repeating and who gives way are proved to be as described above.
 - **Nothing that a station says gives it back a try.** Its tries for each of our four replies are the times that we've sent it that reply since it was last forgotten.
 - **No slot goes to a CQ, or to a station that has gone quiet, while a station that isn't giving way is overdue.** Who is unanswered, and since when, is proved to be as [described above](#when-a-station-is-overdue), with one exception. If a station sends RRR, RR73 or 73 and then something else in one call of `hear`, its wait is only proved either to go on or to start again.
+- **A pick is accepted, refused and ended exactly as [described above](#when-the-operator-picks-a-station),** and a refusal gives the right reason and changes nothing. Only `pick` begins one.
+- **While there's a pick, or we're waiting to change slots, a transmission goes to a partner if there is one.** Otherwise it's the picked station's reply or call, or we hold because we're waiting. The rules above on steps, regions, repeats and overdue stations then cover only partners.
+- **We change slots exactly when described above,** so never while there's a partner, and never if nothing was picked. A change drops every contact, and keeps the log, the pick and what we know of the signals in even and in odd slots.
+- **We never send in two slots running.** Nothing is planned or confirmed for the slot after a confirmed transmission, and we don't change within two slots after one that was only planned.
 - **No transmission is planned** more than the set number of slots after the operator's last activity, before any, or after a halt. Activity that `plan` finds dated two or more slots ahead is dropped, so it can't start us up later. No call but `operator_active` counts as activity, and none changes the settings.
-- **A transmission is in our own slot and passband, and keeps its distance** from each signal that's remembered from our slots. Each decode but our own is remembered, whatever it says, for as long as [NOTES.md](NOTES.md) says. We keep our frequency while it's clear, and otherwise take the nearest to the preferred one, looking first among those that are clear in the other slots too.
+- **A transmission is in our own slot and passband, and keeps its distance** from each signal that's remembered from the slots that are now ours. Each decode but our own is remembered, whatever it says, for as long as [NOTES.md](NOTES.md) says. We keep our frequency while it's clear, and otherwise take the nearest to the preferred one, looking first among those that are clear in the other slots too.
 - **A new sequencer answers no directed CQ, and has had no extra try** for a station to give way to.
 - **`new` accepts exactly the valid settings, and no call panics.** Running out of memory, or a `sends_in` that's neither even nor odd, still ends the process.
 
@@ -85,6 +128,7 @@ The proofs take your program's word for the slot numbers, the decodes, the opera
 - The ties that are left after steps, repeats and regions.
 - When our own CQs pause, how often a station that calls CQ is tried, and `answer_cqs_to`.
 - That over many slots, stations that can't hear us leave a caller its tries, whether they repeat or switch their messages, call CQ or go quiet. [Some still don't.](#what-can-still-keep-a-station-waiting)
-- Passing values to and from C.
+- That over many slots, a pick leads to a change, a contact and a change back.
+- Passing values to and from C, and the small caller.
 
-The tests run seven sequencers against each other on a band that loses a third of its messages, and one against stations that say anything at all. They check each log entry against the text that was on the air, and through long fades, against what the other station received. Another test draws busy bands on which stations repeat every step, and checks who gets each slot, and another makes the calls in any order, and checks that we keep off each signal. test/hosts.sh runs the C caller and the C tests, which include a slot with 100,000 callers. test/header.sh checks that each call, even one that's added later, has the claims on activity, the settings and the log. Nothing has been tried on a real radio.
+The tests run seven sequencers against each other on a band that loses a third of its messages, and one against stations that say anything at all. They check each log entry against the text that was on the air, and through long fades, against what the other station received. Another test draws busy bands on which stations repeat every step, and checks who gets each slot, and another makes the calls in any order, and checks that we keep off each signal. A third draws bands on which the operator picks, cancels and halts at any time, and compares each slot with a model of the rules for picks. test/hosts.sh runs the C caller and the C tests, which include slots with 100,000 callers, and a pick among them. test/header.sh checks that each call, even one that's added later, has the claims on activity, the settings and the log. Nothing has been tried on a real radio.
