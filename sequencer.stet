@@ -149,6 +149,7 @@ export fn Sequencer.new(call: [u8], square: [u8], settings: Settings) -> Sequenc
 
 // Marks a station as logged, so that it's never called or logged again, but is still answered.
 // After a restart, pass each call from this session's log. Returns false if it isn't a call sign.
+// It ends a pick of that station.
 export fn Sequencer.add_logged(edit self, call: [u8]) -> Bool {
   claim result == (call_in(call) is not none)
   claim if call_in(call) is some(logged) { @contacts.logbook.calls.has(logged) }

@@ -21,7 +21,7 @@ pub data Settings {
   // How often each message is sent to a station that doesn't answer, and how many of our slots a
   // station waits for its reply before it's overdue. At least 1.
   max_tries: u8 = 3,
-  // A half-finished contact is dropped after this many slots of silence. At least 2.
+  // A half-finished contact, or a pick, is dropped after this many slots of silence. At least 2.
   forget_after_slots: u32 = 20,
   // With nobody to answer, we call CQ this many times, and then listen for one of our slots to see
   // whether the frequency is still clear. With 0 we never call CQ.
