@@ -1,14 +1,14 @@
 # Notes
 
 ## Open questions about the spec
-None.
+- **What should happen when the set frequency isn't clear in our own slots?** The ticket says that we send on it, and rule 5, which the ticket doesn't name, says never on top of a signal. Rule 5 is kept: `plan` holds with `frequency_in_use`, and we listen until it's clear or the operator sets another or releases it. Replies wait meanwhile, as they do when no frequency is clear, so if the signal stays, a station may give up and be forgotten. Would you rather send on the nearest clear frequency, or on the set one regardless?
 
 ## Rules that must always hold
 1. No station is logged twice, so a repeat never makes a second entry.
 2. A contact is logged only after both reports were exchanged and acknowledged, and with the reports that were on the air.
 3. A station that repeats its last message gets the matching reply, even after it was logged. Rule 11 can make it wait, and a change of slots drops that reply.
 4. Nothing is sent once the set number of slots has passed without operator activity.
-5. We send only in our own slots, inside our passband, and never on top of a signal that we last heard in those slots. That holds after a change of slots too.
+5. We send only in our own slots, inside our passband, and never on top of a signal that we last heard in those slots. That holds after a change of slots, and on a set frequency, too.
 6. A nearly finished exchange comes before a new one. The steps are RR73, then R with a report, then 73, and then a call or a plain report. Within a step, waiting repeats come first, and then new regions. A station that has used up its tries gives way for a while. Rule 10 outweighs this order.
 7. A waiting repeat ([README.md](README.md#when-a-station-repeats-itself) says what that is) is passed over only for a further step, for a repeat in its own step whose station we last sent to longer ago, or while it gives way.
 8. Stations that can't hear us mustn't take every slot between them. So when we've sent a reply to a station that had already used up its tries, all such stations give way in our next slot.
@@ -17,6 +17,9 @@ None.
 11. While there's a pick, or we're waiting to change slots, we send only to partners and the picked station, and call no CQ. Partners go first, and rules 6, 7 and 10 then apply as if there were no other stations. With no partner, we hold if we're waiting to change slots, and otherwise send to the picked station, even past its tries. This outweighs rules 6 to 8 and 10.
 12. We never change slots while there's a partner, and never send in two slots running.
 13. If nothing is ever picked, the slots of `sends_in` stay ours, and rule 11 never applies.
+14. While a frequency is set, every transmission that's planned is on it. It stays set until it's released or replaced.
+15. Setting or releasing a frequency drops no half-finished contact, no pick and no plan, and isn't operator activity.
+16. If no frequency is ever set, we choose our own, and never hold with `frequency_in_use`.
 
 ## Picking a station
 - A station is heard when it sends a standard message, to anyone, in any slot. Our own call sign is never heard, so it can't be picked.
@@ -30,6 +33,13 @@ None.
 - We change when a plan is asked for in a slot that we want, if there's no partner and the two slots before it were both listened to. A plan that holds for the operator, or because its slot is over, makes no change.
 - A change forgets every contact, with its reply, its wait and its tries. The log, the pick, the signals, our frequency and the count of our calls to each station's CQ stay.
 - "Our slots" are those that are ours when a call is made. So a station in the slot just before a change is answered only if its decode comes after the change.
+
+## Setting a frequency
+- A frequency below `lowest_hz` or above `highest_hz` is refused, and a refusal changes nothing. One that's in use is accepted, since it may be clear by the time that we send.
+- It's in use while a signal that's remembered from our own slots is nearer than `spacing_hz`, whoever sent it. Signals in the other slots don't count, so the station that we're working can send on it too.
+- `frequency_in_use` is given only when there's something to send, and in place of `no_clear_frequency`.
+- After a release, we carry on from the frequency of the last transmission that was planned, even if it was never confirmed. So a frequency that no transmission was planned on leaves no trace.
+- In the small caller's recording, a `frequency` line is operator activity even if it's refused. Its number comes after one space, and is decimal digits, as many as you like, with an optional sign.
 
 ## Other rules
 - The messages are the standard ones of FT8 and FT4.
@@ -50,7 +60,7 @@ None.
 - Unless its station is picked, a CQ is answered only in the very next slot, and not if its station is logged or has a contact under way, which a stray RR73 or 73 isn't. After `max_tries` calls, that station is left alone for `forget_after_slots`.
 - Stations that send in our own slots are never answered, since they can't hear us. Those of `sends_in` are ours at first, and a `sends_in` that's neither even nor odd ends the process.
 - A new sequencer may send before it has listened, since a frequency counts as clear until something has been heard on it.
-- A signal is remembered until two more slots of its kind, even or odd, have been listened to. Any slot that's passed to `hear` counts, unless we ever planned to send in it. We keep our frequency until a signal in our slots comes near it, and then take the clear one that's nearest to the preferred one.
+- A signal is remembered until two more slots of its kind, even or odd, have been listened to. Any slot that's passed to `hear` counts, unless we ever planned to send in it. Unless one is set, we keep our frequency until a signal in our slots comes near it, and then take the clear one that's nearest to the preferred one.
 - A decode under our call sign is our own signal only in a slot that we planned to send in. In any other, it's a signal to avoid, and gets no reply.
 - Free text that doesn't read as a standard message, QRZ and DE calls, contest exchanges, Fox and Hound's double messages and unresolved hashes (`<...>`) only count as signals to avoid.
 - Free text that does read as one is taken for it: `S59ABC TNX73` is a call from TNX73, and `CQ FT8` is a CQ. The caller passes known free text as empty.
