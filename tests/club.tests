@@ -1,0 +1,67 @@
+// A station for tests that go slot by slot.
+
+import ../sequencer { Decode, Sequencer }
+import ../settings { Settings }
+
+// Runs a sequencer as a C program would. Slots 1 and 2 are only listened to.
+pub data Club {
+  sequencer: Sequencer,
+  is_attended: Bool = true,
+  // The last slot that has been run.
+  now: u32 = 0,
+  // What's still to be heard, as its slot, its text and its frequency.
+  band: List<(Int, Text, i32)> = [],
+  // What we've sent and logged, and each hold in a slot of ours, since the last `run_to`.
+  events: List<Text> = [],
+  frequencies_used: Set<u16> = Set(),
+}
+
+pub fn Club.new(settings: Settings = Settings {}) -> Club {
+  Club { sequencer: Sequencer("S59ABC", "JN76", settings) }
+}
+
+pub fn Club.will_hear(edit self, text: Str, slots: [Int], hz: i32 = 700) {
+  for slot in slots { @band.push((slot, text, hz)) }
+}
+
+// A slot's first message is at -10 dB, and its second at -11.
+fn Club.listen(edit self) {
+  heard = @band.filter(((slot, _, _)) => slot == @now)
+  var decodes = List<Decode>()
+  for at, (_, text, hz) in heard {
+    decodes.push(Decode { text: text.bytes, snr: i32(-10 - at), hz })
+  }
+
+  for entry in @sequencer.hear(@now, decodes) { @events.push("{@now} log {entry.call}") }
+}
+
+// Returns whether we transmitted.
+fn Club.transmit(edit self) -> Bool {
+  match @sequencer.plan(@now) {
+    :hold(reason) => {
+      if reason is not :not_our_slot { @events.push("{@now} ({reason})") }
+      false
+    }
+    :send(transmission) => {
+      @events.push("{@now} {transmission.text}")
+      @frequencies_used.add(transmission.hz)
+      if @sequencer.sent(@now) is some(entry) { @events.push("{@now} log {entry.call}") }
+      true
+    }
+  }
+}
+
+// Runs each slot up to this one, and returns what happened.
+pub fn Club.run_to(edit self, last: u32) -> List<Text> {
+  while @now < last {
+    @now += 1
+    if @is_attended { @sequencer.operator_active(@now) }
+    if @now <= 2 or not @transmit() { @listen() }
+  }
+
+  replace(edit @events, [])
+}
+
+pub fn Club.pick(edit self, call: Str) { @sequencer.pick(@now, call) }
+
+pub fn Club.picked(self) -> Text { @sequencer.picked() else "nobody" }
