@@ -22,7 +22,7 @@ pub fn Survey.begin_slot(edit self, slot: u32) {
 
 pub fn Survey.add(edit self, hz: i32) { @newer.push(hz) }
 
-fn Survey.is_clear(self, hz: u16, spacing: u16) -> Bool {
+pub fn Survey.is_clear(self, hz: u16, spacing: u16) -> Bool {
   claim result == @leaves_room(hz, spacing)
 
   is_apart(hz, @newer, spacing) and is_apart(hz, @older, spacing)

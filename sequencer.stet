@@ -33,6 +33,7 @@ pub type Hold =
   | nothing_to_say
   | no_clear_frequency
   | changing_slots
+  | frequency_in_use
 
 pub type Plan = send(Transmission) | hold(Hold)
 
@@ -41,6 +42,9 @@ pub type Refusal = out_of_order | not_planned
 
 // Why a pick was refused.
 pub type BadPick = not_a_call_sign | logged | not_heard
+
+// Why a frequency was refused.
+pub type BadFrequency = too_low | too_high
 
 type Planned { slot: u32, message: Message }
 
@@ -57,7 +61,10 @@ pub type Sequencer {
   leads: Leads,
   picker: Picker = Picker(),
   band: Band = Band {},
+  // The frequency of the last transmission that was planned.
   hz: u16? = none,
+  // The frequency that the operator has set.
+  fixed_hz: u16? = none,
   cq_run: CqRun? = none,
   operator_seen_in: u32? = none,
   // The last slot that was passed to `hear` or `sent`.
@@ -269,6 +276,29 @@ export fn Sequencer.our_slots(self) -> Parity {
 
   @ours
 }
+
+// From the next plan on, we send only on this frequency, until it's released or replaced. While a
+// signal in our own slots is too near it, `plan` holds with `frequency_in_use`. This isn't operator
+// activity, and withdraws no plan. A frequency outside the passband is refused, and changes
+// nothing.
+export fn Sequencer.set_frequency(edit self, hz: Int) fails BadFrequency {
+  claim @continues(old self) and @operator_seen_in == old @operator_seen_in
+
+  if hz < @settings.lowest_hz { fail :too_low }
+  if hz > @settings.highest_hz { fail :too_high }
+  @fixed_hz = u16(hz)
+}
+
+// Lets `plan` choose the frequency again, carrying on from the last transmission that it planned.
+// This isn't operator activity, and withdraws no plan.
+export fn Sequencer.release_frequency(edit self) {
+  claim @continues(old self) and @operator_seen_in == old @operator_seen_in
+
+  @fixed_hz = none
+}
+
+// Returns the frequency that's set, if any.
+export fn Sequencer.fixed_frequency(self) -> u16? { @fixed_hz }
 
 fn Sequencer.is_our_slot(self, slot: u32) -> Bool { parity_of(slot) == @ours }
 
@@ -568,7 +598,13 @@ export fn Sequencer.plan(edit self, slot: u32) -> Plan {
     @choose_message(slot) else return :hold(:nothing_to_say)
   }
 
-  hz = @band.choose(@hz, @settings) else return :hold(:no_clear_frequency)
+  hz = if @fixed_hz is some(fixed) {
+    if not @band.our_slots.is_clear(fixed, @settings.spacing_hz) { return :hold(:frequency_in_use) }
+    fixed
+  } else {
+    @band.choose(@hz, @settings) else return :hold(:no_clear_frequency)
+  }
+
   @hz = hz
   @keyed_slots.add(slot)
   @planned = Planned { slot, message: chosen }

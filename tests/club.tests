@@ -7,6 +7,8 @@ import ../settings { Settings }
 pub data Club {
   sequencer: Sequencer,
   is_attended: Bool = true,
+  // Whether an event gives its transmission's frequency.
+  shows_hz: Bool = false,
   // The last slot that has been run.
   now: u32 = 0,
   // What's still to be heard, as its slot, its text and its frequency.
@@ -43,7 +45,8 @@ fn Club.transmit(edit self) -> Bool {
       false
     }
     :send(transmission) => {
-      @events.push("{@now} {transmission.text}")
+      at = if @shows_hz { " at {transmission.hz}" } else { "" }
+      @events.push("{@now} {transmission.text}{at}")
       @frequencies_used.add(transmission.hz)
       if @sequencer.sent(@now) is some(entry) { @events.push("{@now} log {entry.call}") }
       true
