@@ -1,6 +1,6 @@
 // Draws bands with stations in both slots, and an operator who picks, cancels and halts at any
-// time. Who is picked, who is a partner and which slots are ours are worked out here, from the
-// calls alone.
+// time, and may set frequencies too. Who is picked, who is a partner, which slots are ours and
+// which frequency we must use are worked out here, from the calls alone.
 
 import random
 import ../sequencer { Decode, Hold, Sequencer, Transmission }
@@ -28,6 +28,8 @@ type Club {
   ours: Int,
   pick: Pick? = none,
   is_halted: Bool = false,
+  fixed_hz: Int? = none,
+  last_planned_hz: Int? = none,
   heard_in: Map<Text, Int> = Map(),
   peers: Map<Text, Peer> = Map(),
   sent_to: Set<Text> = Set(),
@@ -128,6 +130,24 @@ fn Club.operate(edit self, slot: Int, edit rng: random.Rng) {
   }
 }
 
+// The frequencies are on, near and just clear of the stations', and at and past the band's edges.
+fn Club.tune(edit self, edit rng: random.Rng) {
+  hz = 1440 + 60 * rng.below(4) + rng.below(3) - 1
+  match rng.below(12) {
+    0 | 1 if hz < @settings.lowest_hz => expect @sequencer.set_frequency(hz) fails :too_low
+    0 | 1 if hz > @settings.highest_hz => expect @sequencer.set_frequency(hz) fails :too_high
+    0 | 1 => {
+      @sequencer.set_frequency(hz)
+      @fixed_hz = hz
+    }
+    2 => {
+      @sequencer.release_frequency()
+      @fixed_hz = none
+    }
+    else => {}
+  }
+}
+
 // Changes slots if it's time to, and returns the reason to hold that the pick's rules give.
 fn Club.begin_slot(edit self, slot: Int) -> Hold? {
   if @is_halted { return :no_operator }
@@ -152,11 +172,20 @@ fn Club.expect_right_station(self, text: Str) {
   expect text == "{to} S59ABC {word}"
 }
 
-fn Club.expect_clear_frequency(self, hz: u16, slot: Int) {
-  for signal in @signals {
-    if signal.slot % 2 == slot % 2 and (Int(signal.hz) - hz).abs() < @settings.spacing_hz {
-      expect @listened_slots.count(later => later > signal.slot and later % 2 == slot % 2) >= 2
-    }
+fn Club.is_in_use(self, hz: Int, slot: Int) -> Bool {
+  @signals.any(signal => {
+    signal.slot % 2 == slot % 2
+      and (signal.hz - hz).abs() < @settings.spacing_hz
+      and @listened_slots.count(later => later > signal.slot and later % 2 == slot % 2) < 2
+  })
+}
+
+fn Club.expect_right_frequency(self, hz: Int, slot: Int) {
+  expect not @is_in_use(hz, slot)
+  if @fixed_hz is some(fixed) {
+    expect hz == fixed
+  } else if @last_planned_hz is some(last) and not @is_in_use(last, slot) {
+    expect hz == last
   }
 }
 
@@ -167,13 +196,19 @@ fn Club.plan(edit self, slot: Int) -> Transmission? {
     return none
   }
 
-  // There's always a clear frequency.
   if plan == :hold(:nothing_to_say) and @pick is none and not @is_waiting() { return none }
+  if @fixed_hz is some(fixed) and @is_in_use(fixed, slot) {
+    expect plan == :hold(:frequency_in_use)
+    return none
+  }
+
+  // There's always a clear frequency.
   :send(transmission) = plan else panic("nothing was planned")
   expect not @planned_slots.has(slot - 1)
   @planned_slots.add(slot)
   @expect_right_station(transmission.text)
-  @expect_clear_frequency(transmission.hz, slot)
+  @expect_right_frequency(transmission.hz, slot)
+  @last_planned_hz = Int(transmission.hz)
   transmission
 }
 
@@ -194,9 +229,10 @@ fn Club.confirm(edit self, slot: Int, text: Str) {
 fn Club.expect_same_state(self) {
   expect (@sequencer.picked() else "nobody") == (@pick?.call else "nobody")
   expect (@sequencer.our_slots() is :even) == (@ours == 0)
+  expect @sequencer.fixed_frequency().map(hz => Int(hz)) == @fixed_hz
 }
 
-test "whatever is picked and heard, each slot is used as the rules say" (seed: u64) {
+fn run_band(seed: u64, sets_frequencies: Bool) {
   var rng = random.new(seed)
   ours = rng.below(2)
   settings = Settings {
@@ -217,6 +253,7 @@ test "whatever is picked and heard, each slot is used as the rules say" (seed: u
 
     // The operator may act at any time, and the C program may then plan again.
     club.operate(slot, edit rng)
+    if sets_frequencies { club.tune(edit rng) }
     if rng.below(4) == 0 { planned = club.plan(slot) }
 
     // The transmitter or the decoder may fail, and the receiver may be on while we send.
@@ -224,4 +261,12 @@ test "whatever is picked and heard, each slot is used as the rules say" (seed: u
     if (planned is none) == (rng.below(8) > 0) { club.listen(slot, edit rng) }
     club.expect_same_state()
   }
+}
+
+test "whatever is picked and heard, each slot is used as the rules say" (seed: u64) {
+  run_band(seed, sets_frequencies: false)
+}
+
+test "whatever is set and released, each slot and frequency is as the rules say" (seed: u64) {
+  run_band(seed, sets_frequencies: true)
 }
