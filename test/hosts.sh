@@ -8,7 +8,7 @@ for program in test replay; do
 done
 
 dist/test
-for recording in evening pick; do
+for recording in evening pick frequency; do
   dist/replay S59ABC JN76 < "hosts/c/$recording.txt" > "dist/$recording.out"
   diff "hosts/c/$recording.expected" "dist/$recording.out"
 done
@@ -21,3 +21,19 @@ expect_failure() {
 }
 expect_failure "couldn't write" < hosts/c/evening.txt >&-
 expect_failure "couldn't read" < hosts/c
+
+# Only a whole number can follow `frequency`.
+for rest in ' ' ' -' ' abc' ' 2200x' ' 2200.5' ' 2200 ' '  2200' ' 2200 2300' ' 0x898' ' --5' 2200; do
+  echo "1 frequency$rest" | expect_failure "bad line"
+done
+
+# It's refused however far out of range it is, though any other line has a limit on its length.
+zeros=$(printf '%0100000d' 0)
+for number in 4294968796 18446744073709553116 "1$zeros"; do
+  printf '1 frequency %s\n' "${zeros}900" "$number" "-$number" > dist/far.txt
+  echo 2 >> dist/far.txt
+  dist/replay S59ABC JN76 < dist/far.txt > dist/far.out
+  printf '%s\n' "  1 frequency $number refused: too high" "  1 frequency -$number refused: too low" \
+    "  2 TX   900 Hz  CQ S59ABC JN76" | cmp - dist/far.out
+done
+echo "1 pick K$zeros" | expect_failure "too long"

@@ -8,14 +8,20 @@
 //     7 operator                      the operator did something
 //     7 pick VK9XX                    the operator picked a station
 //     7 pick                          the operator cancelled the pick
+//     7 frequency 2200                the operator set our frequency
+//     7 frequency                     the operator released it
 //     9                               nothing happened, but time has passed
 //     # a comment
+#define _POSIX_C_SOURCE 200809L  // for getline
 #include <inttypes.h>
 #include <stdio.h>
 #include <stdlib.h>
 #include <string.h>
 
 #include "sequencer.h"
+
+// A frequency's line can be longer, so that a number of any size is refused and the replay goes on.
+enum { MAX_LINE = 254 };
 
 static void die(const char *why, const char *detail) {
   fprintf(stderr, "replay: %s%s\n", why, detail);
@@ -67,17 +73,40 @@ static void pick(sequencer_Sequencer *station, uint32_t slot, const char *call) 
   printf("%3" PRIu32 " pick %s refused: %s\n", slot, call, reasons[picked.failed]);
 }
 
+// Returns the whole number in a text such as " frequency 2200", or NULL for any other text.
+static const char *frequency_in(const char *text) {
+  if (strncmp(text, " frequency ", strlen(" frequency ")) != 0) return NULL;
+  const char *number = text + strlen(" frequency ");
+  const char *digits = number + (*number == '-' || *number == '+');
+  return *digits && digits[strspn(digits, "0123456789")] == 0 ? number : NULL;
+}
+
+static void set_frequency(sequencer_Sequencer *station, uint32_t slot, const char *number) {
+  static const char *const reasons[] = {
+      [sequencer_BadFrequency_too_low] = "too low",
+      [sequencer_BadFrequency_too_high] = "too high",
+  };
+  // A number that doesn't fit is read as the nearest that does, which is refused just the same.
+  sequencer_NothingOrBadFrequency set = sequencer_Sequencer_set_frequency(station, strtoll(number, NULL, 10));
+  if (set.kind == sequencer_NothingOrBadFrequency_ok) return;
+  printf("%3" PRIu32 " frequency %s refused: %s\n", slot, number, reasons[set.failed]);
+}
+
 static void replay(sequencer_Sequencer *station) {
   bool has_begun = false, is_transmitting = false;
   uint32_t now = 0;
-  char line[256];
-  while (fgets(line, sizeof line, stdin)) {
-    if (!strchr(line, '\n') && !feof(stdin)) die("a line is too long", "");
+  char *line = NULL;
+  size_t capacity = 0;
+  while (getline(&line, &capacity, stdin) > 0) {
+    if (!strchr(line, '\n') && !feof(stdin)) die("a line is too long", "");  // It has a zero byte.
+    size_t size = strcspn(line, "\n");
     line[strcspn(line, "\r\n")] = 0;
-    if (line[0] == '#' || line[0] == 0) continue;
 
     char *rest;
     long long slot = strtoll(line, &rest, 10);
+    const char *frequency = frequency_in(rest);
+    if (size > MAX_LINE && !frequency) die("a line is too long", "");
+    if (line[0] == '#' || line[0] == 0) continue;
     if (rest == line || slot < now || slot > UINT32_MAX) die("bad slot: ", line);
     if (!has_begun) now = (uint32_t)slot;
     has_begun = true;
@@ -102,10 +131,17 @@ static void replay(sequencer_Sequencer *station) {
     } else if (strncmp(rest, " pick ", strlen(" pick ")) == 0) {
       sequencer_Sequencer_operator_active(station, now);
       pick(station, now, rest + strlen(" pick "));
+    } else if (strcmp(rest, " frequency") == 0) {
+      sequencer_Sequencer_operator_active(station, now);
+      sequencer_Sequencer_release_frequency(station);
+    } else if (frequency) {
+      sequencer_Sequencer_operator_active(station, now);
+      set_frequency(station, now, frequency);
     } else if (*rest) {
       die("bad line: ", line);
     }
   }
+  free(line);
 }
 
 int main(int argc, char **argv) {
@@ -117,6 +153,6 @@ int main(int argc, char **argv) {
 
   replay(&made.ok);
   sequencer_drop_Sequencer(&made.ok);
-  if (ferror(stdin)) die("couldn't read the recording", "");
+  if (ferror(stdin) || !feof(stdin)) die("couldn't read the recording", "");
   if (fflush(stdout) != 0 || ferror(stdout)) die("couldn't write the log", "");
 }

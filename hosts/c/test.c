@@ -119,9 +119,39 @@ static void test_a_pick_in_a_huge_pileup(void) {
   sequencer_drop_Sequencer(&station);
 }
 
+// The signals are 1 Hz apart, from 2200 Hz up.
+static void test_a_set_frequency_in_a_huge_pileup(void) {
+  enum { SIGNALS = 100000 };
+  sequencer_Decode *decodes = calloc(SIGNALS, sizeof *decodes);
+  EXPECT(decodes);
+  for (int i = 0; i < SIGNALS; i++) decodes[i].hz = 2200 + i;
+  sequencer_Sequencer station = club(0);
+  hear_without_logging(&station, 0, decodes, SIGNALS);
+  free(decodes);
+
+  EXPECT(!sequencer_Sequencer_fixed_frequency(&station).is_some);
+  EXPECT(sequencer_Sequencer_set_frequency(&station, 2141).kind == sequencer_NothingOrBadFrequency_ok);
+  sequencer_NothingOrBadFrequency huge = sequencer_Sequencer_set_frequency(&station, (INT64_C(1) << 32) + 1500);
+  EXPECT(huge.kind == sequencer_NothingOrBadFrequency_failed && huge.failed == sequencer_BadFrequency_too_high);
+  EXPECT(sequencer_Sequencer_fixed_frequency(&station).is_some);
+  EXPECT(sequencer_Sequencer_fixed_frequency(&station).value == 2141);
+  sequencer_Plan plan = sequencer_Sequencer_plan(&station, 2);
+  EXPECT(plan.kind == sequencer_Plan_hold && plan.hold == sequencer_Hold_frequency_in_use);
+
+  EXPECT(sequencer_Sequencer_set_frequency(&station, 2140).kind == sequencer_NothingOrBadFrequency_ok);
+  plan = sequencer_Sequencer_plan(&station, 2);
+  EXPECT(plan.kind == sequencer_Plan_send && plan.send.hz == 2140);
+  sequencer_drop_Plan(&plan);
+
+  sequencer_Sequencer_release_frequency(&station);
+  EXPECT(!sequencer_Sequencer_fixed_frequency(&station).is_some);
+  sequencer_drop_Sequencer(&station);
+}
+
 int main(void) {
   test_mistakes_are_refused();
   test_garbage_and_extremes_stop_nothing();
   test_a_huge_pileup();
   test_a_pick_in_a_huge_pileup();
+  test_a_set_frequency_in_a_huge_pileup();
 }
