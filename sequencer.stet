@@ -81,6 +81,7 @@ pub type Sequencer {
   claim @contacts.max_tries == @settings.max_tries and @leads.max_tries == @settings.max_tries
   claim @settings.max_tries >= 1
   claim @leads.own_square == @own_square
+  claim if @fixed_hz is some(fixed) { @settings.lowest_hz <= fixed <= @settings.highest_hz }
   claim @has_really_listened(@band.our_slots, true)
     and @has_really_listened(@band.their_slots, false)
   claim if @planned is some(planned) { @sends_in(planned.slot) and @keyed_slots.has(planned.slot) }
@@ -124,6 +125,8 @@ export fn Sequencer.new(call: [u8], square: [u8], settings: Settings) -> Sequenc
   claim if succeeds {
     result.latest_slot is none and result.keyed_slots.is_empty() and result.hz is none
   }
+
+  claim if succeeds { result.fixed_hz is none }
 
   claim if succeeds {
     every slot: u32 { result.has_nobody_to_send_to(slot) }
@@ -279,9 +282,19 @@ export fn Sequencer.our_slots(self) -> Parity {
 
 // From the next plan on, we send only on this frequency, until it's released or replaced. While a
 // signal in our own slots is too near it, `plan` holds with `frequency_in_use`. This isn't operator
-// activity, and withdraws no plan. A frequency outside the passband is refused, and changes
-// nothing.
+// activity, and withdraws no plan. One that's outside the passband is refused, and changes nothing.
 export fn Sequencer.set_frequency(edit self, hz: Int) fails BadFrequency {
+  claim if hz < @settings.lowest_hz {
+    fails :too_low
+  } else if hz > @settings.highest_hz {
+    fails :too_high
+  } else {
+    succeeds and @fixed_hz is some(fixed) and fixed == hz
+  }
+
+  // No contact, pick or plan is lost.
+  claim identical(self, Sequencer { ..old self, fixed_hz: @fixed_hz })
+  claim if fails { identical(self, old self) }
   claim @continues(old self) and @operator_seen_in == old @operator_seen_in
 
   if hz < @settings.lowest_hz { fail :too_low }
@@ -292,13 +305,18 @@ export fn Sequencer.set_frequency(edit self, hz: Int) fails BadFrequency {
 // Lets `plan` choose the frequency again, carrying on from the last transmission that it planned.
 // This isn't operator activity, and withdraws no plan.
 export fn Sequencer.release_frequency(edit self) {
+  claim identical(self, Sequencer { ..old self, fixed_hz: none })
   claim @continues(old self) and @operator_seen_in == old @operator_seen_in
 
   @fixed_hz = none
 }
 
 // Returns the frequency that's set, if any.
-export fn Sequencer.fixed_frequency(self) -> u16? { @fixed_hz }
+export fn Sequencer.fixed_frequency(self) -> u16? {
+  claim result == @fixed_hz
+
+  @fixed_hz
+}
 
 fn Sequencer.is_our_slot(self, slot: u32) -> Bool { parity_of(slot) == @ours }
 
@@ -312,6 +330,7 @@ export fn Sequencer.hear(edit self, slot: u32, decodes: [Decode]) -> List<LogEnt
   // A late decode leaves the plan as it is, since that may be on the air already.
   claim @planned == old @planned and identical(@keyed_slots, old @keyed_slots) and @hz == old @hz
   claim if succeeds { @latest_slot == slot }
+  claim @fixed_hz == old @fixed_hz
 
   // What counts as heard is each message to a station in the other slots, and nothing else.
   claim if succeeds {
@@ -462,12 +481,19 @@ export fn Sequencer.plan(edit self, slot: u32) -> Plan {
       and @band.our_slots.leaves_room(transmission.hz, @settings.spacing_hz)
   }
 
-  // We keep our frequency for as long as it's clear.
+  // We send on the frequency that's set. With none, we keep ours for as long as it's clear.
   claim if result is :send(transmission) {
-    @hz == transmission.hz and @band.is_best_frequency(transmission.hz, old @hz, @settings)
+    @hz == transmission.hz
+      and if @fixed_hz is some(fixed) {
+        transmission.hz == fixed
+      } else {
+        @band.is_best_frequency(transmission.hz, old @hz, @settings)
+      }
   } else {
     @hz == old @hz
   }
+
+  claim @fixed_hz == old @fixed_hz
 
   // We plan only for a slot that's later than any that has been passed to `hear` or `sent`.
   claim if result is :send(_) and @latest_slot is some(latest) { latest < slot }
@@ -491,6 +517,11 @@ export fn Sequencer.plan(edit self, slot: u32) -> Plan {
     every hz in @settings.lowest_hz..=@settings.highest_hz {
       not @band.our_slots.leaves_room(hz, @settings.spacing_hz)
     }
+  }
+
+  claim if result is :hold(:no_clear_frequency) { @fixed_hz is none }
+  claim if result is :hold(:frequency_in_use) {
+    @fixed_hz is some(fixed) and not @band.our_slots.leaves_room(fixed, @settings.spacing_hz)
   }
 
   // Planning puts nothing on the air, and logs nobody.
@@ -748,7 +779,7 @@ export fn Sequencer.sent(edit self, slot: u32) -> LogEntry? fails Refusal {
     @sent_in == slot and not (old @sent_in is some(last) and slot == last + 1)
   }
 
-  claim @ours == old @ours
+  claim @ours == old @ours and @fixed_hz == old @fixed_hz
 
   // Sending makes no station's CQ any fresher, and drops none.
   claim @leads.has_same_cqs(old @leads)
