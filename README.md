@@ -45,6 +45,26 @@ We change to the odd slots, keep clear of DL1AA, work VK9XX and change back.
  10 TX  1450 Hz  CQ S59ABC JN76
 ```
 
+In hosts/c/frequency.txt the operator sets our frequency with `3 frequency 2200`, and releases it with `5 frequency`.
+
+```
+1 frequency 67036
+1 frequency -5
+3 frequency 2200
+5 frequency
+6
+```
+
+The first two are out of range. After the release we stay where we are, since it's clear.
+
+```
+  1 frequency 67036 refused: too high
+  1 frequency -5 refused: too low
+  2 TX  1500 Hz  CQ S59ABC JN76
+  4 TX  2200 Hz  CQ S59ABC JN76
+  6 TX  2200 Hz  CQ S59ABC JN76
+```
+
 ## Call it from C
 Start from [hosts/c/replay.c](hosts/c/replay.c). The build writes dist/c/sequencer.h, which describes each call and setting. Number the slots in order, for FT8 as Unix time / 15, and make one sequencer for each band and session.
 
@@ -55,7 +75,8 @@ Start from [hosts/c/replay.c](hosts/c/replay.c). The build writes dist/c/sequenc
 | To answer CQ EU, CQ POTA and the like | `answer_cqs_to` |
 | The operator does something, or presses stop | `operator_active`, or `halt` |
 | The operator picks a station, or cancels | `pick` with the current slot, or `cancel_pick`. Neither is activity, so call `operator_active` too |
-| To show who is picked, and which slots are ours | `picked` and `our_slots` |
+| The operator sets our frequency, or releases it | `set_frequency` in hertz, or `release_frequency`. These aren't activity either |
+| To show who is picked, which slots are ours, and which frequency is set | `picked`, `our_slots` and `fixed_frequency` |
 | A slot has been decoded, even if it was empty | `hear`, and log the entries that it returns |
 | Any slot is about to begin, ours or not | `plan`, and transmit the text that it returns, unless it says to hold |
 | That transmission went out in full | `sent`, and log the entry that it returns, if any |
@@ -76,6 +97,11 @@ Nobody else is sent anything meanwhile, and we call no CQ. Other stations are st
 
 We want the slots opposite to the one in which the picked station was last heard, and with no pick, those of `sends_in`. We change when `plan` is asked for one of them, if there's no partner and both slots before it were listened to. So a program that only plans its own slots, or doesn't pass empty ones to `hear`, may never change. A change drops every half-finished contact, since those stations can no longer hear us.
 
+## When the operator sets our frequency
+Any frequency from `lowest_hz` to `highest_hz` can be set. From the next plan on, every message goes out on it, even if the station that we're working sends there too. It stays set until it's released or replaced, and after a release we carry on from the last transmission that was planned. Setting and releasing drop no contact, no pick and no plan.
+
+We still never send on top of a signal in our own slots. While one that we remember is nearer than `spacing_hz`, `plan` holds with `frequency_in_use`, until we've listened to two of our slots without hearing it. Show that to the operator, who can set another frequency or release it, since a station that's kept waiting may give up.
+
 ## When a station repeats itself
 A repeat is a message that calls for the reply that we last sent to that station. It's waiting while that reply is due and hasn't gone out again. A caller that we've never answered isn't repeating, and nor is a station that has only gone quiet.
 
@@ -93,7 +119,7 @@ Being overdue doesn't put one unanswered station before another, so there's no l
 - **It isn't overdue yet.** Until it or another station is, a CQ or a station that has gone quiet can go first too.
 - **It gives way,** because it has used up its tries for the reply that it calls for. That lasts for `max_tries` of our slots after each reply to it. It also gives way in our next slot after a reply to any station that had already used up its tries. Meanwhile, being overdue does nothing for it. It's still answered if there's nobody else, but stations that all give way keep their usual order, so one at a further step can take all of those slots.
 - **There's a pick, or we're waiting to change slots,** and it isn't a partner or the picked station. The picked station in turn waits for every partner.
-- **Nothing goes out,** because the operator is away or has pressed stop, no frequency is clear, or the transmission wasn't confirmed with `sent`.
+- **Nothing goes out,** because the operator is away or has pressed stop, no frequency is clear, the set frequency is in use, or the transmission wasn't confirmed with `sent`.
 
 A station that's silent for `forget_after_slots` is forgotten, along with its wait and its tries. So is every station when we change slots.
 
@@ -116,7 +142,9 @@ These hold for every input to the calls that C makes. The header of a release li
 - **We change slots exactly when described above,** so never while there's a partner, and never if nothing was picked. A change drops every contact, and keeps the log, the pick and what we know of the signals in even and in odd slots.
 - **We never send in two slots running.** Nothing is planned or confirmed for the slot after a confirmed transmission, and we don't change within two slots after one that was only planned.
 - **No transmission is planned** more than the set number of slots after the operator's last activity, before any, or after a halt. Activity that `plan` finds dated two or more slots ahead is dropped, so it can't start us up later. No call but `operator_active` counts as activity, and none changes the settings.
-- **A transmission is in our own slot and passband, and keeps its distance** from each signal that's remembered from the slots that are now ours. Each decode but our own is remembered, whatever it says, for as long as [NOTES.md](NOTES.md) says. We keep our frequency while it's clear, and otherwise take the nearest to the preferred one, looking first among those that are clear in the other slots too.
+- **A transmission is in our own slot and passband, and keeps its distance** from each signal that's remembered from the slots that are now ours. Each decode but our own is remembered, whatever it says, for as long as [NOTES.md](NOTES.md) says. That holds on a set frequency too. With none set, we keep the frequency of the last planned transmission while it's clear, and otherwise take the nearest to the preferred one, looking first among those that are clear in the other slots too.
+- **While a frequency is set, every transmission that's planned is on it,** and it's the reason for a hold only if a signal that's remembered from our own slots is too near. None is set at first. Exactly those in the passband are accepted, and a refusal changes nothing. No other call sets or releases one.
+- **Setting or releasing a frequency changes nothing else,** so it drops no contact, pick or plan, and isn't activity.
 - **A new sequencer answers no directed CQ, and has had no extra try** for a station to give way to.
 - **`new` accepts exactly the valid settings, and no call panics.** Running out of memory, or a `sends_in` that's neither even nor odd, still ends the process.
 
@@ -129,6 +157,7 @@ The proofs take your program's word for the slot numbers, the decodes, the opera
 - When our own CQs pause, how often a station that calls CQ is tried, and `answer_cqs_to`.
 - That over many slots, stations that can't hear us leave a caller its tries, whether they repeat or switch their messages, call CQ or go quiet. [Some still don't.](#what-can-still-keep-a-station-waiting)
 - That over many slots, a pick leads to a change, a contact and a change back.
+- That over many slots, we send again once a set frequency has become clear, and that `frequency_in_use` is given only when there's something to send.
 - Passing values to and from C, and the small caller.
 
-The tests run seven sequencers against each other on a band that loses a third of its messages, and one against stations that say anything at all. They check each log entry against the text that was on the air, and through long fades, against what the other station received. Another test draws busy bands on which stations repeat every step, and checks who gets each slot, and another makes the calls in any order, and checks that we keep off each signal. A third draws bands on which the operator picks, cancels and halts at any time, and compares each slot with a model of the rules for picks. test/hosts.sh runs the C caller and the C tests, which include slots with 100,000 callers, and a pick among them. test/header.sh checks that each call, even one that's added later, has the claims on activity, the settings and the log. Nothing has been tried on a real radio.
+The tests run seven sequencers against each other on a band that loses a third of its messages, and one against stations that say anything at all. They check each log entry against the text that was on the air, and through long fades, against what the other station received. Another test draws busy bands on which stations repeat every step, and checks who gets each slot, and another makes the calls in any order, and checks that we keep off each signal. A third draws bands on which the operator picks, cancels and halts at any time, with and without set frequencies, and compares each slot with a model of the rules for both. test/hosts.sh runs the C caller and the C tests, which include slots with 100,000 callers, a pick among them, and a set frequency among as many signals. test/header.sh checks that each call, even one that's added later, has the claims on activity, the settings and the log. Nothing has been tried on a real radio.
