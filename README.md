@@ -95,12 +95,12 @@ A partner is a station that we've sent anything to in this session, that's due a
 
 Nobody else is sent anything meanwhile, and we call no CQ. Other stations are still heard and logged, and their replies stay due.
 
-We want the slots opposite to the one in which the picked station was last heard, and with no pick, those of `sends_in`. We change when `plan` is asked for one of them, if there's no partner and both slots before it were listened to. So a program that only plans its own slots, or doesn't pass empty ones to `hear`, may never change. A change drops every half-finished contact, since those stations can no longer hear us.
+We want the slots opposite to the one in which the picked station was last heard, and with no pick, those of `sends_in`. We change when `plan` is asked for one of them, if there's no partner, both slots before it were listened to, and neither a halt nor the watchdog has stopped us. So a program that only plans its own slots, or doesn't pass empty ones to `hear`, may never change. A change drops every half-finished contact, since those stations can no longer hear us.
 
 ## When the operator sets our frequency
 Any frequency from `lowest_hz` to `highest_hz` can be set. From the next plan on, every message goes out on it, even if the station that we're working sends there too. It stays set until it's released or replaced, and after a release we carry on from the last transmission that was planned. Setting and releasing drop no contact, no pick and no plan.
 
-We still never send on top of a signal in our own slots. While one that we remember is nearer than `spacing_hz`, `plan` holds with `frequency_in_use`, until we've listened to two of our slots without hearing it. Show that to the operator, who can set another frequency or release it, since a station that's kept waiting may give up.
+We still never send on top of a signal that we've heard in our own slots. While one that we remember is nearer than `spacing_hz`, `plan` holds with `frequency_in_use`, until we've listened to two of our slots without hearing it. Show that to the operator, who can set another frequency or release it, since a station that's kept waiting may give up.
 
 ## When a station repeats itself
 A repeat is a message that calls for the reply that we last sent to that station. It's waiting while that reply is due and hasn't gone out again. A caller that we've never answered isn't repeating, and nor is a station that has only gone quiet.
@@ -121,40 +121,63 @@ Being overdue doesn't put one unanswered station before another, so there's no l
 - **There's a pick, or we're waiting to change slots,** and it isn't a partner or the picked station. The picked station in turn waits for every partner.
 - **Nothing goes out,** because the operator is away or has pressed stop, no frequency is clear, the set frequency is in use, or the transmission wasn't confirmed with `sent`.
 
-A station that's silent for `forget_after_slots` is forgotten, along with its wait and its tries. So is every station when we change slots.
+A station that says nothing to us for `forget_after_slots` is forgotten, along with its wait and its tries. So is every station when we change slots.
 
 ## What's proved
 These hold for every input to the calls that C makes. The header of a release lists the same claims as proved, each above its call. After a plain `stet build`, which proves nothing, it says that none is.
 
+**Messages and the log**
 - **What counts as heard is what was decoded.** `hear` takes in each standard message to a station from the other slots, in order and however weak, except our own. Which message a text is read as is proved too, but which words are call signs and squares is only tested.
 - **What counts as sent is what was planned.** The text is the standard wording of the planned message, under our own call sign. `sent` accepts exactly the latest plan, once, for its own slot, and before a later slot is heard. A hold withdraws the plan before it.
-- **No station is logged twice** by one sequencer, or after it was passed to `add_logged`.
-- **A contact is logged only after both of its reports were given, and each was then acknowledged** by the other station. R with a report doesn't count if the station has been sending that since before our report, so a station that only ever says one thing is never logged.
+- **No call sign is logged twice** by one sequencer, or after it was passed to `add_logged`. K1ABC and K1ABC/P are two call signs.
+- **A contact is logged only after each side gave a report, and the other then acknowledged it.** R with a report doesn't count if the station has been sending that since before our report, though RRR or RR73 does. A station that only ever says one thing is never logged. If a station changes its report, it's only tested that we log the latest.
 - **A finished contact does get logged,** and the call that logs it returns its entry. It's finished when we've acknowledged their latest report, and they've acknowledged ours and not asked for it again. Only what was said since the station was last forgotten counts.
-- **A message to us in the other slots makes the matching reply fall due,** however often it's repeated: a report for a call, R and a report for a report, and for a logged station, RR73 for R and a report, and 73 for RR73. For any other message from a station that isn't logged, it's the step that's still missing, or nothing if no report has gone either way. If a station says several things, the last one counts. A reply stays due until it's sent, the station calls for another, or the station is forgotten, which happens after `forget_after_slots` of silence or at a change of slots, and no sooner.
-- **`plan` only holds for a reason that's true.** Apart from the picked station, it sends a station only the reply that's due, or an answer to a CQ that it called in the slot before. It calls CQ, or has nothing to say, only if no reply is due and there's no such CQ that [NOTES.md](NOTES.md) and the settings let us answer.
-- **The four steps keep their order, and within each a new region comes first** after any waiting repeats. There are two exceptions. A station that gives way is only sent to if all the others give way too, and then in the same order. And CQs and quiet stations are left out while a station that isn't giving way is overdue. A station is in a new region exactly if it isn't logged, it has given a square, and neither a logged contact nor `add_worked_region` has marked the last one that it gave as worked.
-- **A planned transmission passes over a waiting repeat only** for a further step, for a repeat in the same step whose station we last sent to no later, or while it gives way. Who is repeating and who gives way are proved to be as described above.
+- **A message to us in the other slots makes the matching reply fall due,** however often it's repeated. A call gets a report, and a report gets R and a report. A logged station gets RR73 for R and a report, and 73 for RR73. Any other message from a station that isn't logged gets the step that's still missing, or nothing if no report has gone either way. If a station says several things, the last one counts.
+- **A reply stays due until it's sent, the station's next message replaces it, or the station is forgotten.** It's forgotten when it has said nothing to us for `forget_after_slots`, or when we change slots, and no sooner.
+
+**Who gets a slot**
+
+While there's a pick, or we're waiting to change slots, the rules here on steps, regions, repeats and overdue stations cover only partners.
+- **`plan` only holds for a reason that's true.** It calls CQ, or has nothing to say, only if no reply is due and there's no CQ that we may answer. Which CQs those are is partly only tested, as listed below.
+- **A station is sent only the reply that's due,** or an answer to a CQ that it called in the slot before, unless it's picked.
+- **The four steps keep their order, and within each a new region comes first** after any waiting repeats. There are two exceptions. Stations that give way go last, in the same order among themselves. And CQs and quiet stations are left out while a station that isn't giving way is overdue.
+- **A station counts as from a new region** exactly if it isn't logged, it has given a square, and the last one that it gave hasn't been marked as worked, by a logged contact or by `add_worked_region`.
+- **A planned transmission passes over a waiting repeat only** for a further step, for a repeat in the same step that has waited at least as long, or while it gives way. Who is repeating and who gives way are proved to be as described above.
 - **Nothing that a station says gives it back a try.** Its tries for each of our four replies are the times that we've sent it that reply since it was last forgotten.
 - **No slot goes to a CQ, or to a station that has gone quiet, while a station that isn't giving way is overdue.** Who is unanswered, and since when, is proved to be as [described above](#when-a-station-is-overdue), with one exception. If a station sends RRR, RR73 or 73 and then something else in one call of `hear`, its wait is only proved either to go on or to start again.
+
+**Picks**
 - **A pick is accepted, refused and ended exactly as [described above](#when-the-operator-picks-a-station),** and a refusal gives the right reason and changes nothing. Only `pick` begins one.
-- **While there's a pick, or we're waiting to change slots, a transmission goes to a partner if there is one.** Otherwise it's the picked station's reply or call, or we hold because we're waiting. The rules above on steps, regions, repeats and overdue stations then cover only partners.
-- **We change slots exactly when described above,** so never while there's a partner, and never if nothing was picked. A change drops every contact, and keeps the log, the pick and what we know of the signals in even and in odd slots.
-- **We never send in two slots running.** Nothing is planned or confirmed for the slot after a confirmed transmission, and we don't change within two slots after one that was only planned.
-- **No transmission is planned** more than the set number of slots after the operator's last activity, before any, or after a halt. Activity that `plan` finds dated two or more slots ahead is dropped, so it can't start us up later. No call but `operator_active` counts as activity, and none changes the settings.
-- **A transmission is in our own slot and passband, and keeps its distance** from each signal that's remembered from the slots that are now ours. Each decode but our own is remembered, whatever it says, for as long as [NOTES.md](NOTES.md) says. That holds on a set frequency too. With none set, we keep the frequency of the last planned transmission while it's clear, and otherwise take the nearest to the preferred one, looking first among those that are clear in the other slots too.
-- **While a frequency is set, every transmission that's planned is on it,** and it's the reason for a hold only if a signal that's remembered from our own slots is too near. None is set at first. Exactly those in the passband are accepted, and a refusal changes nothing. No other call sets or releases one.
-- **Setting or releasing a frequency changes nothing else,** so it drops no contact, pick or plan, and isn't activity.
-- **A new sequencer answers no directed CQ, and has had no extra try** for a station to give way to.
+- **While there's a pick, or we're waiting to change slots, a transmission goes to a partner if there is one.** Otherwise it's the picked station's reply or call, or we hold because we're waiting.
+- **We change slots exactly when described above,** so never while there's a partner, and never if nothing was picked. A change drops every half-finished contact, and keeps the log, the pick and what we know of the signals in even and in odd slots.
+
+**When and where we send**
+- **We never send in two slots running.** Nothing is planned or confirmed for the slot after a confirmed transmission, and we don't change slots within two slots after one that was only planned.
+- **No transmission is planned more than `watchdog_slots` after the operator's last activity.** Nor is one planned before any activity, or between a halt and the next activity. Activity that `plan` finds dated two or more slots ahead is dropped, so it can't start us up later. No call but `operator_active` counts as activity, and none changes the settings.
+- **A transmission is in our own slot and passband, and at least `spacing_hz` from each signal that we remember from our own slots,** even on a set frequency. Each decode but our own is remembered, whatever it says, for as long as [NOTES.md](NOTES.md) says.
+- **With no frequency set, we keep that of the last planned transmission while it's clear.** Otherwise we take the clear one that's nearest to the preferred one, looking first among those that are clear in the other slots too.
+- **While a frequency is set, every transmission that's planned is on it.** We hold with `frequency_in_use` only if a signal that we remember from our own slots is too near it. Exactly the frequencies in the passband can be set, and a refusal changes nothing. None is set at first, and only `set_frequency` and `release_frequency` change that.
+- **Setting or releasing a frequency changes nothing else,** so the call drops no contact, pick or plan, and isn't activity. A contact can still be lost later, if we hold on a busy frequency until its station is forgotten.
+
+**Starting up, and panics**
+- **A new sequencer answers no directed CQ,** and starts with an empty log, no pick and no reply due.
 - **`new` accepts exactly the valid settings, and no call panics.** Running out of memory, or a `sends_in` that's neither even nor odd, still ends the process.
 
-The proofs take your program's word for the slot numbers, the decodes, the operator's activity and that a transmission went out. Each is about one call, so none says how long a station can be kept waiting. The claims define their terms in terms/ and in spec functions, which call none of the code that they judge.
+**Where the proofs stop**
+- They take your program's word for the slot numbers, the decodes, the operator's activity and that a transmission went out.
+- The rules on sending hold when `plan` is called. A later decode, halt or new frequency doesn't take that plan back, so ask again before you transmit, and stop the transmitter yourself at a halt.
+- A frequency is only clear of what we've heard. We hear nothing while we send, so in an unbroken pileup a station that starts up on our frequency goes unnoticed.
+- Each proof is about one call, so none says how long a station can be kept waiting.
+
+The claims define their terms in terms/ and in spec functions, which call none of the code that they judge.
 
 ## What's only tested
 - Which words are call signs and squares, and the default settings.
-- That our report is the station's strength, and the slots in a log entry.
+- That our report is the station's strength, that a log entry has the station's latest report, and the slots in an entry.
+- That a new sequencer remembers no signals, so that every frequency is clear at first.
 - The ties that are left after steps, repeats and regions.
-- When our own CQs pause, how often a station that calls CQ is tried, and `answer_cqs_to`.
+- That we call CQ when there's nobody to answer, and when those CQs pause.
+- How often a station that calls CQ is tried, and which directed CQs `answer_cqs_to` lets us answer.
 - That over many slots, stations that can't hear us leave a caller its tries, whether they repeat or switch their messages, call CQ or go quiet. [Some still don't.](#what-can-still-keep-a-station-waiting)
 - That over many slots, a pick leads to a change, a contact and a change back.
 - That over many slots, we send again once a set frequency has become clear, and that `frequency_in_use` is given only when there's something to send.
