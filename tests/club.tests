@@ -65,6 +65,14 @@ pub fn Club.run_to(edit self, last: u32) -> List<Text> {
   replace(edit @events, [])
 }
 
+// The operator halts us, and is active again after this slot.
+pub fn Club.stop_until(edit self, last: u32) {
+  @sequencer.halt()
+  @is_attended = false
+  expect @run_to(last).all(event => event.ends_with("(no_operator)"))
+  @is_attended = true
+}
+
 pub fn Club.pick(edit self, call: Str) { @sequencer.pick(@now, call) }
 
 pub fn Club.picked(self) -> Text { @sequencer.picked() else "nobody" }

@@ -165,3 +165,58 @@ test "with nothing to say, that's the reason that we hold" {
   club.start_on(2200)
   expect club.run_to(4) == ["4 (nothing_to_say)"]
 }
+
+// ---- A partner's reply, while we wait to change slots ----
+
+// VK9XX is on 2200 Hz in our slots, and that's set just when K1ABC is due its RR73.
+fn club_set_on_vk(settings: Settings = Settings {}) -> Club {
+  var club = new_club(settings)
+  club.will_hear("CQ JA VK9XX QH29", [2, 4, 6, 8], hz: 2200)
+  club.will_hear("S59ABC K1ABC FN42", [3])
+  club.will_hear("S59ABC K1ABC R-03", [5])
+  expect club.run_to(5) == ["4 K1ABC S59ABC -10 at 1500"]
+  club.sequencer.set_frequency(2200)
+  club
+}
+
+test "a partner is finished on a clear frequency, if the picked station's own is set" {
+  var club = club_set_on_vk()
+  club.pick("VK9XX")
+  expect club.run_to(9) == [
+    "6 K1ABC S59ABC RR73 at 1500",
+    "6 log K1ABC",
+    "8 (changing_slots)",
+    "9 VK9XX S59ABC JN76 at 2200",
+  ]
+  expect club.sequencer.fixed_frequency() == 2200
+}
+
+test "a partner waits for the set frequency if we aren't waiting to change slots" {
+  var club = club_set_on_vk()
+  if each(false, true) { club.pick("K1ABC") }
+  expect club.run_to(8) == ["6 {in_use}", "8 {in_use}"]
+}
+
+test "a partner waits if neither the set frequency nor any other is clear" {
+  var club = new_club(Settings { lowest_hz: 1450, highest_hz: 1550 })
+  club.will_hear("S59ABC K1ABC FN42", [3])
+  club.will_hear("CQ JA VK9XX QH29", [6, 8], hz: 1500)
+  expect club.run_to(5) == ["4 K1ABC S59ABC -10 at 1500"]
+  club.stop_until(6)
+  club.sequencer.set_frequency(1500)
+  club.pick("VK9XX")
+  expect club.run_to(8) == ["8 {in_use}"]
+}
+
+test "a partner is finished on a clear frequency while we wait to change back, too" {
+  var club = new_club()
+  club.will_hear("W9XX DL1AA 73", [1], hz: 2200)
+  club.will_hear("CQ JA VK9XX QH29", [2])
+  club.will_hear("S59ABC VK9XX -15", [4])
+  _ = club.run_to(2)
+  club.pick("VK9XX")
+  expect club.run_to(4) == ["3 VK9XX S59ABC JN76 at 1500"]
+  club.sequencer.set_frequency(2200)
+  club.sequencer.cancel_pick()
+  expect club.run_to(5) == ["5 VK9XX S59ABC R-10 at 1500"]
+}
