@@ -524,6 +524,14 @@ export fn Sequencer.plan(edit self, slot: u32) -> Plan {
     @fixed_hz is some(fixed) and not @band.our_slots.leaves_room(fixed, @settings.spacing_hz)
   }
 
+  // A partner that keeps us from changing slots is never kept waiting while any frequency is clear.
+  claim if @sends_in(slot) and not @wants(slot) and @has_partner() {
+    result is :send(_) | :hold(:no_operator | :slot_is_over)
+      or every hz in @settings.lowest_hz..=@settings.highest_hz {
+        not @band.our_slots.leaves_room(hz, @settings.spacing_hz)
+      }
+  }
+
   // Planning puts nothing on the air, and logs nobody.
   claim identical(@contacts.logbook, old @contacts.logbook)
   claim @contacts.on_air == old @contacts.on_air and @sent_in == old @sent_in

@@ -182,7 +182,7 @@ fn Club.is_in_use(self, hz: Int, slot: Int) -> Bool {
 
 fn Club.expect_right_frequency(self, hz: Int, slot: Int) {
   expect not @is_in_use(hz, slot)
-  if @fixed_hz is some(fixed) {
+  if @fixed_hz is some(fixed) and not @is_in_use(fixed, slot) {
     expect hz == fixed
   } else if @last_planned_hz is some(last) and not @is_in_use(last, slot) {
     expect hz == last
@@ -197,7 +197,7 @@ fn Club.plan(edit self, slot: Int) -> Transmission? {
   }
 
   if plan == :hold(:nothing_to_say) and @pick is none and not @is_waiting() { return none }
-  if @fixed_hz is some(fixed) and @is_in_use(fixed, slot) {
+  if @fixed_hz is some(fixed) and @is_in_use(fixed, slot) and not @is_waiting() {
     expect plan == :hold(:frequency_in_use)
     return none
   }
