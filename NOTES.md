@@ -1,7 +1,7 @@
 # Notes
 
 ## Open questions about the spec
-- **What should happen when the set frequency isn't clear in our own slots?** The ticket says that we send on it, and rule 5, which the ticket doesn't name, says never on top of a signal. Rule 5 is kept: `plan` holds with `frequency_in_use`, and we listen until it's clear or the operator sets another or releases it. Replies wait meanwhile, as they do when no frequency is clear, so if the signal stays, a station may give up and be forgotten. Would you rather send on the nearest clear frequency, or on the set one regardless?
+None.
 
 ## Rules that must always hold
 1. No station is logged twice, so a repeat never makes a second entry.
@@ -17,7 +17,7 @@
 11. While there's a pick, or we're waiting to change slots, we send only to partners and the picked station, and call no CQ. Partners go first, and rules 6, 7 and 10 then apply as if there were no other stations. With no partner, we hold if we're waiting to change slots, and otherwise send to the picked station, even past its tries. This outweighs rules 6 to 8 and 10.
 12. We never change slots while there's a partner, and never send in two slots running.
 13. If nothing is ever picked, the slots of `sends_in` stay ours, and rule 11 never applies.
-14. While a frequency is set, every transmission that's planned is on it. It stays set until it's released or replaced.
+14. While a frequency is set, every transmission that's planned is on it, with one exception. If it's in use while we're waiting to change slots, a partner's reply goes out on the frequency that we'd choose with none set. It stays set until it's released or replaced.
 15. Setting or releasing a frequency drops no half-finished contact, no pick and no plan, and isn't operator activity.
 16. If no frequency is ever set, we choose our own, and never hold with `frequency_in_use`.
 
@@ -37,8 +37,9 @@
 ## Setting a frequency
 - A frequency below `lowest_hz` or above `highest_hz` is refused, and a refusal changes nothing. One that's in use is accepted, since it may be clear by the time that we send.
 - It's in use while a signal that's remembered from our own slots is nearer than `spacing_hz`, whoever sent it. Signals in the other slots don't count, so the station that we're working can send on it too.
-- `frequency_in_use` is given only when there's something to send, and in place of `no_clear_frequency`.
-- After a release, we carry on from the frequency of the last transmission that was planned, even if it was never confirmed. So a frequency that no transmission was planned on leaves no trace.
+- While it's in use we hold with `frequency_in_use`, unless rule 14's exception finds a clear frequency. That's given only when there's something to send, and in place of `no_clear_frequency`.
+- The exception covers a wait to change back after a pick, too.
+- After a release, we carry on from the frequency of the last transmission that was planned, even if it was never confirmed or wasn't on the set one. So a frequency that no transmission was planned on leaves no trace.
 - In the small caller's recording, a `frequency` line is operator activity even if it's refused. Its number comes after one space, and is decimal digits, as many as you like, with an optional sign.
 
 ## Other rules

@@ -98,9 +98,11 @@ Nobody else is sent anything meanwhile, and we call no CQ. Other stations are st
 We want the slots opposite to the one in which the picked station was last heard, and with no pick, those of `sends_in`. We change when `plan` is asked for one of them, if there's no partner, both slots before it were listened to, and neither a halt nor the watchdog has stopped us. So a program that only plans its own slots, or doesn't pass empty ones to `hear`, may never change. A change drops every half-finished contact, since those stations can no longer hear us.
 
 ## When the operator sets our frequency
-Any frequency from `lowest_hz` to `highest_hz` can be set. From the next plan on, every message goes out on it, even if the station that we're working sends there too. It stays set until it's released or replaced, and after a release we carry on from the last transmission that was planned. Setting and releasing drop no contact, no pick and no plan.
+Any frequency from `lowest_hz` to `highest_hz` can be set. From the next plan on, our messages go out on it, even if the station that we're working sends there too. It stays set until it's released or replaced, and after a release we carry on from the last transmission that was planned. Setting and releasing drop no contact, no pick and no plan.
 
 We still never send on top of a signal that we've heard in our own slots. While one that we remember is nearer than `spacing_hz`, `plan` holds with `frequency_in_use`, until we've listened to two of our slots without hearing it. Show that to the operator, who can set another frequency or release it, since a station that's kept waiting may give up.
+
+There's one exception. While we're waiting to change slots and the set frequency is in use, a partner's reply goes out on the frequency that we'd choose with none set. So the operator can pick a station in our own slots and set its frequency at once. The frequency stays set, and if no other is clear, we still hold with `frequency_in_use`.
 
 ## When a station repeats itself
 A repeat is a message that calls for the reply that we last sent to that station. It's waiting while that reply is due and hasn't gone out again. A caller that we've never answered isn't repeating, and nor is a station that has only gone quiet.
@@ -156,7 +158,7 @@ While there's a pick, or we're waiting to change slots, the rules here on steps,
 - **No transmission is planned more than `watchdog_slots` after the operator's last activity.** Nor is one planned before any activity, or between a halt and the next activity. Activity that `plan` finds dated two or more slots ahead is dropped, so it can't start us up later. No call but `operator_active` counts as activity, and none changes the settings.
 - **A transmission is in our own slot and passband, and at least `spacing_hz` from each signal that we remember from our own slots,** even on a set frequency. Each decode but our own is remembered, whatever it says, for as long as [NOTES.md](NOTES.md) says.
 - **With no frequency set, we keep that of the last planned transmission while it's clear.** Otherwise we take the clear one that's nearest to the preferred one, looking first among those that are clear in the other slots too.
-- **While a frequency is set, every transmission that's planned is on it.** We hold with `frequency_in_use` only if a signal that we remember from our own slots is too near it. Exactly the frequencies in the passband can be set, and a refusal changes nothing. None is set at first, and only `set_frequency` and `release_frequency` change that.
+- **While a frequency is set, every transmission that's planned is on it,** except for a partner's reply while it's in use and we're waiting to change slots. That goes on the frequency that we'd choose with none set, if any is clear. We hold with `frequency_in_use` only if a signal that we remember from our own slots is too near the set one. Exactly the frequencies in the passband can be set, and a refusal changes nothing. None is set at first, and only `set_frequency` and `release_frequency` change that.
 - **Setting or releasing a frequency changes nothing else,** so the call drops no contact, pick or plan, and isn't activity. A contact can still be lost later, if we hold on a busy frequency until its station is forgotten.
 
 **Starting up, and panics**

@@ -280,9 +280,10 @@ export fn Sequencer.our_slots(self) -> Parity {
   @ours
 }
 
-// From the next plan on, we send only on this frequency, until it's released or replaced. While a
-// signal in our own slots is too near it, `plan` holds with `frequency_in_use`. This isn't operator
-// activity, and withdraws no plan. One that's outside the passband is refused, and changes nothing.
+// From the next plan on, we send on this frequency, until it's released or replaced. While a signal
+// in our own slots is too near it, `plan` holds with `frequency_in_use`, except that a reply that
+// keeps us from changing slots goes out on a clear one. This isn't operator activity, and withdraws
+// no plan. One that's outside the passband is refused, and changes nothing.
 export fn Sequencer.set_frequency(edit self, hz: Int) fails BadFrequency {
   claim if hz < @settings.lowest_hz {
     fails :too_low
@@ -481,18 +482,18 @@ export fn Sequencer.plan(edit self, slot: u32) -> Plan {
       and @band.our_slots.leaves_room(transmission.hz, @settings.spacing_hz)
   }
 
-  // We send on the frequency that's set. With none, we keep ours for as long as it's clear.
+  // We send on the frequency that's set, unless it's in use while we're waiting to change slots.
+  // Then, or with none, we keep ours for as long as it's clear.
   claim if result is :send(transmission) {
-    @hz == transmission.hz
-      and if @fixed_hz is some(fixed) {
-        transmission.hz == fixed
-      } else {
-        @band.is_best_frequency(transmission.hz, old @hz, @settings)
-      }
-  } else {
-    @hz == old @hz
+    if @fixed_hz is some(fixed)
+        and (@wants(slot) or @band.our_slots.leaves_room(fixed, @settings.spacing_hz)) {
+      transmission.hz == fixed
+    } else {
+      @band.is_best_frequency(transmission.hz, old @hz, @settings)
+    }
   }
 
+  claim if result is :send(transmission) { @hz == transmission.hz } else { @hz == old @hz }
   claim @fixed_hz == old @fixed_hz
 
   // We plan only for a slot that's later than any that has been passed to `hear` or `sent`.
@@ -638,8 +639,7 @@ export fn Sequencer.plan(edit self, slot: u32) -> Plan {
   }
 
   hz = if @fixed_hz is some(fixed) {
-    if not @band.our_slots.is_clear(fixed, @settings.spacing_hz) { return :hold(:frequency_in_use) }
-    fixed
+    @frequency_while_set(fixed) else return :hold(:frequency_in_use)
   } else {
     @band.choose(@hz, @settings) else return :hold(:no_clear_frequency)
   }
@@ -648,6 +648,13 @@ export fn Sequencer.plan(edit self, slot: u32) -> Plan {
   @keyed_slots.add(slot)
   @planned = Planned { slot, message: chosen }
   :send(Transmission { text: chosen.text(), hz })
+}
+
+// While we're waiting to change slots, we send only to partners. The signal that's in their way may
+// be the picked station's, and holding for it would keep us from ever changing.
+fn Sequencer.frequency_while_set(self, fixed: u16) -> u16? {
+  if @band.our_slots.is_clear(fixed, @settings.spacing_hz) { return fixed }
+  if @is_waiting_to_change() { @band.choose(@hz, @settings) } else { none }
 }
 
 fn Sequencer.reason_to_hold(self, slot: u32) -> Hold? {
