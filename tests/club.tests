@@ -1,5 +1,6 @@
 // A station for tests that go slot by slot.
 
+import ../contacts { LogEntry }
 import ../sequencer { Decode, Sequencer }
 import ../settings { Settings }
 
@@ -63,6 +64,19 @@ pub fn Club.run_to(edit self, last: u32) -> List<Text> {
   }
 
   replace(edit @events, [])
+}
+
+// Asks for the next slot's plan, and returns its text or its reason to hold. `run_to` asks again.
+pub fn Club.plan_next(edit self) -> Text {
+  match @sequencer.plan(@now + 1) {
+    :hold(reason) => "({reason})"
+    :send(transmission) => transmission.text
+  }
+}
+
+// A later pass of the decoder finds this in the last slot that was run.
+pub fn Club.hear_late(edit self, text: Str) -> List<LogEntry> {
+  @sequencer.hear(@now, [Decode { text: text.bytes, snr: -10, hz: 700 }])
 }
 
 // The operator halts us, and is active again after this slot.

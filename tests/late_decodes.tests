@@ -1,0 +1,79 @@
+// A later pass of the decoder comes after the next slot's plan was asked for.
+
+import ./club { Club }
+import ../settings { Settings }
+
+const cq = "CQ S59ABC JN76"
+
+// K1ABC reports in slot 3, gets all of our tries, and is about to be forgotten.
+fn club_awaiting_rr73() -> Club {
+  var club = Club(Settings { forget_after_slots: 6 })
+  club.will_hear("S59ABC K1ABC -05", [3])
+  reply = "K1ABC S59ABC R-10"
+  expect club.run_to(9) == ["4 {reply}", "6 {reply}", "8 {reply}"]
+  expect club.plan_next() == cq
+  club
+}
+
+test "a late RR73 finishes a contact in the last slot that its station is remembered" {
+  var club = club_awaiting_rr73()
+  [entry] = club.hear_late("S59ABC K1ABC RR73") else panic("not logged")
+  expect entry.call == "K1ABC" and entry.report_sent == -10 and entry.report_received == -5
+  expect club.run_to(10) == ["10 K1ABC S59ABC 73"]
+}
+
+test "an RR73 in a later slot finds its station forgotten" {
+  var club = club_awaiting_rr73()
+  club.will_hear("S59ABC K1ABC RR73", [11])
+  expect club.run_to(12) == ["10 {cq}", "12 {cq}"]
+}
+
+test "a late answer to our first try gets its RR73, however soon stations are forgotten" {
+  var club = Club(Settings { forget_after_slots: 2 })
+  club.will_hear("S59ABC K1ABC FN42", [3])
+  expect club.run_to(5) == ["4 K1ABC S59ABC -10"]
+  expect club.plan_next() == cq
+  expect club.hear_late("S59ABC K1ABC R-03").is_empty()
+  expect club.run_to(6) == ["6 K1ABC S59ABC RR73", "6 log K1ABC"]
+}
+
+test "a late CQ doesn't cut short the rest of a station that hasn't heard our calls" {
+  var club = Club(Settings { max_tries: 1, forget_after_slots: 2 })
+  club.will_hear("CQ K1ABC FN42", [3, 7])
+  expect club.run_to(5) == ["4 K1ABC S59ABC JN76"]
+  expect club.plan_next() == cq
+  expect club.hear_late("CQ K1ABC FN42").is_empty()
+  expect club.run_to(8) == ["6 {cq}", "8 K1ABC S59ABC JN76"]
+}
+
+test "a plan for a slot that's far ahead forgets nobody" {
+  var club = Club(Settings { watchdog_slots: 1000 })
+  club.will_hear("S59ABC K1ABC -05", [3])
+  club.will_hear("S59ABC K1ABC RR73", [7])
+  expect club.run_to(5) == ["4 K1ABC S59ABC R-10"]
+  expect club.sequencer.plan(100) is :send(far) and far.text == cq
+  expect club.run_to(7) == ["6 K1ABC S59ABC R-10", "7 log K1ABC"]
+}
+
+test "a late decode doesn't bring back a pick that a plan has ended" {
+  var club = Club(Settings { forget_after_slots: 2 })
+  club.will_hear("W9XX VK9XX RR73", [3])
+  _ = club.run_to(3)
+  club.pick("VK9XX")
+  expect club.run_to(5) == ["4 VK9XX S59ABC JN76"]
+  expect club.plan_next() == cq
+  expect club.hear_late("W9XX VK9XX RR73").is_empty()
+  expect club.picked() == "nobody" and club.run_to(6) == ["6 {cq}"]
+}
+
+test "a late decode doesn't undo a change of slots, or bring back a contact that it dropped" {
+  var club = Club()
+  club.will_hear("S59ABC K1ABC -05", [1])
+  club.will_hear("W9XX VK9XX RR73", [2])
+  _ = club.run_to(2)
+  club.pick("VK9XX")
+  expect club.plan_next() == "VK9XX S59ABC JN76"
+  expect club.hear_late("S59ABC K1ABC RR73").is_empty()
+  club.sequencer.cancel_pick()
+  expect club.sequencer.our_slots() == :odd and club.run_to(3) == ["3 (changing_slots)"]
+}
