@@ -566,17 +566,13 @@ export fn Sequencer.plan(edit self, slot: u32) -> Plan {
     every keyed in @keyed_slots { keyed != slot - 1 and keyed != slot - 2 }
   }
 
-  // A station is forgotten after the set number of silent slots, and no sooner unless we change.
-  claim if result is :hold(:no_operator | :slot_is_over | :not_our_slot) {
-    identical(@contacts, old @contacts) and identical(@leads, old @leads)
-  } else {
-    @leads.has_heard(old @leads, oldest, [], slot)
-      and if @ours == old @ours {
-        @contacts.has_forgotten(old @contacts, oldest)
-      } else {
-        @contacts.has_forgotten_all(old @contacts)
-      }
-  }
+  // Asking for a plan forgets no station, unless we change slots.
+  claim identical(@leads, old @leads)
+    and if @ours == old @ours {
+      identical(@contacts, old @contacts)
+    } else {
+      @contacts.has_forgotten_all(old @contacts)
+    }
 
   // A hold withdraws any earlier plan, so that `sent` can't confirm it.
   claim if result is :hold(_) { @planned is none }

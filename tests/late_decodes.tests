@@ -1,5 +1,6 @@
 // A later pass of the decoder comes after the next slot's plan was asked for.
 
+import random
 import ./club { Club }
 import ../settings { Settings }
 
@@ -76,4 +77,28 @@ test "a late decode doesn't undo a change of slots, or bring back a contact that
   expect club.hear_late("S59ABC K1ABC RR73").is_empty()
   club.sequencer.cancel_pick()
   expect club.sequencer.our_slots() == :odd and club.run_to(3) == ["3 (changing_slots)"]
+}
+
+// ---- Twins, of which only one asks for a plan before each late decode ----
+
+fn any_message(edit rng: random.Rng) -> Text {
+  call = "K{rng.below(3)}ABC"
+  word = ["FN42", "-03", "R-03", "RR73", "73"][rng.below(5)]
+  if rng.below(3) == 0 { "CQ {call} FN42" } else { "S59ABC {call} {word}" }
+}
+
+test "asking for a plan first changes nothing that's sent or logged" (seed: u64) {
+  var rng = random.new(seed)
+  settings = Settings { max_tries: u8(1 + rng.below(3)), forget_after_slots: u32(2 + rng.below(7)) }
+  var eager = Club(settings), patient = Club(settings)
+  for slot in 1..60 {
+    expect eager.run_to(u32(slot)) == patient.run_to(u32(slot))
+    if slot % 2 == 0 { continue }
+
+    for _ in 0..rng.below(3) {
+      text = any_message(edit rng)
+      _ = eager.plan_next()
+      expect eager.hear_late(text) == patient.hear_late(text)
+    }
+  }
 }
