@@ -20,6 +20,7 @@ None.
 14. While a frequency is set, every transmission that's planned is on it, with one exception. If it's in use while we're waiting to change slots, a partner's reply goes out on the frequency that we'd choose with none set. It stays set until it's released or replaced.
 15. Setting or releasing a frequency drops no half-finished contact, no pick and no plan, and isn't operator activity.
 16. If no frequency is ever set, we choose our own, and never hold with `frequency_in_use`.
+17. No station is forgotten before its time because a plan was asked for. A plan leaves out the stations whose time is up in its slot, but a late decode of an earlier slot still finds them. It doesn't undo a change of slots, or the end of a pick.
 
 ## Picking a station
 - A station is heard when it sends a standard message, to anyone, in any slot. Our own call sign is never heard, so it can't be picked.

@@ -123,7 +123,7 @@ Being overdue doesn't put one unanswered station before another, so there's no l
 - **There's a pick, or we're waiting to change slots,** and it isn't a partner or the picked station. The picked station in turn waits for every partner.
 - **Nothing goes out,** because the operator is away or has pressed stop, no frequency is clear, the set frequency is in use, or the transmission wasn't confirmed with `sent`.
 
-A station that says nothing to us for `forget_after_slots` is forgotten, along with its wait and its tries. So is every station when we change slots.
+A station that says nothing to us for `forget_after_slots` is forgotten, along with its wait and its tries. So is every station when we change slots. Otherwise asking for a plan forgets nobody, so a later pass of the decoder finds the same stations whether or not the next slot has been planned.
 
 ## What's proved
 These hold for every input to the calls that C makes. The header of a release lists the same claims as proved, each above its call. After a plain `stet build`, which proves nothing, it says that none is.
@@ -136,6 +136,7 @@ These hold for every input to the calls that C makes. The header of a release li
 - **A finished contact does get logged,** and the call that logs it returns its entry. It's finished when we've acknowledged their latest report, and they've acknowledged ours and not asked for it again. Only what was said since the station was last forgotten counts.
 - **A message to us in the other slots makes the matching reply fall due,** however often it's repeated. A call gets a report, and a report gets R and a report. A logged station gets RR73 for R and a report, and 73 for RR73. Any other message from a station that isn't logged gets the step that's still missing, or nothing if no report has gone either way. If a station says several things, the last one counts.
 - **A reply stays due until it's sent, the station's next message replaces it, or the station is forgotten.** It's forgotten when it has said nothing to us for `forget_after_slots`, or when we change slots, and no sooner.
+- **Asking for a plan forgets no contact and no CQ,** unless we change slots. The plan only leaves out the stations that have been silent for too long by its slot.
 
 **Who gets a slot**
 

@@ -214,9 +214,12 @@ pub fn Contacts.forget_before(edit self, slot: Int) {
 
 pub fn Contacts.forget_all(edit self) { @open = Map() }
 
-pub fn Contacts.candidates(self, slot: u32) -> List<Candidate> {
+// This leaves out the stations that were last heard before `oldest`, as the calls below do. They
+// aren't dropped, since a late decode of the slot before may still need them.
+pub fn Contacts.candidates(self, slot: u32, oldest: Int) -> List<Candidate> {
   claim every candidate in result {
-    @reply_due_to(candidate.to) == candidate.payload
+    @remembers(candidate.to, oldest)
+      and @reply_due_to(candidate.to) == candidate.payload
       and @is_unanswered(candidate.to) == (candidate.wait is not :has_not_asked)
       and @is_overdue(candidate.to, slot) == (candidate.wait is :overdue)
       and @repeat_waiting_since(candidate.to) == candidate.repeat_waiting_since
@@ -227,19 +230,29 @@ pub fn Contacts.candidates(self, slot: u32) -> List<Candidate> {
   }
 
   claim every call: Call {
-    @reply_due_to(call) is none or any candidate in result { candidate.to == call }
+    not @remembers(call, oldest)
+      or @reply_due_to(call) is none
+      or any candidate in result { candidate.to == call }
   }
 
-  @open.filter_map((call, contact) => @candidate(call, contact, slot))
+  @open.filter_map((call, contact) => if contact.heard_in < oldest {
+    none
+  } else {
+    @candidate(call, contact, slot)
+  })
 }
 
 // These are the stations that we finish with before we turn to a pick, or change slots.
-pub fn Contacts.partners(self, slot: u32) -> List<Candidate> {
-  @candidates(slot).filter(candidate => @sent_to.has(candidate.to) and candidate.tries < @max_tries)
+pub fn Contacts.partners(self, slot: u32, oldest: Int) -> List<Candidate> {
+  @candidates(slot, oldest)
+    .filter(candidate => @sent_to.has(candidate.to) and candidate.tries < @max_tries)
 }
 
 // Returns the reply that a station last called for, whether or not it's still due.
-pub fn Contacts.last_called_for(self, call: Call) -> Payload? { @open.get(call)?.reply }
+pub fn Contacts.last_called_for(self, call: Call, oldest: Int) -> Payload? {
+  contact = try @open.get(call)
+  if contact.heard_in < oldest { none } else { contact.reply }
+}
 
 fn Contacts.candidate(self, call: Call, contact: Contact, slot: u32) -> Candidate? {
   reply = try contact.reply_due(@logbook.calls.has(call), @max_tries)
@@ -266,8 +279,8 @@ fn Contacts.is_stalled(self, contact: Contact, reply: Payload, slot: u32) -> Boo
 }
 
 // A stray RR73 or 73 leaves a record with no reply, which isn't a contact.
-pub fn Contacts.is_under_way_or_logged(self, call: Call) -> Bool {
-  @open.get(call)?.reply is not none or @logbook.calls.has(call)
+pub fn Contacts.is_under_way_or_logged(self, call: Call, oldest: Int) -> Bool {
+  @last_called_for(call, oldest) is not none or @logbook.calls.has(call)
 }
 
 pub fn Contacts.add_logged(edit self, call: Call) { _ = @logbook.enter(call) }

@@ -4,7 +4,9 @@ fn Contacts.hear_from(edit self, from: Call, take payload: Payload, slot: u32 = 
   @hear(Directed { to: "S59ABC", from, payload }, slot, snr: -10)
 }
 
-fn Contacts.due(self) -> List<Payload> { @candidates(slot: 4).map(candidate => candidate.payload) }
+fn Contacts.due(self) -> List<Payload> {
+  @candidates(slot: 4, oldest: 0).map(candidate => candidate.payload)
+}
 
 test "a contact is logged with its reports, its square and its slots" {
   var contacts = club()
@@ -36,24 +38,26 @@ test "a quiet station is tried a few times, and again whenever it speaks" {
   var contacts = club()
   _ = contacts.hear_from("K1ABC", :calling(none))
   for _ in 0..2 {
-    expect contacts.due() == [:report(-10)] and not contacts.candidates(slot: 4)[0].is_stalled
+    expect contacts.due() == [:report(-10)]
+      and not contacts.candidates(slot: 4, oldest: 0)[0].is_stalled
     _ = contacts.note_sent("K1ABC", :report(-10), slot: 2)
   }
 
   expect contacts.due().is_empty()
 
   _ = contacts.hear_from("K1ABC", :calling(none))
-  expect contacts.due() == [:report(-10)] and contacts.candidates(slot: 4)[0].is_stalled
+  expect contacts.due() == [:report(-10)] and contacts.candidates(slot: 4, oldest: 0)[0].is_stalled
 
   _ = contacts.hear_from("K1ABC", :roger_report(-3))
-  expect contacts.due() == [:roger] and not contacts.candidates(slot: 4)[0].is_stalled
+  expect contacts.due() == [:roger] and not contacts.candidates(slot: 4, oldest: 0)[0].is_stalled
 }
 
 test "a reply stays due if a different one was sent" {
   var contacts = club()
   _ = contacts.hear_from("K1ABC", :report(-3))
   _ = contacts.note_sent("K1ABC", :report(-10), slot: 2)
-  expect contacts.due() == [:roger_report(-10)] and contacts.candidates(slot: 4)[0].tries == 0
+  expect contacts.due() == [:roger_report(-10)]
+    and contacts.candidates(slot: 4, oldest: 0)[0].tries == 0
 }
 
 test "messages to others, and from our own call, open nothing" {

@@ -13,8 +13,10 @@ pub type Leads {
   stations: Map<Call, Lead> = Map(),
 }
 
-pub spec fn Leads.may_call(self, call: Call, slot: u32, contacts: Contacts) -> Bool {
-  @stations.get(call) is some(lead) and lead.heard_in + 1 == slot and contacts.is_stranger(call)
+pub spec fn Leads.may_call(self, call: Call, slot: u32, contacts: Contacts, oldest: Int) -> Bool {
+  @stations.get(call) is some(lead)
+    and lead.heard_in + 1 == slot
+    and contacts.is_stranger(call, oldest)
 }
 
 // Stations that were last heard before `oldest` were forgotten, and then these CQs came. One counts
@@ -74,9 +76,9 @@ pub fn Leads.forget_before(edit self, slot: Int) {
 }
 
 // A station is called only straight after its CQ, since later it may be working someone else.
-pub fn Leads.candidates(self, slot: u32, contacts: Contacts) -> List<Candidate> {
+pub fn Leads.candidates(self, slot: u32, contacts: Contacts, oldest: Int) -> List<Candidate> {
   claim every candidate in result {
-    @may_call(candidate.to, slot, contacts)
+    @may_call(candidate.to, slot, contacts, oldest)
       and candidate.payload == :calling(@own_square)
       and candidate.wait is :has_not_asked
       and candidate.is_new_region == contacts.logbook.knows_as_new(candidate.to)
@@ -85,11 +87,13 @@ pub fn Leads.candidates(self, slot: u32, contacts: Contacts) -> List<Candidate> 
   }
 
   claim every call: Call {
-    not @may_call(call, slot, contacts) or any candidate in result { candidate.to == call }
+    not @may_call(call, slot, contacts, oldest) or any candidate in result { candidate.to == call }
   }
 
   @stations.filter_map((call, lead) => {
-    if Int(slot) - lead.heard_in != 1 or contacts.is_under_way_or_logged(call) { return none }
+    if Int(slot) - lead.heard_in != 1 or contacts.is_under_way_or_logged(call, oldest) {
+      return none
+    }
 
     Candidate {
       to: call,

@@ -513,7 +513,7 @@ export fn Sequencer.plan(edit self, slot: u32) -> Plan {
   claim (result is :hold(:changing_slots))
     == (result is not :hold(:no_operator | :slot_is_over | :not_our_slot)
       and not @wants(slot)
-      and not @has_partner())
+      and not @has_partner(slot))
   claim if result is :hold(:no_clear_frequency) {
     every hz in @settings.lowest_hz..=@settings.highest_hz {
       not @band.our_slots.leaves_room(hz, @settings.spacing_hz)
@@ -526,7 +526,7 @@ export fn Sequencer.plan(edit self, slot: u32) -> Plan {
   }
 
   // A partner that keeps us from changing slots is never kept waiting while any frequency is clear.
-  claim if @sends_in(slot) and not @wants(slot) and @has_partner() {
+  claim if @sends_in(slot) and not @wants(slot) and @has_partner(slot) {
     result is :send(_) | :hold(:no_operator | :slot_is_over)
       or every hz in @settings.lowest_hz..=@settings.highest_hz {
         not @band.our_slots.leaves_room(hz, @settings.spacing_hz)
@@ -558,7 +558,7 @@ export fn Sequencer.plan(edit self, slot: u32) -> Plan {
       and not (old self).sends_in(slot)
       and (old self).has_just_listened_to(slot - 1)
       and (old self).has_just_listened_to(slot - 2)
-      and not (old @contacts).has_partner_since(oldest))
+      and not (old self).has_partner(slot))
 
   // We never send in two slots running, even if the first transmission wasn't confirmed.
   claim if result is :send(_) and @sent_in is some(sent) { slot > sent + 1 }
@@ -599,7 +599,7 @@ export fn Sequencer.plan(edit self, slot: u32) -> Plan {
   // No repeat is passed over out of turn.
   claim if result is :send(_) and @planned is some(planned) {
     every call: Call {
-      if @is_in_the_running(call) { is_fair_to(call, planned.message, @contacts, slot) }
+      if @is_in_the_running(call, slot) { is_fair_to(call, planned.message, @contacts, slot) }
     }
   }
 
@@ -607,7 +607,7 @@ export fn Sequencer.plan(edit self, slot: u32) -> Plan {
   // way is overdue.
   claim if result is :send(_) and @planned is some(planned) and @keeps_someone_overdue(slot) {
     planned.message is :directed(sent)
-      and @contacts.is_unanswered(sent.to)
+      and @is_unanswered(sent.to, slot)
       and @contacts.reply_due_to(sent.to) == sent.payload
   }
 
@@ -627,7 +627,6 @@ export fn Sequencer.plan(edit self, slot: u32) -> Plan {
     @change_slots()
   }
 
-  @forget_silent_stations(slot)
   chosen = if @picker.picked is not none or @is_waiting_to_change() {
     @choose_partner_or_pick(slot) else return :hold(:changing_slots)
   } else {
@@ -670,10 +669,9 @@ fn Sequencer.is_waiting_to_change(self) -> Bool {
 
 // Having listened to both slots, we know who is in the new ones, and didn't send in the last.
 fn Sequencer.can_change_slots(self, slot: u32) -> Bool {
-  oldest = @oldest_remembered(slot)
   @is_waiting_to_change()
     and @band.is_surveyed_before(slot)
-    and not @contacts.partners(slot).any(partner => partner.heard_in >= oldest)
+    and @contacts.partners(slot, @oldest_remembered(slot)).is_empty()
 }
 
 // The stations that we were working send in our new slots, so they can no longer hear us.
@@ -688,27 +686,28 @@ fn Sequencer.change_slots(edit self) {
 // Returns none if there's no partner and we're waiting to change slots.
 fn Sequencer.choose_partner_or_pick(self, slot: u32) -> Message? {
   proved require @is_reserved() and @sends_in(slot)
-  claim (result is none) == (not @wants(slot) and not @has_partner())
+  claim (result is none) == (not @wants(slot) and not @has_partner(slot))
   claim if result is some(chosen) { @is_best_use_of(slot, chosen) }
   claim if result is some(chosen) { chosen.is_from(@contacts.own_call) }
   claim if result is some(chosen) and @keeps_someone_overdue(slot) {
-    chosen is :directed(sent) and @contacts.is_unanswered(sent.to)
+    chosen is :directed(sent) and @is_unanswered(sent.to, slot)
   }
 
   claim if result is some(chosen) {
     every call: Call {
-      if @contacts.is_partner(call) { is_fair_to(call, chosen, @contacts, slot) }
+      if @is_in_the_running(call, slot) { is_fair_to(call, chosen, @contacts, slot) }
     }
   }
 
   from = @contacts.own_call
-  if ranking.best(@contacts.partners(slot)) is some(partner) {
+  oldest = @oldest_remembered(slot)
+  if ranking.best(@contacts.partners(slot, oldest)) is some(partner) {
     return :directed(Directed { to: partner.to, from, payload: partner.payload })
   }
 
   if @is_waiting_to_change() { return none }
   picked = try @picker.picked
-  payload = @contacts.last_called_for(picked) else :calling(@own_square)
+  payload = @contacts.last_called_for(picked, oldest) else :calling(@own_square)
   :directed(Directed { to: picked, from, payload })
 }
 
@@ -717,16 +716,20 @@ fn Sequencer.choose_message(self, slot: u32) -> Message? {
 
   // We neither call CQ nor sit idle while someone is waiting for a reply.
   claim if result is not some(:directed(_)) {
-    every call: Call { @contacts.reply_due_to(call) is none }
+    every call: Call {
+      not @is_in_the_running(call, slot) or @contacts.reply_due_to(call) is none
+    }
   }
 
   claim if result is some(chosen) {
-    every call: Call { is_fair_to(call, chosen, @contacts, slot) }
+    every call: Call {
+      if @is_in_the_running(call, slot) { is_fair_to(call, chosen, @contacts, slot) }
+    }
   }
 
   claim if result is some(chosen) { chosen.is_from(@contacts.own_call) }
   claim if result is some(chosen) and @keeps_someone_overdue(slot) {
-    chosen is :directed(sent) and @contacts.is_unanswered(sent.to)
+    chosen is :directed(sent) and @is_unanswered(sent.to, slot)
   }
 
   claim if result is some(chosen) {
@@ -736,7 +739,8 @@ fn Sequencer.choose_message(self, slot: u32) -> Message? {
   }
 
   from = @contacts.own_call
-  candidates = @contacts.candidates(slot) + @leads.candidates(slot, @contacts)
+  oldest = @oldest_remembered(slot)
+  candidates = @contacts.candidates(slot, oldest) + @leads.candidates(slot, @contacts, oldest)
   if ranking.best(candidates) is some(chosen) {
     return :directed(Directed { to: chosen.to, from, payload: chosen.payload })
   }
@@ -847,6 +851,7 @@ fn Sequencer.advance_to(edit self, slot: u32) fails Refusal {
 // A station that was last heard before the slot that this returns has been silent for too long.
 fn Sequencer.oldest_remembered(self, slot: u32) -> Int { Int(slot) - @settings.forget_after_slots }
 
+// Only `hear` may call this. When a plan is asked for, decodes of earlier slots can still come.
 fn Sequencer.forget_silent_stations(edit self, slot: u32) {
   oldest = @oldest_remembered(slot)
   @contacts.forget_before(oldest)

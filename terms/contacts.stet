@@ -60,8 +60,8 @@ pub spec fn Contacts.has_finished_with(self, call: Call) -> Bool {
 }
 
 // The station isn't logged, and nothing that it has said calls for a reply.
-pub spec fn Contacts.is_stranger(self, call: Call) -> Bool {
-  @open.get(call)?.reply is none and not @logbook.calls.has(call)
+pub spec fn Contacts.is_stranger(self, call: Call, oldest: Int) -> Bool {
+  @remembered(call, oldest)?.reply is none and not @logbook.calls.has(call)
 }
 
 // This goes by all that we've sent since the station was last forgotten, whatever it has said.
@@ -111,14 +111,14 @@ pub spec fn Contacts.is_partner(self, call: Call) -> Bool {
   @sent_to.has(call) and @reply_due_to(call) is not none and not @is_past_its_tries(call)
 }
 
-// This leaves out those that were last heard before `oldest`, and are about to be forgotten.
-pub spec fn Contacts.has_partner_since(self, oldest: Int) -> Bool {
-  any call: Call { @is_partner(call) and @remembered(call, oldest) is not none }
-}
-
 // It's the reply that the station last called for, or a call if there's none.
-pub spec fn Contacts.is_next_for_pick(self, sent: Directed, own_square: Square) -> Bool {
-  sent.payload == (@open.get(sent.to)?.reply else :calling(own_square))
+pub spec fn Contacts.is_next_for_pick(
+  self,
+  sent: Directed,
+  own_square: Square,
+  oldest: Int,
+) -> Bool {
+  sent.payload == (@remembered(sent.to, oldest)?.reply else :calling(own_square))
 }
 
 pub spec fn Contacts.has_had_no_extra_try(self) -> Bool { @extra_try_in is none }
@@ -181,7 +181,7 @@ pub spec fn Contacts.has_sent(
 }
 
 // Each contact that was last heard before this slot is gone, and nothing else has changed.
-pub spec fn Contacts.has_forgotten(self, before: Contacts, oldest: Int) -> Bool {
+spec fn Contacts.has_forgotten(self, before: Contacts, oldest: Int) -> Bool {
   identical(self, Contacts { ..before, open: @open })
     and every call: Call { identical(@open.get(call), before.remembered(call, oldest)) }
 }
@@ -189,6 +189,10 @@ pub spec fn Contacts.has_forgotten(self, before: Contacts, oldest: Int) -> Bool 
 spec fn Contacts.remembered(self, call: Call, oldest: Int) -> Contact? {
   contact = try @open.get(call)
   if contact.heard_in < oldest { none } else { contact }
+}
+
+pub spec fn Contacts.remembers(self, call: Call, oldest: Int) -> Bool {
+  @remembered(call, oldest) is not none
 }
 
 pub spec fn Contacts.has_forgotten_all(self, before: Contacts) -> Bool {

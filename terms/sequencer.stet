@@ -123,30 +123,50 @@ spec fn Sequencer.is_reserved(self) -> Bool {
   @picker.picked is not none or @ours != @settings.sends_in
 }
 
-spec fn Sequencer.has_partner(self) -> Bool {
-  any call: Call { @contacts.is_partner(call) }
+// A contact that was last heard before this counts as forgotten in the slot's plan.
+spec fn Sequencer.oldest_in(self, slot: u32) -> Int { slot - @settings.forget_after_slots }
+
+spec fn Sequencer.has_partner(self, slot: u32) -> Bool {
+  any call: Call {
+    @contacts.remembers(call, @oldest_in(slot)) and @contacts.is_partner(call)
+  }
 }
 
-// While our slots are reserved, the usual order is kept as if there were only partners.
-spec fn Sequencer.is_in_the_running(self, call: Call) -> Bool {
-  not @is_reserved() or @contacts.is_partner(call)
+// The station's contact counts in this slot. While our slots are reserved, the usual order is kept
+// as if there were only partners.
+spec fn Sequencer.is_in_the_running(self, call: Call, slot: u32) -> Bool {
+  @contacts.remembers(call, @oldest_in(slot)) and (not @is_reserved() or @contacts.is_partner(call))
+}
+
+spec fn Sequencer.is_unanswered(self, call: Call, slot: u32) -> Bool {
+  @is_in_the_running(call, slot) and @contacts.is_unanswered(call)
+}
+
+spec fn Sequencer.is_repeating(self, call: Call, slot: u32) -> Bool {
+  @is_in_the_running(call, slot) and @contacts.repeat_waiting_since(call) is not none
+}
+
+spec fn Sequencer.gives_way(self, call: Call, slot: u32) -> Bool {
+  @is_in_the_running(call, slot) and @contacts.gives_way(call, slot)
 }
 
 // What we could send to a station: the reply that it's due, or else an answer to its CQ.
 spec fn Sequencer.could_send(self, call: Call, slot: u32) -> Payload? {
-  if not @is_in_the_running(call) { return none }
-  if @leads.may_call(call, slot, @contacts) { return :calling(@own_square) }
-  @contacts.reply_due_to(call)
+  if not @is_reserved() and @leads.may_call(call, slot, @contacts, @oldest_in(slot)) {
+    return :calling(@own_square)
+  }
+
+  if @is_in_the_running(call, slot) { @contacts.reply_due_to(call) } else { none }
 }
 
 // We send a station nothing else, and call CQ only if there's nobody to send to. But a reserved
 // slot that no partner needs is for the picked station, if it can hear us.
 spec fn Sequencer.is_best_use_of(self, slot: u32, chosen: Message) -> Bool {
-  if @is_reserved() and not @has_partner() {
+  if @is_reserved() and not @has_partner(slot) {
     return @wants(slot)
       and chosen is :directed(sent)
       and @picker.picked == sent.to
-      and @contacts.is_next_for_pick(sent, @own_square)
+      and @contacts.is_next_for_pick(sent, @own_square, @oldest_in(slot))
   }
 
   match chosen {
@@ -164,7 +184,7 @@ spec fn Sequencer.has_nobody_to_send_to(self, slot: u32) -> Bool {
 
 spec fn Sequencer.keeps_someone_overdue(self, slot: u32) -> Bool {
   any call: Call {
-    @is_in_the_running(call)
+    @is_in_the_running(call, slot)
       and @contacts.is_overdue(call, slot)
       and not @contacts.gives_way(call, slot)
   }
@@ -175,14 +195,14 @@ spec fn Sequencer.keeps_someone_overdue(self, slot: u32) -> Bool {
 // its region is new, before one in its own step that's neither new nor repeating.
 spec fn Sequencer.goes_before(self, call: Call, other: Directed, slot: u32) -> Bool {
   payload = @could_send(call, slot) else return false
-  if @keeps_someone_overdue(slot) and not @contacts.is_unanswered(call) { return false }
-  other_gives_way = @contacts.gives_way(other.to, slot)
-  if @contacts.gives_way(call, slot) != other_gives_way { return other_gives_way }
+  if @keeps_someone_overdue(slot) and not @is_unanswered(call, slot) { return false }
+  other_gives_way = @gives_way(other.to, slot)
+  if @gives_way(call, slot) != other_gives_way { return other_gives_way }
   is_further_step(payload, other.payload)
     or (not is_further_step(other.payload, payload)
       and @contacts.logbook.knows_as_new(call)
       and not @contacts.logbook.knows_as_new(other.to)
-      and @contacts.repeat_waiting_since(other.to) is none)
+      and not @is_repeating(other.to, slot))
 }
 
 // If the station has a repeat waiting and isn't giving way, the message is its reply, a further

@@ -56,6 +56,16 @@ test "a plan for a slot that's far ahead forgets nobody" {
   expect club.run_to(7) == ["6 K1ABC S59ABC R-10", "7 log K1ABC"]
 }
 
+test "a station whose time is up gets a call, and not the reply that it once called for" {
+  var club = Club(Settings { max_tries: 1, forget_after_slots: 2 })
+  is_picked = each(false, true)
+  club.will_hear("S59ABC K1ABC -05", [3])
+  club.will_hear(if is_picked { "W9XX K1ABC 73" } else { "CQ K1ABC FN42" }, [5])
+  expect club.run_to(5) == ["4 K1ABC S59ABC R-10"]
+  if is_picked { club.pick("K1ABC") }
+  expect club.run_to(6) == ["6 K1ABC S59ABC JN76"]
+}
+
 test "a late decode doesn't bring back a pick that a plan has ended" {
   var club = Club(Settings { forget_after_slots: 2 })
   club.will_hear("W9XX VK9XX RR73", [3])

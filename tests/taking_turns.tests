@@ -138,12 +138,15 @@ test "on any busy band, each of our slots goes to a station whose turn it is" (s
     was_cq_heard = rng.below(2) == 0
     if was_cq_heard { club.hear(slot - 1, "CQ JA{turn}XYZ PM95", edit rng) }
 
+    // The plan leaves out the peers whose time is up in this slot, but a late decode finds them.
+    remembered = copy club.peers
     club.forget_silent_peers(slot)
     :send(transmission) = club.sequencer.plan(u32(slot)) else panic("nothing was planned")
     [to, _, word] = transmission.text.words().list() else panic("not a standard message")
     club.expect_no_repeat_is_passed_over(to, reply_in(word), slot)
     club.expect_no_slot_is_hogged(to, slot, was_cq_heard)
     club.expect_nobody_overdue_waits_in_vain(to, slot)
+    club.peers = remembered
 
     // A decode may come late, and the transmitter may fail.
     if rng.below(4) == 0 { club.hear_peer("K{rng.below(4)}ABC", slot - 1, edit rng) }
