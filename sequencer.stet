@@ -590,6 +590,11 @@ export fn Sequencer.plan(edit self, slot: u32) -> Plan {
     @is_best_use_of(slot, planned.message)
   }
 
+  // We only send to a station that can hear us, since we last heard it in the other slots.
+  claim if @planned?.message is some(:directed(sent)) {
+    @picker.heard_in.get(sent.to) is some(heard_in) and not @sends_in(heard_in)
+  }
+
   // During a pick, and until we've changed back, we call no CQ and take on no other station.
   claim if result is :send(_) and @planned is some(planned) and @is_reserved() {
     planned.message is :directed(sent)

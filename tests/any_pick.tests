@@ -14,8 +14,9 @@ table Reply    | called_for_by: Str | word: Str {
   goodbye      | "RR73"             | "73"
 }
 
-// A station that has spoken to us in the other slots, and hasn't been forgotten.
-type Peer { heard_in: Int, wants: Reply, is_unanswered: Bool = true, replies: List<Reply> = [] }
+// A station that has spoken to us in the other slots, and hasn't been forgotten. It wants nothing
+// if it has been heard in ours since.
+type Peer { heard_in: Int, wants: Reply?, is_unanswered: Bool = true, replies: List<Reply> = [] }
 
 type Pick { call: Text, transmissions: Int = 0 }
 
@@ -58,6 +59,7 @@ fn Club.log(edit self, call: Str) {
 fn Club.is_partner(self, call: Str) -> Bool {
   peer = @peers.get(call) else return false
   @sent_to.has(call)
+    and peer.wants is not none
     and (peer.is_unanswered or not @logged.has(call))
     and peer.replies.count(reply => reply == peer.wants) < @settings.max_tries
 }
@@ -83,7 +85,9 @@ fn Club.hear_station(edit self, call: Str, slot: Int, edit rng: random.Rng) {
   hz = i32([700, 700, 1440, 1500, 1560][rng.below(5)])
   @heard_in[call] = slot
   @signals.push(Signal { slot, hz })
-  if to == "S59ABC" and slot % 2 != @ours {
+  if slot % 2 == @ours {
+    if edit @peers.get(call) is some(peer) { peer.wants = none }
+  } else if to == "S59ABC" {
     replies = @peers.get(call)?.replies else []
     @peers[call] = Peer { heard_in: slot, wants, replies }
   }
@@ -164,11 +168,12 @@ fn Club.begin_slot(edit self, slot: Int) -> Hold? {
 }
 
 fn Club.expect_right_station(self, text: Str) {
+  to = text.cut(' ').0
+  expect to == "CQ" or @heard_in[to] % 2 != @ours
   if @pick is none and not @is_waiting() { return }
 
-  to = text.cut(' ').0
   expect if @has_partner() { @is_partner(to) } else { @pick is some(pick) and pick.call == to }
-  word = if @peers.get(to) is some(peer) { peer.wants.word } else { "JN76" }
+  word = @peers.get(to)?.wants?.word else "JN76"
   expect text == "{to} S59ABC {word}"
 }
 
