@@ -6,7 +6,7 @@ None.
 ## Rules that must always hold
 1. No station is logged twice, so a repeat never makes a second entry.
 2. A contact is logged only after both reports were exchanged and acknowledged, and with the reports that were on the air.
-3. A station that repeats its last message gets the matching reply, even after it was logged. Rule 11 can make it wait, and a change of slots drops that reply.
+3. A station that repeats its last message gets the matching reply, even after it was logged. Rule 11 can make it wait, and a change of slots or rule 18 drops that reply.
 4. Nothing is sent once the set number of slots has passed without operator activity.
 5. We send only in our own slots, inside our passband, and never on top of a signal that we last heard in those slots. That holds after a change of slots, and on a set frequency, too.
 6. A nearly finished exchange comes before a new one. The steps are RR73, then R with a report, then 73, and then a call or a plain report. Within a step, waiting repeats come first, and then new regions. A station that has used up its tries gives way for a while. Rule 10 outweighs this order.
@@ -21,6 +21,7 @@ None.
 15. Setting or releasing a frequency drops no half-finished contact, no pick and no plan, and isn't operator activity.
 16. If no frequency is ever set, we choose our own, and never hold with `frequency_in_use`.
 17. No station is forgotten before its time because a plan was asked for. A plan leaves out the stations whose time is up in its slot, but a late decode of an earlier slot still finds them. It doesn't undo a change of slots, or the end of a pick.
+18. We never plan a message for a station that was last heard in our own slots. Any standard message from it there cancels the reply that it last called for, as if it had called for none.
 
 ## Picking a station
 - A station is heard when it sends a standard message, to anyone, in any slot. Our own call sign is never heard, so it can't be picked.
@@ -59,8 +60,9 @@ None.
 - If a late decode has called for another reply, the try is still counted for the reply that went out, which also decides whether it was an extra try.
 - A repeated CQ isn't a repeat, and ranks as any other CQ does. A station that we've forgotten isn't repeating either, even if it's logged.
 - A logged station is sent nothing unless it speaks, and its 73 gets no reply. A stray RR73 or 73 from an unknown station gets none either.
-- Unless its station is picked, a CQ is answered only in the very next slot, and not if its station is logged or has a contact under way, which a stray RR73 or 73 isn't. After `max_tries` calls, that station is left alone for `forget_after_slots`.
-- Stations that send in our own slots are never answered, since they can't hear us. Those of `sends_in` are ours at first, and a `sends_in` that's neither even nor odd ends the process.
+- Unless its station is picked, a CQ is answered only in the very next slot, and not if its station is logged or has a contact under way, which a stray RR73 or 73 isn't, nor one whose reply was cancelled. After `max_tries` calls, that station is left alone for `forget_after_slots`.
+- A station whose reply was cancelled keeps its reports and tries, and is forgotten `forget_after_slots` after it last spoke to us in the other slots. If it's picked, or calls CQ in the other slots, it gets a call. A plan that was already made stands, so confirming an RR73 still logs it.
+- The slots of `sends_in` are ours at first, and a `sends_in` that's neither even nor odd ends the process.
 - A new sequencer may send before it has listened, since a frequency counts as clear until something has been heard on it.
 - A signal is remembered until two more slots of its kind, even or odd, have been listened to. Any slot that's passed to `hear` counts, unless we ever planned to send in it. Unless one is set, we keep our frequency until a signal in our slots comes near it, and then take the clear one that's nearest to the preferred one.
 - A decode under our call sign is our own signal only in a slot that we planned to send in. In any other, it's a signal to avoid, and gets no reply.

@@ -104,6 +104,9 @@ We still never send on top of a signal that we've heard in our own slots. While 
 
 There's one exception. While we're waiting to change slots and the set frequency is in use, a partner's reply goes out on the frequency that we'd choose with none set. So the operator can pick a station in our own slots and set its frequency at once. The frequency stays set, and if no other is clear, we still hold with `frequency_in_use`.
 
+## When a station moves to our own slots
+It can't hear us there, so any standard message from it, to anyone, cancels the reply that it last called for. It isn't retried, overdue or a partner. Its reports and tries are kept until it's forgotten, and its next message to us from the other slots is answered as usual. A plan that was already made isn't withdrawn.
+
 ## When a station repeats itself
 A repeat is a message that calls for the reply that we last sent to that station. It's waiting while that reply is due and hasn't gone out again. A caller that we've never answered isn't repeating, and nor is a station that has only gone quiet.
 
@@ -123,7 +126,7 @@ Being overdue doesn't put one unanswered station before another, so there's no l
 - **There's a pick, or we're waiting to change slots,** and it isn't a partner or the picked station. The picked station in turn waits for every partner.
 - **Nothing goes out,** because the operator is away or has pressed stop, no frequency is clear, the set frequency is in use, or the transmission wasn't confirmed with `sent`.
 
-A station that says nothing to us for `forget_after_slots` is forgotten, along with its wait and its tries. So is every station when we change slots. Otherwise asking for a plan forgets nobody, so a later pass of the decoder finds the same stations whether or not the next slot has been planned.
+A station that says nothing to us in the other slots for `forget_after_slots` is forgotten, along with its wait and its tries. So is every station when we change slots. Otherwise asking for a plan forgets nobody, so a later pass of the decoder finds the same stations whether or not the next slot has been planned.
 
 ## What's proved
 These hold for every input to the calls that C makes. The header of a release lists the same claims as proved, each above its call. After a plain `stet build`, which proves nothing, it says that none is.
@@ -135,7 +138,8 @@ These hold for every input to the calls that C makes. The header of a release li
 - **A contact is logged only after each side gave a report, and the other then acknowledged it.** R with a report doesn't count if the station has been sending that since before our report, though RRR or RR73 does. A station that only ever says one thing is never logged. If a station changes its report, it's only tested that we log the latest.
 - **A finished contact does get logged,** and the call that logs it returns its entry. It's finished when we've acknowledged their latest report, and they've acknowledged ours and not asked for it again. Only what was said since the station was last forgotten counts.
 - **A message to us in the other slots makes the matching reply fall due,** however often it's repeated. A call gets a report, and a report gets R and a report. A logged station gets RR73 for R and a report, and 73 for RR73. Any other message from a station that isn't logged gets the step that's still missing, or nothing if no report has gone either way. If a station says several things, the last one counts.
-- **A reply stays due until it's sent, the station's next message replaces it, or the station is forgotten.** It's forgotten when it has said nothing to us for `forget_after_slots`, or when we change slots, and no sooner.
+- **A reply stays due until it's sent, the station's next message replaces it, the station is heard in our own slots, or it's forgotten.** It's forgotten when it has said nothing to us in the other slots for `forget_after_slots`, or when we change slots, and no sooner.
+- **Any standard message in our own slots cancels its sender's reply,** and leaves its reports, its tries and the time until it's forgotten as they were.
 - **Asking for a plan forgets no contact and no CQ,** unless we change slots. The plan only leaves out the stations that have been silent for too long by its slot.
 
 **Who gets a slot**
@@ -143,6 +147,7 @@ These hold for every input to the calls that C makes. The header of a release li
 While there's a pick, or we're waiting to change slots, the rules here on steps, regions, repeats and overdue stations cover only partners.
 - **`plan` only holds for a reason that's true.** It calls CQ, or has nothing to say, only if no reply is due and there's no CQ that we may answer. Which CQs those are is partly only tested, as listed below.
 - **A station is sent only the reply that's due,** or an answer to a CQ that it called in the slot before, unless it's picked.
+- **No message is planned for a station that was last heard in our own slots,** even if it's picked.
 - **The four steps keep their order, and within each a new region comes first** after any waiting repeats. There are two exceptions. Stations that give way go last, in the same order among themselves. And CQs and quiet stations are left out while a station that isn't giving way is overdue.
 - **A station counts as from a new region** exactly if it isn't logged, it has given a square, and the last one that it gave hasn't been marked as worked, by a logged contact or by `add_worked_region`.
 - **A planned transmission passes over a waiting repeat only** for a further step, for a repeat in the same step that has waited at least as long, or while it gives way. Who is repeating and who gives way are proved to be as described above.

@@ -206,6 +206,13 @@ pub fn Contacts.note_sent(edit self, to: Call, payload: Payload, slot: u32) -> L
   contact.log_if_complete(to, slot, edit @logbook)
 }
 
+// The station's reports and tries stay, for when it next speaks to us.
+pub fn Contacts.cancel_reply(edit self, call: Call) {
+  edit contact = @open.get(call) else return
+  contact.reply = none
+  contact.unanswered_since = none
+}
+
 pub fn Contacts.forget_before(edit self, slot: Int) {
   claim @has_forgotten(old self, slot)
 
@@ -278,7 +285,7 @@ fn Contacts.is_stalled(self, contact: Contact, reply: Payload, slot: u32) -> Boo
   contact.tries.used(reply) >= @max_tries and (is_resting or follows_extra_try)
 }
 
-// A stray RR73 or 73 leaves a record with no reply, which isn't a contact.
+// A stray RR73 or 73, or a cancelled reply, leaves a record with no reply, which isn't a contact.
 pub fn Contacts.is_under_way_or_logged(self, call: Call, oldest: Int) -> Bool {
   @last_called_for(call, oldest) is not none or @logbook.calls.has(call)
 }

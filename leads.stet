@@ -33,6 +33,8 @@ pub spec fn Leads.has_heard(self, before: Leads, oldest: Int, cqs: [Cq], slot: u
   }
 }
 
+pub spec fn Leads.called_cq_in(self, call: Call) -> u32? { @stations.get(call)?.heard_in }
+
 pub spec fn Leads.is_in_no_audience(self) -> Bool { @audiences.is_empty() }
 
 pub spec fn Leads.only_audiences_changed(self, before: Leads) -> Bool {

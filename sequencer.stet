@@ -92,6 +92,19 @@ pub type Sequencer {
       and (sent < latest or (sent == latest and @sends_in(sent)))
       and not (@planned is some(planned) and planned.slot == sent + 1)
   }
+  // A station that calls for a reply was last heard in the other slots.
+  claim every call: Call {
+    if @contacts.asked_in(call) is some(asked) {
+      @picker.heard_in.get(call) is some(heard) and asked <= heard and not @sends_in(heard)
+    }
+  }
+  // A station was last heard no earlier than its CQ, and in a slot that's over.
+  claim every call: Call {
+    if @leads.called_cq_in(call) is some(called) {
+      @picker.heard_in.get(call) is some(heard) and called <= heard
+    }
+  }
+  claim every _, heard in @picker.heard_in { @latest_slot is some(latest) and heard <= latest }
 
 export fn default_settings() -> Settings { Settings {} }
 
@@ -341,9 +354,12 @@ export fn Sequencer.hear(edit self, slot: u32, decodes: [Decode]) -> List<LogEnt
   // Each station that spoke to us is due the matching reply, and the others are left as they were,
   // unless they've been silent for long enough to be forgotten.
   spec oldest = slot - old @settings.forget_after_slots
-  claim if succeeds {
+  claim if succeeds and not @sends_in(slot) {
     @contacts.has_heard(old @contacts, oldest, @answerable(decodes, slot), slot)
   }
+
+  // In our own slots, any standard message cancels its sender's reply, and changes no contact more.
+  claim if succeeds and @sends_in(slot) { @has_cancelled_replies(old @contacts, oldest, decodes) }
 
   // Each CQ that we may answer is noted, and no other.
   claim if succeeds {
@@ -408,7 +424,11 @@ export fn Sequencer.hear(edit self, slot: u32, decodes: [Decode]) -> List<LogEnt
   for at, decode in decodes {
     invariant @settings == old @settings and @contacts.own_call == old @contacts.own_call
     invariant @contacts.on_air == old @contacts.on_air + @answerable(decodes[..at], slot)
-    invariant @contacts.has_heard(old @contacts, oldest, @answerable(decodes[..at], slot), slot)
+    invariant if not is_ours {
+      @contacts.has_heard(old @contacts, oldest, @answerable(decodes[..at], slot), slot)
+    }
+
+    invariant if is_ours { @has_cancelled_replies(old @contacts, oldest, decodes[..at]) }
     invariant @leads.has_heard(old @leads, oldest, @answerable_cqs(decodes[..at], slot), slot)
     invariant @has_noted_senders(old @picker, oldest, decodes[..at], slot)
     invariant @picker.picked == (old @picker).still_picked(oldest)
@@ -449,11 +469,17 @@ export fn Sequencer.hear(edit self, slot: u32, decodes: [Decode]) -> List<LogEnt
 }
 
 fn Sequencer.take_in(edit self, heard: Message, slot: u32, snr: i32) -> LogEntry? {
+  proved require @latest_slot == slot
+
+  is_ours = @is_our_slot(slot)
   @picker.note_heard(heard.sender(), slot)
   if heard.square() is some(square) { @contacts.locate(heard.sender(), square) }
 
   // A station that sends when we do can't hear us.
-  if @is_our_slot(slot) { return none }
+  if is_ours {
+    @contacts.cancel_reply(heard.sender())
+    return none
+  }
 
   match heard {
     :directed(directed) => @contacts.hear(directed, slot, snr)

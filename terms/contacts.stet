@@ -64,6 +64,12 @@ pub spec fn Contacts.is_stranger(self, call: Call, oldest: Int) -> Bool {
   @remembered(call, oldest)?.reply is none and not @logbook.calls.has(call)
 }
 
+// The slot in which the station last spoke to us, if it still calls for a reply.
+pub spec fn Contacts.asked_in(self, call: Call) -> u32? {
+  contact = try @open.get(call)
+  if contact.reply is none { none } else { contact.heard_in }
+}
+
 // This goes by all that we've sent since the station was last forgotten, whatever it has said.
 spec fn Contacts.has_used_up(self, call: Call, reply: Payload) -> Bool {
   @open.get(call) is some(contact) and tries_used(contact.exchange.talk, reply) >= @max_tries
@@ -123,6 +129,10 @@ pub spec fn Contacts.is_next_for_pick(
 
 pub spec fn Contacts.has_had_no_extra_try(self) -> Bool { @extra_try_in is none }
 
+pub spec fn Contacts.has_same_extra_try(self, before: Contacts) -> Bool {
+  @extra_try_in == before.extra_try_in
+}
+
 // Stations that were last heard before `oldest` were forgotten, and then these messages came.
 pub spec fn Contacts.has_heard(
   self,
@@ -152,6 +162,22 @@ spec fn Contacts.has_heard_from(
     and now.keeps_waiting(before, payloads, slot)
     and now.heard_in == slot
     and now.last_sent == before?.last_sent
+}
+
+// Unless it was forgotten, the contact is as it was, but for a reply that has been cancelled.
+pub spec fn Contacts.has_kept(
+  self,
+  call: Call,
+  before: Contacts,
+  oldest: Int,
+  is_cancelled: Bool,
+) -> Bool {
+  was = before.remembered(call, oldest) else return not @open.has(call)
+  @open.get(call) is some(now)
+    and identical(
+      now,
+      if is_cancelled { Contact { ..was, reply: none, unanswered_since: none } } else { was },
+    )
 }
 
 // We've sent to the station, which only answers it if that was the reply that it called for.

@@ -75,6 +75,19 @@ spec fn Sequencer.answerable_cqs(self, decodes: [Decode], slot: u32) -> [Cq] {
   }
 }
 
+// Stations that were last heard before `oldest` were forgotten, and then each one that sent a
+// standard message had its reply cancelled.
+spec fn Sequencer.has_cancelled_replies(
+  self,
+  before: Contacts,
+  oldest: Int,
+  decodes: [Decode],
+) -> Bool {
+  @contacts.has_same_extra_try(before) and every call: Call {
+    @contacts.has_kept(call, before, oldest, was_heard(decodes, @contacts.own_call, call))
+  }
+}
+
 spec fn Sequencer.has_surveyed(self, before: Band, decodes: [Decode], slot: u32) -> Bool {
   signals = signals_in(decodes, @contacts.own_call, @keyed_slots.has(slot))
   listened_to: u32? = if @keyed_slots.has(slot) { none } else { slot }
