@@ -16,7 +16,7 @@ import ./picker { Picker }
 import ./ranking { is_further_step }
 import ./settings { BadSetting, Parity, Settings, parity_of }
 import ./terms/decodes { cqs_in, directed_in, is_our_signal, signals_in, square_given, was_heard }
-import ./terms/wording { call_in, square_in, wording }
+import ./terms/wording { call_in, is_ordinary_call, square_in, wording }
 
 part terms/sequencer
 

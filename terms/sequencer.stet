@@ -183,12 +183,17 @@ spec fn Sequencer.is_best_use_of(self, slot: u32, chosen: Message) -> Bool {
   }
 
   match chosen {
-    :cq(cq) => cq.audience is none and cq.square == @own_square and @has_nobody_to_send_to(slot)
+    :cq(cq) => cq.audience is none and cq.square == @square_in_cq() and @has_nobody_to_send_to(slot)
     :directed(sent) => {
       @could_send(sent.to, slot) == sent.payload
         and every call: Call { not @goes_before(call, sent, slot) }
     }
   }
+}
+
+// Our CQ gives our square exactly if FT8 has room for it.
+spec fn Sequencer.square_in_cq(self) -> Square? {
+  if is_ordinary_call(@contacts.own_call.bytes) { @own_square } else { none }
 }
 
 spec fn Sequencer.has_nobody_to_send_to(self, slot: u32) -> Bool {

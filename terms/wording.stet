@@ -32,6 +32,22 @@ pub spec fn wording(message: Message) -> [u8] {
   }
 }
 
+// An ordinary call sign is a prefix, one digit, and one to three letters, with /P or /R at the end
+// or neither. Any other leaves no room for a square in a CQ.
+pub spec fn is_ordinary_call(call: [u8]) -> Bool {
+  bare = if call is [.., '/', 'P' | 'R'] { call[..call.size - 2] } else { call }
+  match bare {
+    ['A'..='Z', '0'..='9', 'A'..='Z', ..] => is_suffix(bare[2..])
+    ['A'..='Z', 'A'..='Z' | '0'..='9', '0'..='9', ..] => is_suffix(bare[3..])
+    ['0'..='9', 'A'..='Z', '0'..='9', ..] => is_suffix(bare[3..])
+    else => false
+  }
+}
+
+spec fn is_suffix(letters: [u8]) -> Bool {
+  1 <= letters.size <= 3 and every letter in letters { letter is 'A'..='Z' }
+}
+
 // ---- What a decoder may hand us ----
 
 spec fn upper(text: [u8]) -> [u8] { text.map(c => c.upper_ascii()) }
