@@ -85,6 +85,9 @@ Free each result with its `sequencer_drop_…` function. A text has a size, and 
 
 By default it sends in even slots between 300 and 2700 Hz, tries a quiet station 3 times, forgets it after 20 slots, sends to a picked station 10 times, and stops 24 slots after the operator's last activity. [NOTES.md](NOTES.md) has the finer rules.
 
+## With a compound or special call sign
+An ordinary call sign is a prefix, one digit, and one to three letters, with /P or /R at the end or neither. The prefix is one or two letters or digits, with at least one letter. If ours is anything else, FT8 has no room for a square in our CQ, so we send `CQ 9A/S59ABC` or `CQ S5100A`. Our other messages are the same under any call sign.
+
 ## When the operator picks a station
 Any station can be picked that isn't logged, and has sent a standard message, to anyone, in the last `forget_after_slots`. We hear nothing while we send, so on a busy band the operator halts for a turn to see who is in our slots. The pick ends when it's cancelled or replaced, when the station is logged or has been silent for longer than that, or after `pick_tries` confirmed transmissions to it.
 
@@ -134,6 +137,7 @@ These hold for every input to the calls that C makes. The header of a release li
 **Messages and the log**
 - **What counts as heard is what was decoded.** `hear` takes in each standard message to a station from the other slots, in order and however weak, except our own. Which message a text is read as is proved too, but which words are call signs and squares is only tested.
 - **What counts as sent is what was planned.** The text is the standard wording of the planned message, under our own call sign. `sent` accepts exactly the latest plan, once, for its own slot, and before a later slot is heard. A hold withdraws the plan before it.
+- **Our CQ gives our square exactly if our call sign is [an ordinary one](#with-a-compound-or-special-call-sign).**
 - **No call sign is logged twice** by one sequencer, or after it was passed to `add_logged`. K1ABC and K1ABC/P are two call signs.
 - **A contact is logged only after each side gave a report, and the other then acknowledged it.** R with a report doesn't count if the station has been sending that since before our report, though RRR or RR73 does. A station that only ever says one thing is never logged. If a station changes its report, it's only tested that we log the latest.
 - **A finished contact does get logged,** and the call that logs it returns its entry. It's finished when we've acknowledged their latest report, and they've acknowledged ours and not asked for it again. Only what was said since the station was last forgotten counts.

@@ -1,7 +1,7 @@
 // Reads and writes the standard messages of FT8 and FT4.
 
 import ./terms/wording {
-  call_in, cq_in, decibels, message_in, payload_in, report_in, square_in, wording,
+  call_in, cq_in, decibels, is_ordinary_call, message_in, payload_in, report_in, square_in, wording,
 }
 
 // A call sign in upper case, such as S59ABC or 9A/S51A/P.
@@ -63,6 +63,21 @@ fn is_call(word: [u8]) -> Bool {
     and word.any(c => c.is_letter())
     and word.any(c => c.is_digit())
     and not looks_like_square(word)
+}
+
+// Only an ordinary call sign leaves room for a square in a CQ. Its prefix ends at its last digit.
+pub fn is_ordinary(call: [u8]) -> Bool {
+  claim result == is_ordinary_call(call)
+
+  bare = call.strip_suffix("/P") else call.strip_suffix("/R") else call
+  digit_at = bare.find_last_where(c => c.is_digit()) else return false
+  prefix = bare[..digit_at]
+  suffix = bare[digit_at + 1..]
+  prefix.size <= 2
+    and prefix.all(c => c is 'A'..='Z' | '0'..='9')
+    and prefix.any(c => c.is_letter())
+    and 1 <= suffix.size <= 3
+    and suffix.all(c => c is 'A'..='Z')
 }
 
 // RR73 would be a square in the Arctic Ocean, but the mode uses it as an acknowledgment.

@@ -778,7 +778,7 @@ fn Sequencer.choose_message(self, slot: u32) -> Message? {
 
   cqs_so_far = (Int(slot) - @start_of_cq_run(slot)) / 2
   if cqs_so_far >= @settings.cqs_in_a_row { return none }
-  :cq(Cq { from, square: @own_square })
+  :cq(Cq { from, square: if message.is_ordinary(from.bytes) { @own_square } else { none } })
 }
 
 // Returns the first slot of the run that a CQ in this slot would belong to.
