@@ -37,3 +37,18 @@ for number in 4294968796 18446744073709553116 "1$zeros"; do
     "  2 TX   900 Hz  CQ S59ABC JN76" | cmp - dist/far.out
 done
 echo "1 pick K$zeros" | expect_failure "too long"
+
+# A line that isn't well formed is refused, and isn't read in part.
+for line in '1 -10 700.5 S59ABC K1ABC FN42\n' '1 -10 9A1AA K1ABC FN42\n' \
+  '1 -10 12345678901 S59ABC K1ABC FN42\n' '1 frequency 2200\rjunk\n' '3 frequency 2200\0junk'; do
+  printf "1 operator\n$line" | expect_failure "bad line"
+done
+
+# A line may end in CR LF, a decode may have no text, and a strength may take all of 32 bits.
+printf '%s\r\n' '1 operator' '1 -10 700 S59ABC K1ABC FN42' '1 -10 1500' \
+  '3 2147483647 700 S59ABC K2ABC -01' '5 -2147483648 700 S59ABC K3ABC -01' 6 > dist/whole.txt
+dist/replay S59ABC JN76 < dist/whole.txt > dist/whole.out
+printf '%s\n' '  1 RX   700 Hz  S59ABC K1ABC FN42' '  1 RX  1500 Hz  ' \
+  '  2 TX  1440 Hz  K1ABC S59ABC -10' \
+  '  3 RX   700 Hz  S59ABC K2ABC -01' '  4 TX  1440 Hz  K2ABC S59ABC R+49' \
+  '  5 RX   700 Hz  S59ABC K3ABC -01' '  6 TX  1440 Hz  K3ABC S59ABC R-30' | diff - dist/whole.out
