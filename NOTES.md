@@ -22,6 +22,7 @@ None.
 16. If no frequency is ever set, we choose our own, and never hold with `frequency_in_use`.
 17. No station is forgotten before its time because a plan was asked for. A plan leaves out the stations whose time is up in its slot, but a late decode of an earlier slot still finds them. It doesn't undo a change of slots, or the end of a pick.
 18. We never plan a message for a station that was last heard in our own slots. Any standard message from it there cancels the reply that it last called for, as if it had called for none.
+19. The small caller reads each line as it's written, or refuses it.
 
 ## Picking a station
 - A station is heard when it sends a standard message, to anyone, in any slot. Our own call sign is never heard, so it can't be picked.
@@ -72,3 +73,4 @@ None.
 - Each `plan` withdraws the one before it, even if it says to hold, and `sent` refuses a plan that was withdrawn. `halt` withdraws nothing, so a transmission that had already gone out can still be confirmed.
 - `hear` and `sent` refuse a slot that's earlier than the last one they were given. After a clock that was far ahead is set back, make a new sequencer and give it the log.
 - Activity that's dated after a slot doesn't count for that slot. If it's dated two or more slots after one that's passed to `plan`, it's dropped, and nothing is sent until the operator is active again. When the watchdog has stopped us, contacts can still be completed by what's heard.
+- In the small caller's recording, a decode's slot, strength and frequency are whole decimal numbers, each set apart by white space, and its text may be empty. The slot has to fit in 32 bits without a sign, and the other two with one. Any line, even a comment, is bad if it has a zero byte, or a carriage return anywhere but at its end. A bad line ends the replay with a status of 1.

@@ -195,4 +195,4 @@ The claims define their terms in terms/ and in spec functions, which call none o
 - That over many slots, we send again once a set frequency has become clear, and that `frequency_in_use` is given only when there's something to send.
 - Passing values to and from C, and the small caller.
 
-The tests run seven sequencers against each other on a band that loses a third of its messages, and one against stations that say anything at all. They check each log entry against the text that was on the air, and through long fades, against what the other station received. Another test draws busy bands on which stations repeat every step, and checks who gets each slot, and another makes the calls in any order, and checks that we keep off each signal. A third draws bands on which the operator picks, cancels and halts at any time, with and without set frequencies, and compares each slot with a model of the rules for both. test/hosts.sh runs the C caller and the C tests, which include slots with 100,000 callers, a pick among them, and a set frequency among as many signals. test/header.sh checks that each call, even one that's added later, has the claims on activity, the settings and the log. Nothing has been tried on a real radio.
+The tests run seven sequencers against each other on a band that loses a third of its messages, and one against stations that say anything at all. They check each log entry against the text that was on the air, and through long fades, against what the other station received. Another test draws busy bands on which stations repeat every step, and checks who gets each slot, and another makes the calls in any order, and checks that we keep off each signal. A third draws bands on which the operator picks, cancels and halts at any time, with and without set frequencies, and compares each slot with a model of the rules for both. A fourth checks that asking for a plan before a late decode changes nothing that's sent or logged. test/hosts.sh runs the C caller and the C tests, which include slots with 100,000 callers, a pick among them, and a set frequency among as many signals. test/lines.sh damages a recording's lines at each byte, and checks that the small caller reads each as it's written, or refuses it. test/header.sh checks that each call, even one that's added later, has the claims on activity, the settings and the log. Nothing has been tried on a real radio.

@@ -23,7 +23,7 @@ awk -v cases=$dir/cases -v expected=$dir/expected '
     if (!fits(words[1], 0, 2 ^ 32 - 1) || !fits(words[2], -2 ^ 31, 2 ^ 31 - 1) ||
         !fits(words[3], -2 ^ 31, 2 ^ 31 - 1)) return "exit 1\n"
     sub(/^[ \t]*[^ \t]+[ \t]+[^ \t]+[ \t]+[^ \t]+[ \t]*/, "", line)
-    return sprintf("%3.0f RX  %4.0f Hz  %s\n", words[1], words[3], line)
+    return sprintf("%3.0f RX  %4.0f Hz  %s\n", words[1] + 0, words[3] + 0, line)
   }
 
   function try(line, is_decode,   escaped) {

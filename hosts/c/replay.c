@@ -12,7 +12,10 @@
 //     7 frequency                     the operator released it
 //     9                               nothing happened, but time has passed
 //     # a comment
+//
+// A line that can't be read just as it's written ends the replay, with a status of 1.
 #define _POSIX_C_SOURCE 200809L  // for getline
+#include <ctype.h>
 #include <inttypes.h>
 #include <stdio.h>
 #include <stdlib.h>
@@ -92,15 +95,36 @@ static void set_frequency(sequencer_Sequencer *station, uint32_t slot, const cha
   printf("%3" PRIu32 " frequency %s refused: %s\n", slot, number, reasons[set.failed]);
 }
 
+// Reads white space and then a whole number that fits in 32 bits, and moves past them.
+static bool read_number(const char **text, int32_t *number) {
+  if (!isspace((unsigned char)**text)) return false;
+  char *end;
+  long long value = strtoll(*text, &end, 10);
+  if (end == *text || value < INT32_MIN || value > INT32_MAX) return false;
+  *number = (int32_t)value;
+  *text = end;
+  return true;
+}
+
+// Reads a text such as " -12 1450 CQ K1ABC", and returns its message, or NULL if it isn't a decode.
+static const char *read_decode(const char *text, int32_t *snr, int32_t *hz) {
+  if (!read_number(&text, snr) || !read_number(&text, hz)) return NULL;
+  if (*text && !isspace((unsigned char)*text)) return NULL;
+  while (isspace((unsigned char)*text)) text++;
+  return text;
+}
+
 static void replay(sequencer_Sequencer *station) {
   bool has_begun = false, is_transmitting = false;
   uint32_t now = 0;
   char *line = NULL;
   size_t capacity = 0;
-  while (getline(&line, &capacity, stdin) > 0) {
-    if (!strchr(line, '\n') && !feof(stdin)) die("a line is too long", "");  // It has a zero byte.
-    size_t size = strcspn(line, "\n");
-    line[strcspn(line, "\r\n")] = 0;
+  ssize_t size;
+  while ((size = getline(&line, &capacity, stdin)) > 0 && !ferror(stdin)) {
+    if (memchr(line, 0, (size_t)size)) die("bad line: ", "it has a zero byte");
+    if (line[size - 1] == '\n') line[--size] = 0;
+    if (size > 0 && line[size - 1] == '\r') line[size - 1] = 0;
+    if (strchr(line, '\r')) die("bad line: ", "it has a carriage return before its end");
 
     char *rest;
     long long slot = strtoll(line, &rest, 10);
@@ -117,11 +141,12 @@ static void replay(sequencer_Sequencer *station) {
       is_transmitting = begin_slot(station, ++now);
     }
 
-    int snr, hz, text_at;
-    if (sscanf(rest, "%9d %9d %n", &snr, &hz, &text_at) == 2) {
+    int32_t snr, hz;
+    const char *text = read_decode(rest, &snr, &hz);
+    if (text) {
       if (is_transmitting) continue;  // The receiver is off.
-      printf("%3" PRIu32 " RX  %4d Hz  %s\n", now, hz, rest + text_at);
-      sequencer_Decode decode = {.text = bytes(rest + text_at), .snr = snr, .hz = hz};
+      printf("%3" PRIu32 " RX  %4" PRId32 " Hz  %s\n", now, hz, text);
+      sequencer_Decode decode = {.text = bytes(text), .snr = snr, .hz = hz};
       hear(station, now, (sequencer_DecodeSlice){&decode, 1});
     } else if (strcmp(rest, " operator") == 0) {
       sequencer_Sequencer_operator_active(station, now);
