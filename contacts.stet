@@ -242,9 +242,8 @@ pub fn Contacts.candidates(self, slot: u32, oldest: Int) -> List<Candidate> {
       or any candidate in result { candidate.to == call }
   }
 
-  @open.filter_map((call, contact) => if contact.heard_in < oldest {
-    none
-  } else {
+  @open.filter_map((call, contact) => {
+    if contact.heard_in < oldest { return none }
     @candidate(call, contact, slot)
   })
 }

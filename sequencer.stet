@@ -337,6 +337,7 @@ fn Sequencer.is_our_slot(self, slot: u32) -> Bool { parity_of(slot) == @ours }
 // Takes in what was decoded in a slot, and returns the contacts to log. Call it again with the same
 // slot for each later pass of the decoder, until a later slot has been passed to `hear` or `sent`.
 // Call it for a slot in which nothing was decoded too, since that's how a frequency becomes clear.
+// A station that's heard in our own slots can't hear us, so its reply is cancelled.
 export fn Sequencer.hear(edit self, slot: u32, decodes: [Decode]) -> List<LogEntry> fails Refusal {
   claim fails == (old @latest_slot is some(latest) and slot < latest)
   claim if fails { identical(self, old self) }
@@ -358,7 +359,7 @@ export fn Sequencer.hear(edit self, slot: u32, decodes: [Decode]) -> List<LogEnt
     @contacts.has_heard(old @contacts, oldest, @answerable(decodes, slot), slot)
   }
 
-  // In our own slots, any standard message cancels its sender's reply, and changes no contact more.
+  // In our own slots, any standard message cancels its sender's reply, and keeps all else.
   claim if succeeds and @sends_in(slot) { @has_cancelled_replies(old @contacts, oldest, decodes) }
 
   // Each CQ that we may answer is noted, and no other.
@@ -492,6 +493,7 @@ fn Sequencer.take_in(edit self, heard: Message, slot: u32, snr: i32) -> LogEntry
 
 // Says what to send in a slot that's about to begin. Asking again, as after a late decode, replaces
 // the plan. Ask in the other slots too, since that's when we change to them for a pick, and back.
+// Asking forgets no station, unless we change slots.
 export fn Sequencer.plan(edit self, slot: u32) -> Plan {
   // The watchdog stops us exactly when it should.
   claim (result is :hold(:no_operator))
