@@ -22,6 +22,23 @@ expect_failure() {
 expect_failure "couldn't write" < hosts/c/evening.txt >&-
 expect_failure "couldn't read" < hosts/c
 
+# Takes what the caller should say, and then its arguments. It has to print nothing else.
+expect_silent_failure() {
+  reason=$1
+  shift
+  status=0
+  dist/replay "$@" > dist/replay.out 2> dist/replay.err || status=$?
+  [ "$status" = 1 ] && [ ! -s dist/replay.out ] && grep -q "$reason" dist/replay.err ||
+    { echo "replay didn't just say: $reason" >&2; exit 1; }
+}
+printf '3 operator\n2 operator\n' | expect_silent_failure "bad slot" S59ABC JN76
+expect_silent_failure "bad call sign or square" CLUB JN76 < /dev/null
+expect_silent_failure "usage: replay CALL SQUARE" S59ABC < /dev/null
+
+# A line can have 254 bytes before its newline, even if it's a comment.
+printf '#%0253d\n' 0 | dist/replay S59ABC JN76
+printf '#%0254d\n' 0 | expect_silent_failure "a line is too long" S59ABC JN76
+
 # Only a whole number can follow `frequency`.
 for rest in ' ' ' -' ' abc' ' 2200x' ' 2200.5' ' 2200 ' '  2200' ' 2200 2300' ' 0x898' ' --5' 2200; do
   echo "1 frequency$rest" | expect_failure "bad line"

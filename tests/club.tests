@@ -16,6 +16,7 @@ pub data Club {
   band: List<(Int, Text, i32)> = [],
   // What we've sent and logged, and each hold in a slot of ours, since the last `run_to`.
   events: List<Text> = [],
+  log: List<LogEntry> = [],
   frequencies_used: Set<u16> = Set(),
 }
 
@@ -27,6 +28,11 @@ pub fn Club.will_hear(edit self, text: Str, slots: [Int], hz: i32 = 700) {
   for slot in slots { @band.push((slot, text, hz)) }
 }
 
+fn Club.record(edit self, entry: LogEntry) {
+  @events.push("{@now} log {entry.call}")
+  @log.push(entry)
+}
+
 // A slot's first message is at -10 dB, and its second at -11.
 fn Club.listen(edit self) {
   heard = @band.filter(((slot, _, _)) => slot == @now)
@@ -35,7 +41,7 @@ fn Club.listen(edit self) {
     decodes.push(Decode { text: text.bytes, snr: i32(-10 - at), hz })
   }
 
-  for entry in @sequencer.hear(@now, decodes) { @events.push("{@now} log {entry.call}") }
+  for entry in @sequencer.hear(@now, decodes) { @record(entry) }
 }
 
 // Returns whether we transmitted.
@@ -49,7 +55,7 @@ fn Club.transmit(edit self) -> Bool {
       at = if @shows_hz { " at {transmission.hz}" } else { "" }
       @events.push("{@now} {transmission.text}{at}")
       @frequencies_used.add(transmission.hz)
-      if @sequencer.sent(@now) is some(entry) { @events.push("{@now} log {entry.call}") }
+      if @sequencer.sent(@now) is some(entry) { @record(entry) }
       true
     }
   }

@@ -29,6 +29,14 @@ test "an RR73 in a later slot finds its station forgotten" {
   expect club.run_to(12) == ["10 {cq}", "12 {cq}"]
 }
 
+test "with an odd forget_after_slots, the answer to our last reply can come too late" {
+  var club = Club(Settings { forget_after_slots: 5 })
+  club.will_hear("S59ABC K1ABC -05", [3])
+  club.will_hear("S59ABC K1ABC RR73", [9])
+  reply = "K1ABC S59ABC R-10"
+  expect club.run_to(10) == ["4 {reply}", "6 {reply}", "8 {reply}", "10 {cq}"]
+}
+
 test "a late answer to our first try gets its RR73, however soon stations are forgotten" {
   var club = Club(Settings { forget_after_slots: 2 })
   club.will_hear("S59ABC K1ABC FN42", [3])
