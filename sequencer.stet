@@ -13,7 +13,7 @@ import ./leads { Leads }
 import ./logbook { Logbook }
 import ./message { Call, Cq, Directed, Message, Payload, Square }
 import ./picker { Picker }
-import ./ranking { is_further_step }
+import ./ranking { Candidate, is_further_step }
 import ./settings { BadSetting, Parity, Settings, parity_of }
 import ./terms/decodes { cqs_in, directed_in, is_our_signal, signals_in, square_given, was_heard }
 import ./terms/wording { call_in, is_ordinary_call, square_in, wording }
@@ -631,17 +631,13 @@ export fn Sequencer.plan(edit self, slot: u32) -> Plan {
 
   // No repeat is passed over out of turn.
   claim if result is :send(_) and @planned is some(planned) {
-    every call: Call {
-      if @is_in_the_running(call, slot) { is_fair_to(call, planned.message, @contacts, slot) }
-    }
+    @is_fair_to_repeats(slot, planned.message)
   }
 
   // No slot goes to a CQ, or to a station that has gone quiet, while a station that isn't giving
   // way is overdue.
-  claim if result is :send(_) and @planned is some(planned) and @keeps_someone_overdue(slot) {
-    planned.message is :directed(sent)
-      and @is_unanswered(sent.to, slot)
-      and @contacts.reply_due_to(sent.to) == sent.payload
+  claim if result is :send(_) and @planned is some(planned) {
+    @is_fair_to_overdue(slot, planned.message)
   }
 
   // Planning doesn't count as activity, and drops none that's dated up to the next slot.
@@ -660,11 +656,8 @@ export fn Sequencer.plan(edit self, slot: u32) -> Plan {
     @change_slots()
   }
 
-  chosen = if @picker.picked is not none or @is_waiting_to_change() {
-    @choose_partner_or_pick(slot) else return :hold(:changing_slots)
-  } else {
-    @choose_message(slot) else return :hold(:nothing_to_say)
-  }
+  chosen = @choose_message(slot)
+    else return :hold(if @is_waiting_to_change() { :changing_slots } else { :nothing_to_say })
 
   hz = if @fixed_hz is some(fixed) {
     @frequency_while_set(fixed) else return :hold(:frequency_in_use)
@@ -716,70 +709,46 @@ fn Sequencer.change_slots(edit self) {
   @contacts.forget_all()
 }
 
-// Returns none if there's no partner and we're waiting to change slots.
-fn Sequencer.choose_partner_or_pick(self, slot: u32) -> Message? {
-  proved require @is_reserved() and @sends_in(slot)
-  claim (result is none) == (not @wants(slot) and not @has_partner(slot))
-  claim if result is some(chosen) { @is_best_use_of(slot, chosen) }
-  claim if result is some(chosen) { chosen.is_from(@contacts.own_call) }
-  claim if result is some(chosen) and @keeps_someone_overdue(slot) {
-    chosen is :directed(sent) and @is_unanswered(sent.to, slot)
-  }
-
-  claim if result is some(chosen) {
-    every call: Call {
-      if @is_in_the_running(call, slot) { is_fair_to(call, chosen, @contacts, slot) }
-    }
-  }
-
-  from = @contacts.own_call
-  oldest = @oldest_remembered(slot)
-  if ranking.best(@contacts.partners(slot, oldest)) is some(partner) {
-    return :directed(Directed { to: partner.to, from, payload: partner.payload })
-  }
-
-  if @is_waiting_to_change() { return none }
-  picked = try @picker.picked
-  payload = @contacts.last_called_for(picked, oldest) else :calling(@own_square)
-  :directed(Directed { to: picked, from, payload })
-}
-
+// A slot of ours goes to the best candidate, or else to the picked station, or else to a CQ.
+// Returns none if there's no candidate while we wait to change slots, or while our CQs pause.
 fn Sequencer.choose_message(self, slot: u32) -> Message? {
-  proved require not @is_reserved()
+  proved require @sends_in(slot)
+  claim if result is some(chosen) { @is_best_use_of(slot, chosen) }
+  claim if result is some(chosen) { @is_fair_to_repeats(slot, chosen) }
+  claim if result is some(chosen) { @is_fair_to_overdue(slot, chosen) }
 
-  // We neither call CQ nor sit idle while someone is waiting for a reply.
-  claim if result is not some(:directed(_)) {
-    every call: Call {
-      not @is_in_the_running(call, slot) or @contacts.reply_due_to(call) is none
-    }
-  }
-
-  claim if result is some(chosen) {
-    every call: Call {
-      if @is_in_the_running(call, slot) { is_fair_to(call, chosen, @contacts, slot) }
-    }
-  }
-
-  claim if result is some(chosen) { chosen.is_from(@contacts.own_call) }
-  claim if result is some(chosen) and @keeps_someone_overdue(slot) {
-    chosen is :directed(sent) and @is_unanswered(sent.to, slot)
-  }
-
-  claim if result is some(chosen) {
-    @is_best_use_of(slot, chosen)
-  } else {
-    @has_nobody_to_send_to(slot)
-  }
-
-  from = @contacts.own_call
-  oldest = @oldest_remembered(slot)
-  candidates = @contacts.candidates(slot, oldest) + @leads.candidates(slot, @contacts, oldest)
-  if ranking.best(candidates) is some(chosen) {
-    return :directed(Directed { to: chosen.to, from, payload: chosen.payload })
+  if ranking.best(@candidates(slot)) is some(best) { return @message_to(best.to, best.payload) }
+  if @is_waiting_to_change() { return none }
+  if @picker.picked is some(picked) {
+    reply = @contacts.last_called_for(picked, @oldest_remembered(slot))
+    return @message_to(picked, reply else :calling(@own_square))
   }
 
   cqs_so_far = (Int(slot) - @start_of_cq_run(slot)) / 2
-  if cqs_so_far >= @settings.cqs_in_a_row { return none }
+  if cqs_so_far >= @settings.cqs_in_a_row { none } else { @our_cq() }
+}
+
+// During a pick, and until we've changed back, only partners compete for a slot.
+fn Sequencer.candidates(self, slot: u32) -> List<Candidate> {
+  claim every candidate in result { @is_true_of_station(candidate, slot) }
+  claim every call: Call {
+    @could_send(call, slot) is none or any candidate in result { candidate.to == call }
+  }
+
+  oldest = @oldest_remembered(slot)
+  if @picker.picked is not none or @is_waiting_to_change() {
+    @contacts.partners(slot, oldest)
+  } else {
+    @contacts.candidates(slot, oldest) + @leads.candidates(slot, @contacts, oldest)
+  }
+}
+
+fn Sequencer.message_to(self, to: Call, payload: Payload) -> Message {
+  :directed(Directed { to, from: @contacts.own_call, payload })
+}
+
+fn Sequencer.our_cq(self) -> Message {
+  from = @contacts.own_call
   :cq(Cq { from, square: if message.is_ordinary(from.bytes) { @own_square } else { none } })
 }
 

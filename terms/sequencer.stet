@@ -172,6 +172,19 @@ spec fn Sequencer.could_send(self, call: Call, slot: u32) -> Payload? {
   if @is_in_the_running(call, slot) { @contacts.reply_due_to(call) } else { none }
 }
 
+// All that the ranking is told about the station is so.
+spec fn Sequencer.is_true_of_station(self, candidate: Candidate, slot: u32) -> Bool {
+  call = candidate.to
+  is_running = @is_in_the_running(call, slot)
+  @could_send(call, slot) == candidate.payload
+    and @is_unanswered(call, slot) == (candidate.wait is not :has_not_asked)
+    and (is_running and @contacts.is_overdue(call, slot)) == (candidate.wait is :overdue)
+    and @gives_way(call, slot) == candidate.is_stalled
+    and @contacts.logbook.knows_as_new(call) == candidate.is_new_region
+    and candidate.repeat_waiting_since
+      == if is_running { @contacts.repeat_waiting_since(call) } else { none }
+}
+
 // We send a station nothing else, and call CQ only if there's nobody to send to. But a reserved
 // slot that no partner needs is for the picked station, if it can hear us.
 spec fn Sequencer.is_best_use_of(self, slot: u32, chosen: Message) -> Bool {
@@ -221,6 +234,20 @@ spec fn Sequencer.goes_before(self, call: Call, other: Directed, slot: u32) -> B
       and @contacts.logbook.knows_as_new(call)
       and not @contacts.logbook.knows_as_new(other.to)
       and not @is_repeating(other.to, slot))
+}
+
+// While we keep someone overdue, the message is the reply to a station that's unanswered.
+spec fn Sequencer.is_fair_to_overdue(self, slot: u32, chosen: Message) -> Bool {
+  not @keeps_someone_overdue(slot)
+    or (chosen is :directed(sent)
+      and @is_unanswered(sent.to, slot)
+      and @contacts.reply_due_to(sent.to) == sent.payload)
+}
+
+spec fn Sequencer.is_fair_to_repeats(self, slot: u32, chosen: Message) -> Bool {
+  every call: Call {
+    if @is_in_the_running(call, slot) { is_fair_to(call, chosen, @contacts, slot) }
+  }
 }
 
 // If the station has a repeat waiting and isn't giving way, the message is its reply, a further
