@@ -659,11 +659,8 @@ export fn Sequencer.plan(edit self, slot: u32) -> Plan {
   chosen = @choose_message(slot)
     else return :hold(if @is_waiting_to_change() { :changing_slots } else { :nothing_to_say })
 
-  hz = if @fixed_hz is some(fixed) {
-    @frequency_while_set(fixed) else return :hold(:frequency_in_use)
-  } else {
-    @band.choose(@hz, @settings) else return :hold(:no_clear_frequency)
-  }
+  hz = @choose_frequency()
+    else return :hold(if @fixed_hz is none { :no_clear_frequency } else { :frequency_in_use })
 
   @hz = hz
   @keyed_slots.add(slot)
@@ -671,11 +668,18 @@ export fn Sequencer.plan(edit self, slot: u32) -> Plan {
   :send(Transmission { text: chosen.text(), hz })
 }
 
-// While we're waiting to change slots, we send only to partners. The signal that's in their way may
-// be the picked station's, and holding for it would keep us from ever changing.
-fn Sequencer.frequency_while_set(self, fixed: u16) -> u16? {
-  if @band.our_slots.is_clear(fixed, @settings.spacing_hz) { return fixed }
-  if @is_waiting_to_change() { @band.choose(@hz, @settings) } else { none }
+// We use the frequency that's set, and hold while it's in use. With none set, the band chooses.
+//
+// It also chooses if the set one is in use while we're waiting to change slots. Then we send only
+// to partners, and the signal in their way may be the picked station's. Holding for it would keep
+// us from ever changing.
+fn Sequencer.choose_frequency(self) -> u16? {
+  if @fixed_hz is some(fixed) {
+    if @band.our_slots.is_clear(fixed, @settings.spacing_hz) { return fixed }
+    if not @is_waiting_to_change() { return none }
+  }
+
+  @band.choose(@hz, @settings)
 }
 
 fn Sequencer.reason_to_hold(self, slot: u32) -> Hold? {
