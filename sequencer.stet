@@ -9,6 +9,7 @@ must not panic
 
 import ./band { Band, Survey }
 import ./contacts { Contacts, LogEntry, one_more_message }
+import ./cq_run { CqRun }
 import ./leads { Leads }
 import ./logbook { Logbook }
 import ./message { Call, Cq, Directed, Message, Payload, Square }
@@ -48,9 +49,6 @@ pub type BadFrequency = too_low | too_high
 
 type Planned { slot: u32, message: Message }
 
-// CQs that were sent in consecutive slots of ours.
-type CqRun { first_slot: u32, last_slot: u32 }
-
 // One station's contacts on one band, for one session.
 pub type Sequencer {
   settings: Settings,
@@ -65,7 +63,7 @@ pub type Sequencer {
   hz: u16? = none,
   // The frequency that the operator has set.
   fixed_hz: u16? = none,
-  cq_run: CqRun? = none,
+  cq_run: CqRun = CqRun(),
   operator_seen_in: u32? = none,
   // The last slot that was passed to `hear` or `sent`.
   latest_slot: u32? = none,
@@ -728,8 +726,7 @@ fn Sequencer.choose_message(self, slot: u32) -> Message? {
     return @message_to(picked, reply else :calling(@own_square))
   }
 
-  cqs_so_far = (Int(slot) - @start_of_cq_run(slot)) / 2
-  if cqs_so_far >= @settings.cqs_in_a_row { none } else { @our_cq() }
+  if @cq_run.count_before(slot) < @settings.cqs_in_a_row { @our_cq() } else { none }
 }
 
 // During a pick, and until we've changed back, only partners compete for a slot.
@@ -754,11 +751,6 @@ fn Sequencer.message_to(self, to: Call, payload: Payload) -> Message {
 fn Sequencer.our_cq(self) -> Message {
   from = @contacts.own_call
   :cq(Cq { from, square: if message.is_ordinary(from.bytes) { @own_square } else { none } })
-}
-
-// Returns the first slot of the run that a CQ in this slot would belong to.
-fn Sequencer.start_of_cq_run(self, slot: u32) -> u32 {
-  if @cq_run is some(run) and Int(slot) - run.last_slot == 2 { run.first_slot } else { slot }
 }
 
 // Reports that the slot's last plan went out in full, and returns the contact to log, if any. If
@@ -843,7 +835,7 @@ export fn Sequencer.sent(edit self, slot: u32) -> LogEntry? fails Refusal {
       entry
     }
     :cq(_) => {
-      @cq_run = CqRun { first_slot: @start_of_cq_run(slot), last_slot: slot }
+      @cq_run.note_sent(slot)
       none
     }
   }
