@@ -117,6 +117,12 @@ spec fn Sequencer.survey_of(self, slot: u32) -> Survey {
   if @sends_in(slot) { @band.our_slots } else { @band.their_slots }
 }
 
+spec fn Sequencer.has_no_clear_frequency(self) -> Bool {
+  every hz in @settings.lowest_hz..=@settings.highest_hz {
+    not @band.our_slots.leaves_room(hz, @settings.spacing_hz)
+  }
+}
+
 spec fn Sequencer.has_just_listened_to(self, slot: Int) -> Bool {
   (@band.our_slots.slot is some(ours) and ours == slot)
     or (@band.their_slots.slot is some(theirs) and theirs == slot)
