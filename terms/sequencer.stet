@@ -1,5 +1,5 @@
-// The terms that the claims in sequencer.stet use. They read its fields, and deliberately call
-// none of its code.
+// The terms that the claims in sequencer.stet and sequencer/ use. They read its fields, and
+// deliberately call none of its code.
 
 part of sequencer
 
