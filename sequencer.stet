@@ -17,6 +17,7 @@ import ./logbook { Logbook }
 import ./message { Call, Cq, Directed, Message, Payload, Square }
 import ./picker { Picker }
 import ./ranking { Candidate, is_further_step }
+import ./roster { Roster }
 import ./settings { BadSetting, Parity, Settings, parity_of }
 import ./terms/decodes { cqs_in, directed_in, is_our_signal, signals_in, square_given, was_heard }
 import ./terms/wording { call_in, is_ordinary_call, square_in, wording }
@@ -61,6 +62,7 @@ pub type Sequencer {
   ours: Parity,
   contacts: Contacts,
   leads: Leads,
+  roster: Roster = Roster(),
   picker: Picker = Picker(),
   band: Band = Band {},
   // The frequency of the last transmission that was planned.
@@ -97,16 +99,18 @@ pub type Sequencer {
   // A station that calls for a reply was last heard in the other slots.
   claim every call: Call {
     if @contacts.asked_in(call) is some(asked) {
-      @picker.heard_in.get(call) is some(heard) and asked <= heard and not @sends_in(heard)
+      @roster.heard_in.get(call) is some(heard) and asked <= heard and not @sends_in(heard)
     }
   }
   // A station was last heard no earlier than its CQ, and in a slot that's over.
   claim every call: Call {
     if @leads.called_cq_in(call) is some(called) {
-      @picker.heard_in.get(call) is some(heard) and called <= heard
+      @roster.heard_in.get(call) is some(heard) and called <= heard
     }
   }
-  claim every _, heard in @picker.heard_in { @latest_slot is some(latest) and heard <= latest }
+  claim every _, heard in @roster.heard_in { @latest_slot is some(latest) and heard <= latest }
+  // We know which slots the picked station sends in.
+  claim if @picker.picked is some(call) { @roster.heard_in.has(call) }
 
 // ---- Starting up ----
 
@@ -157,7 +161,7 @@ export fn Sequencer.new(call: [u8], square: [u8], settings: Settings) -> Sequenc
   // Nobody has been heard, picked or sent to, and the slots are those of the settings.
   claim if succeeds {
     result.picker.picked is none
-      and result.picker.heard_in.is_empty()
+      and result.roster.heard_in.is_empty()
       and result.contacts.sent_to.is_empty()
       and result.ours == settings.sends_in
   }
@@ -254,7 +258,7 @@ export fn Sequencer.pick(edit self, slot: u32, call: [u8]) fails BadPick {
   claim if call_in(call) is some(station) {
     if @contacts.logbook.calls.has(station) {
       fails :logged
-    } else if @picker.remembered(station, oldest) is none {
+    } else if @roster.remembered(station, oldest) is none {
       fails :not_heard
     } else {
       succeeds and @picker.picked == station and @picker.tries_left == @settings.pick_tries
@@ -265,14 +269,13 @@ export fn Sequencer.pick(edit self, slot: u32, call: [u8]) fails BadPick {
 
   claim if fails { identical(self, old self) }
   claim identical(self, Sequencer { ..old self, picker: @picker })
-  claim identical(@picker.heard_in, old @picker.heard_in)
   claim @continues(old self) and @operator_seen_in == old @operator_seen_in
 
   parsed = message.parse_call(call) else fail :not_a_call_sign
   if @contacts.logbook.calls.has(parsed) { fail :logged }
 
   now = max(slot, @latest_slot else slot)
-  if not @picker.has_heard_since(parsed, @oldest_remembered(now)) { fail :not_heard }
+  if not @roster.has_heard_since(parsed, @oldest_remembered(now)) { fail :not_heard }
   @picker.start(parsed, @settings.pick_tries)
 }
 

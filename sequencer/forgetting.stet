@@ -10,5 +10,5 @@ fn Sequencer.forget_silent_stations(edit self, slot: u32) {
   oldest = @oldest_remembered(slot)
   @contacts.forget_before(oldest)
   @leads.forget_before(oldest)
-  @picker.end_if_silent_since(oldest)
+  @picker.end_if_silent(@roster, oldest)
 }

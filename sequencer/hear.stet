@@ -37,9 +37,9 @@ export fn Sequencer.hear(edit self, slot: u32, decodes: [Decode]) -> List<LogEnt
 
   // Each station that sent a standard message has been heard. A pick ends only if its station had
   // been silent for too long, or is now logged.
-  claim if succeeds { @has_noted_senders(old @picker, oldest, decodes, slot) }
+  claim if succeeds { @has_noted_senders(old @roster, oldest, decodes, slot) }
   claim if succeeds {
-    @picker.picked == @unless_logged((old @picker).still_picked(oldest))
+    @picker.picked == @unless_logged((old @picker).still_picked(old @roster, oldest))
   }
 
   claim @picker.tries_left == old @picker.tries_left and @ours == old @ours
@@ -83,7 +83,7 @@ export fn Sequencer.hear(edit self, slot: u32, decodes: [Decode]) -> List<LogEnt
   @forget_silent_stations(slot)
 
   // This goes through every station on the band, so it isn't done for each pass of the decoder.
-  if is_first_pass { @picker.forget_before(@oldest_remembered(slot)) }
+  if is_first_pass { @roster.forget_before(@oldest_remembered(slot)) }
 
   is_ours = @is_our_slot(slot)
   was_keyed = @keyed_slots.has(slot)
@@ -99,8 +99,8 @@ export fn Sequencer.hear(edit self, slot: u32, decodes: [Decode]) -> List<LogEnt
 
     invariant if is_ours { @has_cancelled_replies(old @contacts, oldest, decodes[..at]) }
     invariant @leads.has_heard(old @leads, oldest, @answerable_cqs(decodes[..at], slot), slot)
-    invariant @has_noted_senders(old @picker, oldest, decodes[..at], slot)
-    invariant @picker.picked == (old @picker).still_picked(oldest)
+    invariant @has_noted_senders(old @roster, oldest, decodes[..at], slot)
+    invariant @picker.picked == (old @picker).still_picked(old @roster, oldest)
     invariant identical(@contacts.sent_to, old @contacts.sent_to)
     invariant @has_noted_regions(old @contacts.logbook, decodes[..at], entries)
     invariant @has_surveyed(old @band, decodes[..at], slot)
@@ -141,7 +141,7 @@ fn Sequencer.take_in(edit self, heard: Message, slot: u32, snr: i32) -> LogEntry
   proved require @latest_slot == slot
 
   is_ours = @is_our_slot(slot)
-  @picker.note_heard(heard.sender(), slot)
+  @roster.note_heard(heard.sender(), slot)
   if heard.square() is some(square) { @contacts.locate(heard.sender(), square) }
 
   // A station that sends when we do can't hear us.

@@ -43,7 +43,7 @@ export fn Sequencer.plan(edit self, slot: u32) -> Plan {
     == if result is :hold(:no_operator | :slot_is_over) {
       old @picker.picked
     } else {
-      (old @picker).still_picked(oldest)
+      (old @picker).still_picked(old @roster, oldest)
     }
 
   // During a pick, and until we've changed back, we call no CQ and take on no other station.
@@ -92,7 +92,7 @@ export fn Sequencer.plan(edit self, slot: u32) -> Plan {
 
   // We only send to a station that can hear us, since we last heard it in the other slots.
   claim if @planned?.message is some(:directed(sent)) {
-    @picker.heard_in.get(sent.to) is some(heard_in) and not @sends_in(heard_in)
+    @roster.heard_in.get(sent.to) is some(heard_in) and not @sends_in(heard_in)
   }
 
   // Nobody waits while a slot goes unused.
@@ -156,7 +156,8 @@ export fn Sequencer.plan(edit self, slot: u32) -> Plan {
   claim identical(@contacts.logbook, old @contacts.logbook)
 
   // Asking for a plan forgets no station, unless we change slots.
-  claim identical(@leads, old @leads)
+  claim identical(@roster, old @roster)
+    and identical(@leads, old @leads)
     and if @ours == old @ours {
       identical(@contacts, old @contacts)
     } else {
@@ -172,7 +173,7 @@ export fn Sequencer.plan(edit self, slot: u32) -> Plan {
   @planned = none
   if @reason_to_hold(slot) is some(reason) { return :hold(reason) }
 
-  @picker.end_if_silent_since(@oldest_remembered(slot))
+  @picker.end_if_silent(@roster, @oldest_remembered(slot))
   if not @is_our_slot(slot) {
     if not @can_change_slots(slot) { return :hold(:not_our_slot) }
     @change_slots()

@@ -43,8 +43,8 @@ export fn Sequencer.sent(edit self, slot: u32) -> LogEntry? fails Refusal {
 
   claim @ours == old @ours and @fixed_hz == old @fixed_hz
 
-  // Sending makes no station's CQ any fresher, and drops none.
-  claim @leads.has_same_cqs(old @leads)
+  // Sending makes no station or CQ any fresher, and drops none.
+  claim identical(@roster, old @roster) and @leads.has_same_cqs(old @leads)
 
   // The result is the one station that enters the log, if there is one.
   claim if succeeds {

@@ -10,8 +10,10 @@ fn Sequencer.advance_to(edit self, slot: u32) fails Refusal {
 fn Sequencer.is_our_slot(self, slot: u32) -> Bool { parity_of(slot) == @ours }
 
 fn Sequencer.is_waiting_to_change(self) -> Bool {
-  (@picker.wanted_slots() else @settings.sends_in) != @ours
+  (@slots_for_pick() else @settings.sends_in) != @ours
 }
+
+fn Sequencer.slots_for_pick(self) -> Parity? { @roster.listens_in(try @picker.picked) }
 
 // Having listened to both slots, we know who is in the new ones, and didn't send in the last.
 fn Sequencer.can_change_slots(self, slot: u32) -> Bool {

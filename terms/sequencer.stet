@@ -35,7 +35,6 @@ spec fn Sequencer.has_counted(self, before: Sequencer, to: Call) -> Bool {
   is_used_up = before.picker.picked == to and tries_left <= 0
   @picker.picked == (if is_used_up { none } else { @unless_logged(before.picker.picked) })
     and (@picker.picked is none or @picker.tries_left == tries_left)
-    and identical(@picker.heard_in, before.picker.heard_in)
     and every call: Call {
       @contacts.sent_to.has(call) == (call == to or before.contacts.sent_to.has(call))
     }
@@ -43,13 +42,13 @@ spec fn Sequencer.has_counted(self, before: Sequencer, to: Call) -> Bool {
 
 spec fn Sequencer.has_noted_senders(
   self,
-  before: Picker,
+  before: Roster,
   oldest: Int,
   decodes: [Decode],
   slot: u32,
 ) -> Bool {
   every call: Call {
-    @picker.remembered(call, oldest)
+    @roster.remembered(call, oldest)
       == if was_heard(decodes, @contacts.own_call, call) {
         slot
       } else {
@@ -105,7 +104,7 @@ spec fn Sequencer.sends_in(self, slot: u32) -> Bool {
 }
 
 spec fn Sequencer.wants(self, slot: u32) -> Bool {
-  if @picker.picked is some(call) and @picker.heard_in.get(call) is some(heard_in) {
+  if @picker.picked is some(call) and @roster.heard_in.get(call) is some(heard_in) {
     slot % 2 != heard_in % 2
   } else {
     slot % 2 == if @settings.sends_in is :even { 0 } else { 1 }
