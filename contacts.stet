@@ -213,16 +213,16 @@ pub fn Contacts.cancel_reply(edit self, call: Call) {
   contact.unanswered_since = none
 }
 
-pub fn Contacts.forget_before(edit self, slot: Int) {
-  claim @has_forgotten(old self, slot)
+pub fn Contacts.forget_before(edit self, oldest: Int) {
+  claim @has_forgotten(old self, oldest)
 
-  @open.retain((_, contact) => contact.heard_in >= slot)
+  @open.retain((_, contact) => contact.heard_in >= oldest)
 }
 
 pub fn Contacts.forget_all(edit self) { @open = Map() }
 
-// This leaves out the stations that were last heard before `oldest`, as the calls below do. They
-// aren't dropped, since a late decode of the slot before may still need them.
+// Returns a candidate for each station that's due a reply in this slot. Like the calls below, it
+// leaves out those that were last heard before `oldest`, and sequencer/forgetting.stet says why.
 pub fn Contacts.candidates(self, slot: u32, oldest: Int) -> List<Candidate> {
   claim every candidate in result {
     @remembers(candidate.to, oldest)

@@ -73,8 +73,8 @@ pub fn Leads.note_called(edit self, call: Call) {
   if edit @stations.get(call) is some(lead) and lead.tries < @max_tries { lead.tries += 1 }
 }
 
-pub fn Leads.forget_before(edit self, slot: Int) {
-  @stations.retain((_, lead) => lead.heard_in >= slot)
+pub fn Leads.forget_before(edit self, oldest: Int) {
+  @stations.retain((_, lead) => lead.heard_in >= oldest)
 }
 
 // A station is called only straight after its CQ, since later it may be working someone else.

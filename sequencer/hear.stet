@@ -80,10 +80,7 @@ export fn Sequencer.hear(edit self, slot: u32, decodes: [Decode]) -> List<LogEnt
 
   is_first_pass = @latest_slot != slot
   @advance_to(slot)
-  @forget_silent_stations(slot)
-
-  // This goes through every station on the band, so it isn't done for each pass of the decoder.
-  if is_first_pass { @roster.forget_before(@oldest_remembered(slot)) }
+  @forget_silent_stations(slot, is_first_pass)
 
   is_ours = @is_our_slot(slot)
   was_keyed = @keyed_slots.has(slot)

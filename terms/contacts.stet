@@ -206,7 +206,7 @@ pub spec fn Contacts.has_sent(
     }
 }
 
-// Each contact that was last heard before this slot is gone, and nothing else has changed.
+// Each contact that was last heard before `oldest` is gone, and nothing else has changed.
 spec fn Contacts.has_forgotten(self, before: Contacts, oldest: Int) -> Bool {
   identical(self, Contacts { ..before, open: @open })
     and every call: Call { identical(@open.get(call), before.remembered(call, oldest)) }
