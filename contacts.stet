@@ -93,6 +93,15 @@ fn Contact.repeat_waiting_since(self) -> u32? {
   if @is_unanswered() and @reply == sent.payload { sent.slot } else { none }
 }
 
+// A station that has used up its tries gives way to others, but only for that many of our slots.
+// Otherwise its repeats would never be answered on a busy band. Several such stations could still
+// fill every slot by turns, so they all give way straight after any of them has had an extra try.
+fn Contact.gives_way(self, reply: Payload, slot: u32, max_tries: u8, extra_try_in: u32?) -> Bool {
+  is_resting = @last_sent is some(sent) and Int(slot) - sent.slot <= 2 * Int(max_tries)
+  follows_extra_try = extra_try_in is some(extra) and Int(slot) - extra == 2
+  @tries.used(reply) >= max_tries and (is_resting or follows_extra_try)
+}
+
 pub type Contacts {
   pub readonly own_call: Call,
   pub readonly max_tries: u8,
@@ -230,7 +239,7 @@ pub fn Contacts.candidates(self, slot: u32, oldest: Int) -> List<Candidate> {
       and @is_unanswered(candidate.to) == (candidate.wait is not :has_not_asked)
       and @is_overdue(candidate.to, slot) == (candidate.wait is :overdue)
       and @repeat_waiting_since(candidate.to) == candidate.repeat_waiting_since
-      and @gives_way(candidate.to, slot) == candidate.is_stalled
+      and @gives_way(candidate.to, slot) == candidate.gives_way
       and @logbook.knows_as_new(candidate.to) == candidate.is_new_region
       and @is_past_its_tries(candidate.to) == (candidate.tries >= @max_tries)
       and @open.get(candidate.to)?.heard_in == candidate.heard_in
@@ -268,20 +277,11 @@ fn Contacts.candidate(self, call: Call, contact: Contact, slot: u32) -> Candidat
     wait: contact.wait(slot, @max_tries),
     repeat_waiting_since: contact.repeat_waiting_since(),
     is_new_region: @logbook.is_in_new_region(call),
-    is_stalled: @is_stalled(contact, reply, slot),
+    gives_way: contact.gives_way(reply, slot, @max_tries, @extra_try_in),
     tries: contact.tries.used(reply),
     heard_in: contact.heard_in,
     snr: contact.snr,
   }
-}
-
-// A station that has used up its tries gives way to others, but only for that many of our slots.
-// Otherwise its repeats would never be answered on a busy band. Several such stations could still
-// fill every slot by turns, so they all give way straight after any of them has had an extra try.
-fn Contacts.is_stalled(self, contact: Contact, reply: Payload, slot: u32) -> Bool {
-  is_resting = contact.last_sent is some(sent) and Int(slot) - sent.slot <= 2 * Int(@max_tries)
-  follows_extra_try = @extra_try_in is some(extra) and Int(slot) - extra == 2
-  contact.tries.used(reply) >= @max_tries and (is_resting or follows_extra_try)
 }
 
 // A stray RR73 or 73, or a cancelled reply, leaves a record with no reply, which isn't a contact.

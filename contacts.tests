@@ -39,17 +39,17 @@ test "a quiet station is tried a few times, and again whenever it speaks" {
   _ = contacts.hear_from("K1ABC", :calling(none))
   for _ in 0..2 {
     expect contacts.due() == [:report(-10)]
-      and not contacts.candidates(slot: 4, oldest: 0)[0].is_stalled
+      and not contacts.candidates(slot: 4, oldest: 0)[0].gives_way
     _ = contacts.note_sent("K1ABC", :report(-10), slot: 2)
   }
 
   expect contacts.due().is_empty()
 
   _ = contacts.hear_from("K1ABC", :calling(none))
-  expect contacts.due() == [:report(-10)] and contacts.candidates(slot: 4, oldest: 0)[0].is_stalled
+  expect contacts.due() == [:report(-10)] and contacts.candidates(slot: 4, oldest: 0)[0].gives_way
 
   _ = contacts.hear_from("K1ABC", :roger_report(-3))
-  expect contacts.due() == [:roger] and not contacts.candidates(slot: 4, oldest: 0)[0].is_stalled
+  expect contacts.due() == [:roger] and not contacts.candidates(slot: 4, oldest: 0)[0].gives_way
 }
 
 test "a reply stays due if a different one was sent" {

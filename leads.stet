@@ -85,7 +85,7 @@ pub fn Leads.candidates(self, slot: u32, contacts: Contacts, oldest: Int) -> Lis
       and candidate.wait is :has_not_asked
       and candidate.is_new_region == contacts.logbook.knows_as_new(candidate.to)
       and candidate.repeat_waiting_since is none
-      and not candidate.is_stalled
+      and not candidate.gives_way
   }
 
   claim every call: Call {
@@ -103,7 +103,7 @@ pub fn Leads.candidates(self, slot: u32, contacts: Contacts, oldest: Int) -> Lis
       wait: :has_not_asked,
       repeat_waiting_since: none,
       is_new_region: contacts.logbook.is_in_new_region(call),
-      is_stalled: false,
+      gives_way: false,
       tries: lead.tries,
       heard_in: lead.heard_in,
       snr: lead.snr,

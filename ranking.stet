@@ -14,7 +14,7 @@ pub data Candidate {
   repeat_waiting_since: u32?,
   is_new_region: Bool,
   // The station has been sent this as often as the settings allow, and has to give way for now.
-  is_stalled: Bool,
+  gives_way: Bool,
   tries: u8,
   heard_in: u32,
   snr: i32,
@@ -38,7 +38,7 @@ fn rank(
   has_called_us = candidate.payload is not :calling(_)
   (
     not (is_someone_overdue and candidate.wait is :has_not_asked),
-    not candidate.is_stalled,
+    not candidate.gives_way,
     closeness(candidate.payload),
     candidate.repeat_waiting_since is not none,
     -Int(candidate.repeat_waiting_since else 0),
@@ -60,13 +60,13 @@ pub fn best(candidates: [Candidate]) -> Candidate? {
     }
   }
 
-  is_someone_overdue = candidates.any(other => other.wait is :overdue and not other.is_stalled)
+  is_someone_overdue = candidates.any(other => other.wait is :overdue and not other.gives_way)
   candidates.max_by(candidate => rank(candidate, is_someone_overdue))
 }
 
 spec fn is_held_back(candidate: Candidate, candidates: [Candidate]) -> Bool {
   candidate.wait is :has_not_asked
-    and any other in candidates { other.wait is :overdue and not other.is_stalled }
+    and any other in candidates { other.wait is :overdue and not other.gives_way }
 }
 
 pub spec fn is_further_step(a: Payload, b: Payload) -> Bool {
@@ -85,7 +85,7 @@ spec fn has_waited_longer(a: Candidate, b: Candidate) -> Bool {
 }
 
 spec fn deserves_it_more(a: Candidate, b: Candidate) -> Bool {
-  if a.is_stalled != b.is_stalled { return b.is_stalled }
+  if a.gives_way != b.gives_way { return b.gives_way }
   if is_further_step(b.payload, a.payload) { return false }
   is_further_step(a.payload, b.payload)
     or has_waited_longer(a, b)

@@ -4,7 +4,7 @@ const caller = Candidate {
   wait: :unanswered,
   repeat_waiting_since: none,
   is_new_region: false,
-  is_stalled: false,
+  gives_way: false,
   tries: 0,
   heard_in: 9,
   snr: -10,
@@ -28,9 +28,9 @@ test "each candidate beats all those after it, in either order" {
     Candidate { ..caller, heard_in: 7, snr: 20 },
     Candidate { ..caller, tries: 1, snr: 20 },
     Candidate { ..caller, payload: :calling(none), snr: 20 },
-    Candidate { ..caller, payload: :roger, is_new_region: true, is_stalled: true, tries: 3 },
-    Candidate { ..caller, is_new_region: true, is_stalled: true, tries: 3, snr: 0 },
-    Candidate { ..caller, is_stalled: true, tries: 3, snr: 20 },
+    Candidate { ..caller, payload: :roger, is_new_region: true, gives_way: true, tries: 3 },
+    Candidate { ..caller, is_new_region: true, gives_way: true, tries: 3, snr: 0 },
+    Candidate { ..caller, gives_way: true, tries: 3, snr: 20 },
   ]
   for at, winner in in_order {
     for loser in in_order[at + 1..] {
@@ -52,7 +52,7 @@ test "those that haven't asked wait for an overdue station, unless it gives way"
   expect best([unasked, caller]) == unasked
   expect best([unasked, overdue]) == overdue
   expect best([unasked, overdue, stronger]) == stronger
-  expect best([unasked, Candidate { ..overdue, is_stalled: true }, stronger]) == unasked
+  expect best([unasked, Candidate { ..overdue, gives_way: true }, stronger]) == unasked
 }
 
 expect best([]) is none

@@ -184,7 +184,7 @@ spec fn Sequencer.is_true_of_station(self, candidate: Candidate, slot: u32) -> B
   @could_send(call, slot) == candidate.payload
     and @is_unanswered(call, slot) == (candidate.wait is not :has_not_asked)
     and (is_running and @contacts.is_overdue(call, slot)) == (candidate.wait is :overdue)
-    and @gives_way(call, slot) == candidate.is_stalled
+    and @gives_way(call, slot) == candidate.gives_way
     and @contacts.logbook.knows_as_new(call) == candidate.is_new_region
     and candidate.repeat_waiting_since
       == if is_running { @contacts.repeat_waiting_since(call) } else { none }
