@@ -66,9 +66,9 @@ pub type Sequencer {
   picker: Picker = Picker(),
   band: Band = Band {},
   // The frequency of the last transmission that was planned.
-  hz: u16? = none,
-  // The frequency that the operator has set.
-  fixed_hz: u16? = none,
+  last_planned_hz: u16? = none,
+  // The frequency that the operator has set, which C reads with `fixed_frequency`.
+  set_hz: u16? = none,
   cq_run: CqRun = CqRun(),
   operator_seen_in: u32? = none,
   // The last slot that was passed to `hear` or `sent`.
@@ -85,7 +85,7 @@ pub type Sequencer {
   claim @contacts.max_tries == @settings.max_tries and @leads.max_tries == @settings.max_tries
   claim @settings.max_tries >= 1
   claim @leads.own_square == @own_square
-  claim if @fixed_hz is some(fixed) { @settings.lowest_hz <= fixed <= @settings.highest_hz }
+  claim if @set_hz is some(set) { @settings.lowest_hz <= set <= @settings.highest_hz }
   claim @has_really_listened(@band.our_slots, true)
     and @has_really_listened(@band.their_slots, false)
   claim if @planned is some(planned) { @sends_in(planned.slot) and @keyed_slots.has(planned.slot) }
@@ -144,10 +144,10 @@ export fn Sequencer.new(call: [u8], square: [u8], settings: Settings) -> Sequenc
 
   // No slot is over or planned yet, and we have no frequency to keep.
   claim if succeeds {
-    result.latest_slot is none and result.keyed_slots.is_empty() and result.hz is none
+    result.latest_slot is none and result.keyed_slots.is_empty() and result.last_planned_hz is none
   }
 
-  claim if succeeds { result.fixed_hz is none }
+  claim if succeeds { result.set_hz is none }
 
   claim if succeeds {
     every slot: u32 { result.has_nobody_to_send_to(slot) }
@@ -312,31 +312,31 @@ export fn Sequencer.set_frequency(edit self, hz: Int) fails BadFrequency {
   } else if hz > @settings.highest_hz {
     fails :too_high
   } else {
-    succeeds and @fixed_hz is some(fixed) and fixed == hz
+    succeeds and @set_hz is some(set) and set == hz
   }
 
   // No contact, pick or plan is lost.
-  claim identical(self, Sequencer { ..old self, fixed_hz: @fixed_hz })
+  claim identical(self, Sequencer { ..old self, set_hz: @set_hz })
   claim if fails { identical(self, old self) }
   claim @continues(old self) and @operator_seen_in == old @operator_seen_in
 
   if hz < @settings.lowest_hz { fail :too_low }
   if hz > @settings.highest_hz { fail :too_high }
-  @fixed_hz = u16(hz)
+  @set_hz = u16(hz)
 }
 
 // Lets `plan` choose the frequency again, carrying on from the last transmission that it planned.
 // This isn't operator activity, and withdraws no plan.
 export fn Sequencer.release_frequency(edit self) {
-  claim identical(self, Sequencer { ..old self, fixed_hz: none })
+  claim identical(self, Sequencer { ..old self, set_hz: none })
   claim @continues(old self) and @operator_seen_in == old @operator_seen_in
 
-  @fixed_hz = none
+  @set_hz = none
 }
 
 // Returns the frequency that's set, if any.
 export fn Sequencer.fixed_frequency(self) -> u16? {
-  claim result == @fixed_hz
+  claim result == @set_hz
 
-  @fixed_hz
+  @set_hz
 }

@@ -8,10 +8,10 @@ part of sequencer
 // to partners, and the signal in their way may be the picked station's. Holding for it would keep
 // us from ever changing.
 fn Sequencer.choose_frequency(self) -> u16? {
-  if @fixed_hz is some(fixed) {
-    if @band.our_slots.is_clear(fixed, @settings.spacing_hz) { return fixed }
+  if @set_hz is some(set) {
+    if @band.our_slots.is_clear(set, @settings.spacing_hz) { return set }
     if not @is_waiting_to_change() { return none }
   }
 
-  @band.choose(@hz, @settings)
+  @band.choose(@last_planned_hz, @settings)
 }

@@ -11,9 +11,11 @@ export fn Sequencer.hear(edit self, slot: u32, decodes: [Decode]) -> List<LogEnt
   claim if fails { identical(self, old self) }
 
   // A late decode leaves the plan as it is, since that may be on the air already.
-  claim @planned == old @planned and identical(@keyed_slots, old @keyed_slots) and @hz == old @hz
+  claim @planned == old @planned
+    and identical(@keyed_slots, old @keyed_slots)
+    and @last_planned_hz == old @last_planned_hz
   claim if succeeds { @latest_slot == slot }
-  claim @fixed_hz == old @fixed_hz
+  claim @set_hz == old @set_hz
 
   // What counts as heard is each message to a station in the other slots, and nothing else.
   claim if succeeds {

@@ -110,21 +110,26 @@ export fn Sequencer.plan(edit self, slot: u32) -> Plan {
   // We send on the frequency that's set, unless it's in use while we're waiting to change slots.
   // Then, or with none, we keep ours for as long as it's clear.
   claim if result is :send(transmission) {
-    if @fixed_hz is some(fixed)
-        and (@wants(slot) or @band.our_slots.leaves_room(fixed, @settings.spacing_hz)) {
-      transmission.hz == fixed
+    if @set_hz is some(set)
+        and (@wants(slot) or @band.our_slots.leaves_room(set, @settings.spacing_hz)) {
+      transmission.hz == set
     } else {
-      @band.is_best_frequency(transmission.hz, old @hz, @settings)
+      @band.is_best_frequency(transmission.hz, old @last_planned_hz, @settings)
     }
   }
 
-  claim if result is :send(transmission) { @hz == transmission.hz } else { @hz == old @hz }
-  claim @fixed_hz == old @fixed_hz
+  claim if result is :send(transmission) {
+    @last_planned_hz == transmission.hz
+  } else {
+    @last_planned_hz == old @last_planned_hz
+  }
+
+  claim @set_hz == old @set_hz
 
   // We hold for the frequency only if none is clear, or the one that's set isn't.
-  claim if result is :hold(:no_clear_frequency) { @fixed_hz is none and @has_no_clear_frequency() }
+  claim if result is :hold(:no_clear_frequency) { @set_hz is none and @has_no_clear_frequency() }
   claim if result is :hold(:frequency_in_use) {
-    @fixed_hz is some(fixed) and not @band.our_slots.leaves_room(fixed, @settings.spacing_hz)
+    @set_hz is some(set) and not @band.our_slots.leaves_room(set, @settings.spacing_hz)
   }
 
   // A partner that keeps us from changing slots is never kept waiting while any frequency is clear.
@@ -183,9 +188,9 @@ export fn Sequencer.plan(edit self, slot: u32) -> Plan {
     else return :hold(if @is_waiting_to_change() { :changing_slots } else { :nothing_to_say })
 
   hz = @choose_frequency()
-    else return :hold(if @fixed_hz is none { :no_clear_frequency } else { :frequency_in_use })
+    else return :hold(if @set_hz is none { :no_clear_frequency } else { :frequency_in_use })
 
-  @hz = hz
+  @last_planned_hz = hz
   @keyed_slots.add(slot)
   @planned = Planned { slot, message: chosen }
   :send(Transmission { text: chosen.text(), hz })

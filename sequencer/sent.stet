@@ -25,7 +25,9 @@ export fn Sequencer.sent(edit self, slot: u32) -> LogEntry? fails Refusal {
     }
   }
 
-  claim identical(@band, old @band) and identical(@keyed_slots, old @keyed_slots) and @hz == old @hz
+  claim identical(@band, old @band)
+    and identical(@keyed_slots, old @keyed_slots)
+    and @last_planned_hz == old @last_planned_hz
 
   // The station can be a partner from now on. If it's picked, it has used one of the pick's tries,
   // and the pick ends with the last of those, or once it's logged.
@@ -41,7 +43,7 @@ export fn Sequencer.sent(edit self, slot: u32) -> LogEntry? fails Refusal {
     @sent_in == slot and not (old @sent_in is some(last) and slot == last + 1)
   }
 
-  claim @ours == old @ours and @fixed_hz == old @fixed_hz
+  claim @ours == old @ours and @set_hz == old @set_hz
 
   // Sending makes no station or CQ any fresher, and drops none.
   claim identical(@roster, old @roster) and @leads.has_same_cqs(old @leads)

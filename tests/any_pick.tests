@@ -29,7 +29,7 @@ type Club {
   ours: Int,
   pick: Pick? = none,
   is_halted: Bool = false,
-  fixed_hz: Int? = none,
+  set_hz: Int? = none,
   last_planned_hz: Int? = none,
   heard_in: Map<Text, Int> = Map(),
   peers: Map<Text, Peer> = Map(),
@@ -142,11 +142,11 @@ fn Club.tune(edit self, edit rng: random.Rng) {
     0 | 1 if hz > @settings.highest_hz => expect @sequencer.set_frequency(hz) fails :too_high
     0 | 1 => {
       @sequencer.set_frequency(hz)
-      @fixed_hz = hz
+      @set_hz = hz
     }
     2 => {
       @sequencer.release_frequency()
-      @fixed_hz = none
+      @set_hz = none
     }
     else => {}
   }
@@ -187,8 +187,8 @@ fn Club.is_in_use(self, hz: Int, slot: Int) -> Bool {
 
 fn Club.expect_right_frequency(self, hz: Int, slot: Int) {
   expect not @is_in_use(hz, slot)
-  if @fixed_hz is some(fixed) and not @is_in_use(fixed, slot) {
-    expect hz == fixed
+  if @set_hz is some(set) and not @is_in_use(set, slot) {
+    expect hz == set
   } else if @last_planned_hz is some(last) and not @is_in_use(last, slot) {
     expect hz == last
   }
@@ -202,7 +202,7 @@ fn Club.plan(edit self, slot: Int) -> Transmission? {
   }
 
   if plan == :hold(:nothing_to_say) and @pick is none and not @is_waiting() { return none }
-  if @fixed_hz is some(fixed) and @is_in_use(fixed, slot) and not @is_waiting() {
+  if @set_hz is some(set) and @is_in_use(set, slot) and not @is_waiting() {
     expect plan == :hold(:frequency_in_use)
     return none
   }
@@ -234,7 +234,7 @@ fn Club.confirm(edit self, slot: Int, text: Str) {
 fn Club.expect_same_state(self) {
   expect (@sequencer.picked() else "nobody") == (@pick?.call else "nobody")
   expect (@sequencer.our_slots() is :even) == (@ours == 0)
-  expect @sequencer.fixed_frequency().map(hz => Int(hz)) == @fixed_hz
+  expect @sequencer.fixed_frequency().map(hz => Int(hz)) == @set_hz
 }
 
 fn run_band(seed: u64, sets_frequencies: Bool) {
