@@ -2,6 +2,8 @@
 
 import ./settings { Settings }
 
+part terms/band
+
 // The signals in the last two slots that were listened to, out of every second slot. One isn't
 // enough, since a station may fade or pause for a turn. These age by listening and not by the
 // clock, because we learn nothing about our own slots while we send in them.
@@ -32,19 +34,6 @@ fn is_apart(hz: u16, signals: [i32], spacing: u16) -> Bool {
   signals.all(signal => (Int(signal) - hz).abs() >= spacing)
 }
 
-pub spec fn Survey.leaves_room(self, hz: Int, spacing: Int) -> Bool {
-  every signal in @newer + @older { signal <= hz - spacing or hz + spacing <= signal }
-}
-
-// The signals have been added. Older ones only age if we listened to a slot that's new.
-pub spec fn Survey.has_taken_in(self, before: Survey, signals: [i32], listened_to: u32?) -> Bool {
-  if listened_to is none or listened_to == before.slot {
-    @slot == before.slot and @newer == before.newer + signals and @older == before.older
-  } else {
-    @slot == listened_to and @newer == signals and @older == before.newer
-  }
-}
-
 pub data Band { our_slots: Survey = Survey(), their_slots: Survey = Survey() }
 
 pub fn Band.survey(self, is_our_slot: Bool) -> edit Survey {
@@ -59,27 +48,6 @@ pub fn Band.is_surveyed_before(self, slot: u32) -> Bool {
     and @their_slots.slot is some(theirs)
     and Int(slot) - ours == 1
     and Int(slot) - theirs == 2
-}
-
-// We stay where we are if we can. Otherwise we take a frequency that's clear in the other slots too
-// if there is one, and then the one that's nearest to the preferred frequency.
-pub spec fn Band.is_best_frequency(self, hz: u16, current: u16?, settings: Settings) -> Bool {
-  if current is some(kept) and @can_use(kept, settings) { return hz == kept }
-
-  every other: u16 {
-    not (@can_use(other, settings) and @is_better(other, hz, settings))
-  }
-}
-
-spec fn Band.is_better(self, a: Int, b: Int, settings: Settings) -> Bool {
-  is_a_free = @their_slots.leaves_room(a, settings.spacing_hz)
-  if is_a_free != @their_slots.leaves_room(b, settings.spacing_hz) { return is_a_free }
-  (a - settings.preferred_hz).abs() < (b - settings.preferred_hz).abs()
-}
-
-spec fn Band.can_use(self, hz: u16, settings: Settings) -> Bool {
-  settings.lowest_hz <= hz <= settings.highest_hz
-    and @our_slots.leaves_room(hz, settings.spacing_hz)
 }
 
 // Only a signal in our own slots can collide with ours. So we stay put when a station answers on

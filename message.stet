@@ -4,6 +4,8 @@ import ./terms/wording {
   call_in, cq_in, decibels, is_ordinary_call, message_in, payload_in, report_in, square_in, wording,
 }
 
+part terms/message
+
 // A call sign in upper case, such as S59ABC or 9A/S51A/P.
 pub type Call = Text where is_call(it)
 
@@ -37,13 +39,6 @@ pub fn Message.sender(self) -> Call {
   match self {
     :cq(cq) => cq.from
     :directed(message) => message.from
-  }
-}
-
-pub spec fn Message.is_from(self, call: Call) -> Bool {
-  match self {
-    :cq(cq) => cq.from == call
-    :directed(message) => message.from == call
   }
 }
 

@@ -4,20 +4,12 @@ import ./logbook { Logbook }
 import ./message { Call }
 import ./roster { Roster }
 
+part terms/picker
+
 pub type Picker {
   pub readonly picked: Call? = none,
   // How many more transmissions the picked station gets.
   pub readonly tries_left: u32 = 0,
-}
-
-// The pick, unless its station has been silent since before `oldest`.
-pub spec fn Picker.still_picked(self, roster: Roster, oldest: Int) -> Call? {
-  call = try @picked
-  if roster.remembered(call, oldest) is none { none } else { call }
-}
-
-pub spec fn Picker.only_pick_changed(self, before: Picker) -> Bool {
-  identical(self, Picker { ..before, picked: @picked })
 }
 
 pub fn Picker.new() -> Picker { Picker {} }

@@ -6,15 +6,11 @@
 import ./message { Call }
 import ./settings { Parity, parity_of }
 
+part terms/roster
+
 pub type Roster {
   // The last slot in which each station sent a standard message.
   pub readonly heard_in: Map<Call, u32> = Map(),
-}
-
-// The last slot in which the station was heard, unless that was before `oldest`.
-pub spec fn Roster.remembered(self, call: Call, oldest: Int) -> u32? {
-  slot = try @heard_in.get(call)
-  if slot < oldest { none } else { slot }
 }
 
 pub fn Roster.new() -> Roster { Roster {} }
