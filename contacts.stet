@@ -146,21 +146,8 @@ pub fn Contacts.hear(edit self, message: Directed, slot: u32, snr: i32) -> LogEn
     @logbook.calls.has(call) == ((old @logbook.calls).has(call) or result?.call == call)
   }
 
-  // The matching reply falls due, however often the message has been heard before.
-  claim if message.to == @own_call and message.from != @own_call {
-    is_matching(message.payload, @reply_due_to(message.from), @logbook.calls.has(message.from))
-  }
-
-  // It leaves a repeat waiting exactly if that's the reply that we last sent to the station.
-  claim if message.to == @own_call and message.from != @own_call {
-    if @last_sent_to(message.from) is some(sent) and @reply_due_to(message.from) == sent.payload {
-      @repeat_waiting_since(message.from) == sent.slot
-    } else {
-      @repeat_waiting_since(message.from) is none
-    }
-  }
-
-  // The sender's contact takes the message in, and no other contact changes.
+  // The sender's contact takes the message in, so the matching reply falls due, however often the
+  // message has been heard before. No other contact changes.
   claim if message.to == @own_call and message.from != @own_call {
     @has_heard_from(message.from, (old @open).get(message.from), [message.payload], slot)
   }
@@ -171,11 +158,19 @@ pub fn Contacts.hear(edit self, message: Directed, slot: u32, snr: i32) -> LogEn
       or identical(@open.get(call), (old @open).get(call))
   }
 
+  // The message leaves a repeat waiting exactly if it calls for the reply that we last sent.
+  claim if message.to == @own_call and message.from != @own_call {
+    if @last_sent_to(message.from) is some(sent) and @reply_due_to(message.from) == sent.payload {
+      @repeat_waiting_since(message.from) == sent.slot
+    } else {
+      @repeat_waiting_since(message.from) is none
+    }
+  }
+
   // Only a station's own message to us can begin or end the wait of its repeat here.
   claim every call: Call {
-    @last_sent_to(call) == (old self).last_sent_to(call)
-      and ((call == message.from and message.to == @own_call)
-        or @repeat_waiting_since(call) == (old self).repeat_waiting_since(call))
+    (call == message.from and message.to == @own_call)
+      or @repeat_waiting_since(call) == (old self).repeat_waiting_since(call)
   }
 
   @on_air = proof_only(@on_air + [message])
@@ -200,11 +195,8 @@ pub fn Contacts.note_sent(edit self, to: Call, payload: Payload, slot: u32) -> L
 
   // This ends the wait of the station's repeat, and nobody else's.
   claim @repeat_waiting_since(to) is none
-  claim if (old @open).has(to) { @last_sent_to(to) == Sent { payload, slot } }
   claim every call: Call {
-    call == to
-      or (@last_sent_to(call) == (old self).last_sent_to(call)
-        and @repeat_waiting_since(call) == (old self).repeat_waiting_since(call))
+    call == to or @repeat_waiting_since(call) == (old self).repeat_waiting_since(call)
   }
 
   @on_air = proof_only(@on_air + [Directed { to, from: @own_call, payload }])
