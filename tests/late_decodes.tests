@@ -1,10 +1,8 @@
 // A later pass of the decoder comes after the next slot's plan was asked for.
 
 import random
-import ./club { Club }
+import ./club { Club, cq }
 import ../settings { Settings }
-
-const cq = "CQ S59ABC JN76"
 
 // K1ABC reports in slot 3, gets all of our tries, and is about to be forgotten.
 fn club_awaiting_rr73() -> Club {

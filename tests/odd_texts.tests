@@ -1,8 +1,6 @@
 // Decodes that aren't read as an operator would read them.
 
-import ./club { Club }
-
-const cq = "CQ S59ABC JN76"
+import ./club { Club, cq }
 
 test "free text that reads as a standard message is taken for one, unless it's passed as empty" {
   (text, reply) =

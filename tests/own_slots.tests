@@ -1,9 +1,8 @@
 // A station that we're working is heard in our own slots, where it can't hear us.
 
-import ./club { Club }
+import ./club { Club, cq }
 import ../settings { Settings }
 
-const cq = "CQ S59ABC JN76"
 const report = "K1ABC S59ABC -10"
 const k1_calls = "S59ABC K1ABC FN42"
 const k1_rogers = "S59ABC K1ABC R-03"

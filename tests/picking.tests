@@ -1,6 +1,6 @@
 // The operator picks a station.
 
-import ./club { Club }
+import ./club { Club, cq }
 import ../sequencer { Decode, Sequencer }
 import ../settings { Parity, Settings }
 
@@ -9,7 +9,6 @@ const k1_calls = "S59ABC K1ABC FN42"
 const ja_calls = "S59ABC JA1XYZ PM95"
 const call_vk = "VK9XX S59ABC JN76"
 const changing = "(changing_slots)"
-const cq = "CQ S59ABC JN76"
 
 // VK9XX is busy in this slot, and is picked after slot 2.
 fn club_with_pick(busy_in: Int, settings: Settings = Settings {}) -> Club {

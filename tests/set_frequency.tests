@@ -1,10 +1,9 @@
 // The operator sets our frequency.
 
-import ./club { Club }
+import ./club { Club, cq }
 import ../sequencer { Transmission }
 import ../settings { Settings }
 
-const cq = "CQ S59ABC JN76"
 const in_use = "(frequency_in_use)"
 
 fn new_club(settings: Settings = Settings {}) -> Club { Club { ..Club(settings), shows_hz: true } }

@@ -1,9 +1,7 @@
 // With no frequency set, we choose one that's clear of the signals that we've heard.
 
-import ./club { Club }
+import ./club { Club, cq }
 import ../settings { Settings }
-
-const cq = "CQ S59ABC JN76"
 
 test "a wider spacing keeps us further from a signal" {
   (settings, hz) = each((Settings { spacing_hz: 100 }, 1410), (Settings {}, 1450))
