@@ -1,7 +1,6 @@
 // The operator picks a station.
 
 import ./club { Club, cq }
-import ../sequencer { Decode, Sequencer }
 import ../settings { Parity, Settings }
 
 const vk_is_busy = "W9XX VK9XX RR73"
@@ -63,11 +62,9 @@ test "a pick lasts while its station is heard, even through a halt" {
   var club = club_with_pick(busy_in: 1, Settings { forget_after_slots: 6 })
   club.will_hear(vk_is_busy, [7])
   club.will_hear("VK9XX W9XX 73", [9])
-  club.is_attended = false
-  club.sequencer.halt()
-  _ = club.run_to(13)
+  club.stop_until(13)
   expect club.picked() == "VK9XX"
-  _ = club.run_to(14)
+  club.stop_until(14)
   expect club.picked() == "nobody"
 }
 
@@ -249,20 +246,16 @@ test "refused picks leave us changing for the old one, and we change back when i
 test "we follow a picked station that moves to our slots" {
   var club = club_with_pick(busy_in: 1, Settings { sends_in: each(Parity.even, :odd) })
   club.will_hear(vk_is_busy, [4])
-  club.sequencer.halt()
-  club.is_attended = false
-  _ = club.run_to(4)
-  club.is_attended = true
+  club.stop_until(4)
   expect club.run_to(7) == ["5 {call_vk}", "7 {call_vk}"]
 }
 
 test "we change only straight after listening to both slots" {
-  var station = Sequencer("S59ABC", "JN76", Settings {})
-  station.operator_active(0)
-  _ = station.hear(0, [Decode { text: vk_is_busy.bytes, snr: -10, hz: 700 }])
-  if each(false, true) { _ = station.hear(each(1, 3, 4), []) }
-  station.pick(4, "VK9XX")
-  expect station.plan(5) == :hold(:not_our_slot) and station.our_slots() == :even
+  var club = Club()
+  club.hear_signal(0, vk_is_busy)
+  if each(false, true) { _ = club.hear(each(1, 3, 4), []) }
+  club.sequencer.pick(4, "VK9XX")
+  expect club.sequencer.plan(5) == :hold(:not_our_slot) and club.sequencer.our_slots() == :even
 }
 
 test "a slot that we planned to send in wasn't listened to, even if the plan was withdrawn" {
@@ -289,11 +282,8 @@ test "a partner stops a change for as long as it's remembered, though we've only
   club.will_hear(k1_calls, [3])
   club.will_hear(vk_is_busy, [6])
   _ = club.run_to(4)
-  club.sequencer.halt()
-  club.is_attended = false
-  _ = club.run_to(6)
+  club.stop_until(6)
   club.pick("VK9XX")
-  club.is_attended = true
   expect club.run_to(8) == [event]
 }
 

@@ -64,10 +64,7 @@ test "a plan that was never confirmed is carried on from too, until a signal com
   expect club.sequencer.plan(4) == :send(Transmission { text: cq, hz: 900 })
   club.sequencer.release_frequency()
   expect club.sequencer.plan(4) == :send(Transmission { text: cq, hz: 900 })
-  club.sequencer.halt()
-  club.is_attended = false
-  _ = club.run_to(4)
-  club.is_attended = true
+  club.stop_until(4)
   expect club.run_to(6) == ["6 {cq} at 1500"]
 }
 
