@@ -1,4 +1,4 @@
-fn club() -> Contacts { Contacts("S59ABC", max_tries: 2) }
+fn new_contacts() -> Contacts { Contacts("S59ABC", max_tries: 2) }
 
 fn Contacts.hear_from(edit self, from: Call, take payload: Payload, slot: u32 = 1) -> LogEntry? {
   @hear(Directed { to: "S59ABC", from, payload }, slot, snr: -10)
@@ -9,7 +9,7 @@ fn Contacts.due(self) -> List<Payload> {
 }
 
 test "a contact is logged with its reports, its square and its slots" {
-  var contacts = club()
+  var contacts = new_contacts()
   contacts.locate("K1ABC", "FN42")
   expect contacts.hear_from("K1ABC", :report(-3), slot: 1) is none
   expect contacts.note_sent("K1ABC", :roger_report(-10), slot: 2) is none
@@ -26,7 +26,7 @@ test "a contact is logged with its reports, its square and its slots" {
 }
 
 test "a contact that our RR73 completes ends in that slot" {
-  var contacts = club()
+  var contacts = new_contacts()
   _ = contacts.hear_from("K1ABC", :calling(none), slot: 1)
   _ = contacts.note_sent("K1ABC", :report(-10), slot: 2)
   _ = contacts.hear_from("K1ABC", :roger_report(-3), slot: 3)
@@ -35,7 +35,7 @@ test "a contact that our RR73 completes ends in that slot" {
 }
 
 test "a quiet station is tried a few times, and again whenever it speaks" {
-  var contacts = club()
+  var contacts = new_contacts()
   _ = contacts.hear_from("K1ABC", :calling(none))
   for _ in 0..2 {
     expect contacts.due() == [:report(-10)]
@@ -53,7 +53,7 @@ test "a quiet station is tried a few times, and again whenever it speaks" {
 }
 
 test "a reply stays due if a different one was sent" {
-  var contacts = club()
+  var contacts = new_contacts()
   _ = contacts.hear_from("K1ABC", :report(-3))
   _ = contacts.note_sent("K1ABC", :report(-10), slot: 2)
   expect contacts.due() == [:roger_report(-10)]
@@ -61,14 +61,14 @@ test "a reply stays due if a different one was sent" {
 }
 
 test "messages to others, and from our own call, open nothing" {
-  var contacts = club()
+  var contacts = new_contacts()
   _ = contacts.hear(Directed { to: "W1XYZ", from: "K1ABC", payload: :report(-3) }, 1, snr: 0)
   _ = contacts.hear_from("S59ABC", :report(-3))
   expect contacts.due().is_empty()
 }
 
 test "a forgotten exchange can't be completed" {
-  var contacts = club()
+  var contacts = new_contacts()
   _ = contacts.hear_from("K1ABC", :report(-3), slot: 1)
   _ = contacts.note_sent("K1ABC", :roger_report(-10), slot: 2)
   contacts.forget_before(1)

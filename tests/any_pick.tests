@@ -22,7 +22,8 @@ type Pick { call: Text, transmissions: Int = 0 }
 
 data Signal { slot: Int, hz: i32 }
 
-type Club {
+// A sequencer, and what the rules say that it should know.
+type PickModel {
   sequencer: Sequencer,
   settings: Settings,
   // Our slots leave this when they're divided by 2.
@@ -40,23 +41,23 @@ type Club {
   listened_slots: Set<Int> = Set(),
 }
 
-fn Club.is_recent(self, call: Str, slot: Int) -> Bool {
+fn PickModel.is_recent(self, call: Str, slot: Int) -> Bool {
   @heard_in.get(call) is some(heard_in) and slot - heard_in <= @settings.forget_after_slots
 }
 
-fn Club.pass_time(edit self, slot: Int) {
+fn PickModel.pass_time(edit self, slot: Int) {
   oldest = slot - @settings.forget_after_slots
   @peers.retain((_, peer) => peer.heard_in >= oldest)
   if @pick is some(pick) and not @is_recent(pick.call, slot) { @pick = none }
 }
 
-fn Club.log(edit self, call: Str) {
+fn PickModel.log(edit self, call: Str) {
   expect not @logged.has(call)
   @logged.add(call)
   if @pick is some(pick) and pick.call == call { @pick = none }
 }
 
-fn Club.is_partner(self, call: Str) -> Bool {
+fn PickModel.is_partner(self, call: Str) -> Bool {
   peer = @peers.get(call) else return false
   @sent_to.has(call)
     and peer.wants is not none
@@ -64,21 +65,21 @@ fn Club.is_partner(self, call: Str) -> Bool {
     and peer.replies.count(reply => reply == peer.wants) < @settings.max_tries
 }
 
-fn Club.has_partner(self) -> Bool { @peers.any((call, _) => @is_partner(call)) }
+fn PickModel.has_partner(self) -> Bool { @peers.any((call, _) => @is_partner(call)) }
 
-fn Club.is_waiting(self) -> Bool {
+fn PickModel.is_waiting(self) -> Bool {
   if @pick is some(pick) { return @heard_in[pick.call] % 2 == @ours }
   @ours != if @settings.sends_in is :even { 0 } else { 1 }
 }
 
 // A station never acknowledges a report that it wasn't sent.
-fn Club.choose_request(self, call: Str, edit rng: random.Rng) -> Reply {
+fn PickModel.choose_request(self, call: Str, edit rng: random.Rng) -> Reply {
   peer = @peers.get(call) else return Reply.all[rng.below(2)]
   if peer.replies.has(:roger_report) { return Reply.all[rng.below(4)] }
   Reply.all[rng.below(if peer.replies.has(:report) { 3 } else { 2 })]
 }
 
-fn Club.hear_station(edit self, call: Str, slot: Int, edit rng: random.Rng) {
+fn PickModel.hear_station(edit self, call: Str, slot: Int, edit rng: random.Rng) {
   wants = @choose_request(call, edit rng)
   to = ["S59ABC", "S59ABC", "W9XX", "CQ"][rng.below(4)]
   text = if to == "CQ" { "CQ {call}" } else { "{to} {call} {wants.called_for_by}" }
@@ -98,7 +99,7 @@ fn Club.hear_station(edit self, call: Str, slot: Int, edit rng: random.Rng) {
 }
 
 // Even stations mostly send in even slots, and odd ones in odd slots.
-fn Club.listen(edit self, slot: Int, edit rng: random.Rng) {
+fn PickModel.listen(edit self, slot: Int, edit rng: random.Rng) {
   _ = @sequencer.hear(u32(slot), [])
   @pass_time(slot)
   if not @planned_slots.has(slot) { @listened_slots.add(slot) }
@@ -109,7 +110,7 @@ fn Club.listen(edit self, slot: Int, edit rng: random.Rng) {
   }
 }
 
-fn Club.operate(edit self, slot: Int, edit rng: random.Rng) {
+fn PickModel.operate(edit self, slot: Int, edit rng: random.Rng) {
   call = "K{rng.below(6)}ABC"
   match rng.below(24) {
     0..=3 if @logged.has(call) => expect @sequencer.pick(u32(slot), call) fails :logged
@@ -135,7 +136,7 @@ fn Club.operate(edit self, slot: Int, edit rng: random.Rng) {
 }
 
 // The frequencies are on, near and just clear of the stations', and at and past the band's edges.
-fn Club.tune(edit self, edit rng: random.Rng) {
+fn PickModel.tune(edit self, edit rng: random.Rng) {
   hz = 1440 + 60 * rng.below(4) + rng.below(3) - 1
   match rng.below(12) {
     0 | 1 if hz < @settings.lowest_hz => expect @sequencer.set_frequency(hz) fails :too_low
@@ -153,7 +154,7 @@ fn Club.tune(edit self, edit rng: random.Rng) {
 }
 
 // Changes slots if it's time to, and returns the reason to hold that the pick's rules give.
-fn Club.begin_slot(edit self, slot: Int) -> Hold? {
+fn PickModel.begin_slot(edit self, slot: Int) -> Hold? {
   if @is_halted { return :no_operator }
 
   @pass_time(slot)
@@ -167,7 +168,7 @@ fn Club.begin_slot(edit self, slot: Int) -> Hold? {
   if @is_waiting() and not @has_partner() { :changing_slots } else { none }
 }
 
-fn Club.expect_right_station(self, text: Str) {
+fn PickModel.expect_right_station(self, text: Str) {
   to = text.cut(' ').0
   expect to == "CQ" or @heard_in[to] % 2 != @ours
   if @pick is none and not @is_waiting() { return }
@@ -177,7 +178,7 @@ fn Club.expect_right_station(self, text: Str) {
   expect text == "{to} S59ABC {word}"
 }
 
-fn Club.is_in_use(self, hz: Int, slot: Int) -> Bool {
+fn PickModel.is_in_use(self, hz: Int, slot: Int) -> Bool {
   @signals.any(signal => {
     signal.slot % 2 == slot % 2
       and (signal.hz - hz).abs() < @settings.spacing_hz
@@ -185,7 +186,7 @@ fn Club.is_in_use(self, hz: Int, slot: Int) -> Bool {
   })
 }
 
-fn Club.expect_right_frequency(self, hz: Int, slot: Int) {
+fn PickModel.expect_right_frequency(self, hz: Int, slot: Int) {
   expect not @is_in_use(hz, slot)
   if @set_hz is some(set) and not @is_in_use(set, slot) {
     expect hz == set
@@ -194,7 +195,7 @@ fn Club.expect_right_frequency(self, hz: Int, slot: Int) {
   }
 }
 
-fn Club.plan(edit self, slot: Int) -> Transmission? {
+fn PickModel.plan(edit self, slot: Int) -> Transmission? {
   plan = @sequencer.plan(u32(slot))
   if @begin_slot(slot) is some(reason) {
     expect plan == :hold(reason)
@@ -217,7 +218,7 @@ fn Club.plan(edit self, slot: Int) -> Transmission? {
   transmission
 }
 
-fn Club.confirm(edit self, slot: Int, text: Str) {
+fn PickModel.confirm(edit self, slot: Int, text: Str) {
   [to, _, word] = text.words().list() else panic("not a standard message")
   if @sequencer.sent(u32(slot)) is some(entry) { @log(entry.call) }
   @sent_to.add(to)
@@ -231,7 +232,7 @@ fn Club.confirm(edit self, slot: Int, text: Str) {
   if @pick?.transmissions == Int(@settings.pick_tries) { @pick = none }
 }
 
-fn Club.expect_same_state(self) {
+fn PickModel.expect_same_state(self) {
   expect (@sequencer.picked() else "nobody") == (@pick?.call else "nobody")
   expect (@sequencer.our_slots() is :even) == (@ours == 0)
   expect @sequencer.fixed_frequency().map(hz => Int(hz)) == @set_hz
@@ -250,21 +251,21 @@ fn run_band(seed: u64, sets_frequencies: Bool) {
     pick_tries: u32(1 + rng.below(6)),
   }
 
-  var club = Club { sequencer: Sequencer("S59ABC", "JN76", settings), settings, ours }
-  club.sequencer.operator_active(0)
+  var model = PickModel { sequencer: Sequencer("S59ABC", "JN76", settings), settings, ours }
+  model.sequencer.operator_active(0)
   for slot in 1..100 {
-    var planned = club.plan(slot)
-    club.expect_same_state()
+    var planned = model.plan(slot)
+    model.expect_same_state()
 
     // The operator may act at any time, and the C program may then plan again.
-    club.operate(slot, edit rng)
-    if sets_frequencies { club.tune(edit rng) }
-    if rng.below(4) == 0 { planned = club.plan(slot) }
+    model.operate(slot, edit rng)
+    if sets_frequencies { model.tune(edit rng) }
+    if rng.below(4) == 0 { planned = model.plan(slot) }
 
     // The transmitter or the decoder may fail, and the receiver may be on while we send.
-    if planned is some(transmission) and rng.below(8) > 0 { club.confirm(slot, transmission.text) }
-    if (planned is none) == (rng.below(8) > 0) { club.listen(slot, edit rng) }
-    club.expect_same_state()
+    if planned is some(transmission) and rng.below(8) > 0 { model.confirm(slot, transmission.text) }
+    if (planned is none) == (rng.below(8) > 0) { model.listen(slot, edit rng) }
+    model.expect_same_state()
   }
 }
 

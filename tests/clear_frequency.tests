@@ -10,15 +10,15 @@ const narrow = Settings { lowest_hz: 1440, highest_hz: 1560, cqs_in_a_row: 3 }
 
 data Signal { slot: u32, hz: i32 }
 
-// All of these slots are ours.
-type Club {
+// A sequencer, and the signals that it has to keep off. All of these slots are ours.
+type SignalModel {
   sequencer: Sequencer,
   signals: List<Signal> = [],
   planned_slots: Set<u32> = Set(),
   listened_slots: Set<u32> = Set(),
 }
 
-fn Club.hear(edit self, slot: u32, edit rng: random.Rng) {
+fn SignalModel.hear(edit self, slot: u32, edit rng: random.Rng) {
   if not @planned_slots.has(slot) { @listened_slots.add(slot) }
 
   _ = @sequencer.hear(slot, [])
@@ -33,7 +33,7 @@ fn Club.hear(edit self, slot: u32, edit rng: random.Rng) {
   }
 }
 
-fn Club.plan(edit self, slot: u32) {
+fn SignalModel.plan(edit self, slot: u32) {
   :send(transmission) = @sequencer.plan(slot) else return
   @planned_slots.add(slot)
   for signal in @signals {
@@ -44,15 +44,15 @@ fn Club.plan(edit self, slot: u32) {
 }
 
 test "we take a signal's frequency only after listening for it twice" (seed: u64) {
-  var club = Club { sequencer: Sequencer("S59ABC", "JN76", narrow) }, rng = random.new(seed)
+  var model = SignalModel { sequencer: Sequencer("S59ABC", "JN76", narrow) }, rng = random.new(seed)
   for turn in 0..30 {
     slot = u32(2 * turn)
-    club.sequencer.operator_active(slot)
+    model.sequencer.operator_active(slot)
     for _ in 0..4 {
       match rng.below(4) {
-        0 => club.plan(slot + u32(2 * rng.below(3)))
-        1 => _ = club.sequencer.sent(slot) catch _ {}
-        else => club.hear(slot, edit rng)
+        0 => model.plan(slot + u32(2 * rng.below(3)))
+        1 => _ = model.sequencer.sent(slot) catch _ {}
+        else => model.hear(slot, edit rng)
       }
     }
   }

@@ -33,7 +33,8 @@ type Peer {
 
 fn Peer.is_repeating(self) -> Bool { @is_unanswered and @replies.last() == @wants }
 
-type Club {
+// A sequencer, and what the rules say that each station is waiting for.
+type TurnModel {
   sequencer: Sequencer,
   settings: Settings,
   peers: Map<Text, Peer> = Map(),
@@ -41,28 +42,28 @@ type Club {
   extra_tries: Set<Int> = Set(),
 }
 
-fn Club.has_used_up(self, peer: Peer, reply: Reply) -> Bool {
+fn TurnModel.has_used_up(self, peer: Peer, reply: Reply) -> Bool {
   peer.replies.count(earlier => earlier == reply) >= @settings.max_tries
 }
 
-fn Club.gives_way(self, peer: Peer, slot: Int) -> Bool {
+fn TurnModel.gives_way(self, peer: Peer, slot: Int) -> Bool {
   our_slots_since = (slot - peer.sent_to_in) / 2
   @has_used_up(peer, peer.wants)
     and (our_slots_since <= @settings.max_tries or @extra_tries.has(slot - 2))
 }
 
-fn Club.forget_silent_peers(edit self, slot: Int) {
+fn TurnModel.forget_silent_peers(edit self, slot: Int) {
   oldest = slot - @settings.forget_after_slots
   @peers.retain((_, peer) => peer.heard_in >= oldest)
 }
 
-fn Club.hear(edit self, slot: Int, text: Str, edit rng: random.Rng) {
+fn TurnModel.hear(edit self, slot: Int, text: Str, edit rng: random.Rng) {
   decode = Decode { text: text.bytes, snr: i32(rng.below(40) - 24), hz: 700 }
   _ = @sequencer.hear(u32(slot), [decode])
 }
 
 // A station mostly says the same again. It never acknowledges a report that it wasn't sent.
-fn Club.hear_peer(edit self, call: Str, slot: Int, edit rng: random.Rng) {
+fn TurnModel.hear_peer(edit self, call: Str, slot: Int, edit rng: random.Rng) {
   edit peer = @peers.get_or_insert(call, Peer { heard_in: slot, wants: :report })
   wants = Reply.all[rng.below(4)]
   is_possible = match wants {
@@ -80,7 +81,7 @@ fn Club.hear_peer(edit self, call: Str, slot: Int, edit rng: random.Rng) {
   @hear(slot, text, edit rng)
 }
 
-fn Club.note_sent(edit self, to: Str, reply: Reply, slot: Int) {
+fn TurnModel.note_sent(edit self, to: Str, reply: Reply, slot: Int) {
   _ = @sequencer.sent(u32(slot))
   if @peers.get(to) is some(tried) and @has_used_up(tried, reply) { @extra_tries.add(slot) }
   edit peer = @peers.get(to) else return
@@ -89,7 +90,7 @@ fn Club.note_sent(edit self, to: Str, reply: Reply, slot: Int) {
   if reply == peer.wants { peer.is_unanswered = false }
 }
 
-fn Club.expect_no_repeat_is_passed_over(self, to: Str, reply: Reply, slot: Int) {
+fn TurnModel.expect_no_repeat_is_passed_over(self, to: Str, reply: Reply, slot: Int) {
   for call, peer in @peers {
     if call == to or not peer.is_repeating() or @gives_way(peer, slot) { continue }
 
@@ -100,14 +101,14 @@ fn Club.expect_no_repeat_is_passed_over(self, to: Str, reply: Reply, slot: Int) 
   }
 }
 
-fn Club.expect_no_slot_is_hogged(self, to: Str, slot: Int, was_cq_heard: Bool) {
+fn TurnModel.expect_no_slot_is_hogged(self, to: Str, slot: Int, was_cq_heard: Bool) {
   if @peers.get(to) is some(chosen) and @gives_way(chosen, slot) {
     expect not was_cq_heard
     expect @peers.all((_, peer) => not peer.is_unanswered or @gives_way(peer, slot))
   }
 }
 
-fn Club.expect_nobody_overdue_waits_in_vain(self, to: Str, slot: Int) {
+fn TurnModel.expect_nobody_overdue_waits_in_vain(self, to: Str, slot: Int) {
   for _, peer in @peers {
     is_overdue = peer.is_unanswered and peer.slots_waited >= @settings.max_tries
     if is_overdue and not @gives_way(peer, slot) {
@@ -124,33 +125,33 @@ test "on any busy band, each of our slots goes to a station whose turn it is" (s
     cqs_in_a_row: 255,
   }
 
-  var club = Club { sequencer: Sequencer("S59ABC", "JN76", settings), settings }
+  var model = TurnModel { sequencer: Sequencer("S59ABC", "JN76", settings), settings }
   for turn in 1..40 {
     slot = 2 * turn
-    club.sequencer.operator_active(u32(slot))
-    club.forget_silent_peers(slot - 1)
+    model.sequencer.operator_active(u32(slot))
+    model.forget_silent_peers(slot - 1)
     for n in 0..4 {
-      if rng.below(3) > 0 { club.hear_peer("K{n}ABC", slot - 1, edit rng) }
+      if rng.below(3) > 0 { model.hear_peer("K{n}ABC", slot - 1, edit rng) }
     }
 
     // A newcomer calls us, or calls CQ from a new region.
-    if rng.below(4) == 0 { club.hear_peer("W{turn}XYZ", slot - 1, edit rng) }
+    if rng.below(4) == 0 { model.hear_peer("W{turn}XYZ", slot - 1, edit rng) }
     was_cq_heard = rng.below(2) == 0
-    if was_cq_heard { club.hear(slot - 1, "CQ JA{turn}XYZ PM95", edit rng) }
+    if was_cq_heard { model.hear(slot - 1, "CQ JA{turn}XYZ PM95", edit rng) }
 
     // The plan leaves out the peers whose time is up in this slot, but a late decode finds them.
-    remembered = copy club.peers
-    club.forget_silent_peers(slot)
-    :send(transmission) = club.sequencer.plan(u32(slot)) else panic("nothing was planned")
+    remembered = copy model.peers
+    model.forget_silent_peers(slot)
+    :send(transmission) = model.sequencer.plan(u32(slot)) else panic("nothing was planned")
     [to, _, word] = transmission.text.words().list() else panic("not a standard message")
-    club.expect_no_repeat_is_passed_over(to, reply_in(word), slot)
-    club.expect_no_slot_is_hogged(to, slot, was_cq_heard)
-    club.expect_nobody_overdue_waits_in_vain(to, slot)
-    club.peers = remembered
+    model.expect_no_repeat_is_passed_over(to, reply_in(word), slot)
+    model.expect_no_slot_is_hogged(to, slot, was_cq_heard)
+    model.expect_nobody_overdue_waits_in_vain(to, slot)
+    model.peers = remembered
 
     // A decode may come late, and the transmitter may fail.
-    if rng.below(4) == 0 { club.hear_peer("K{rng.below(4)}ABC", slot - 1, edit rng) }
-    if rng.below(8) > 0 { club.note_sent(to, reply_in(word), slot) }
-    for _, edit peer in club.peers { peer.slots_waited += 1 }
+    if rng.below(4) == 0 { model.hear_peer("K{rng.below(4)}ABC", slot - 1, edit rng) }
+    if rng.below(8) > 0 { model.note_sent(to, reply_in(word), slot) }
+    for _, edit peer in model.peers { peer.slots_waited += 1 }
   }
 }
