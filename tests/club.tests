@@ -58,10 +58,8 @@ pub fn Club.hear_decodes(edit self, slot: Int, heard: [Heard]) -> List<Text> {
 
 // Returns the calls that were logged.
 pub fn Club.hear(edit self, slot: Int, texts: [Str]) -> List<Text> {
-  @hear_decodes(slot, List.filled_by(texts.size, at => Heard {
-    text: texts[at],
-    snr: strength_of(at),
-  }))
+  heard = List.filled_by(texts.size, at => Heard { text: texts[at], snr: strength_of(at) })
+  @hear_decodes(slot, heard)
 }
 
 // Hears one signal, which completes no contact.

@@ -92,6 +92,15 @@ test "a repeat for a lost RR73 goes before a first RR73, and isn't logged again"
   expect club.answer(9, []) == "JA1XYZ S59ABC RR73 (logged)"
 }
 
+test "on a busy band, a station that keeps repeating neither hogs our slots nor goes unanswered" {
+  var club = Club(Settings { max_tries: 2 })
+  expect club.sequencer.add_logged("K1ABC")
+  for turn, to in ["K1ABC", "K1ABC", "W2XYZ", "W3XYZ", "K1ABC", "W5XYZ", "W6XYZ", "K1ABC"] {
+    new_cq = "CQ W{turn}XYZ FN42"
+    expect club.answer(2 * turn + 1, ["S59ABC K1ABC R-03", new_cq]).starts_with(to)
+  }
+}
+
 test "stations that have used up their tries all give way after one of them is answered" {
   var club = Club(Settings { max_tries: 1 }, worked: ["FN42"])
   k2_report = "K2ABC S59ABC -11"
