@@ -14,6 +14,9 @@
 //     # a comment
 //
 // A line that can't be read just as it's written ends the replay, with a status of 1.
+//
+// The first half of this file is the station, which makes the calls to the library. That's the part
+// to copy. The second half reads the recording, in place of your decoder, controls and clock.
 #define _POSIX_C_SOURCE 200809L  // for getline
 #include <ctype.h>
 #include <inttypes.h>
@@ -23,17 +26,34 @@
 
 #include "sequencer.h"
 
-// A frequency's line can be longer, so that a number of any size is refused and the replay goes on.
-enum { MAX_LINE = 254 };
-
 static void die(const char *why, const char *detail) {
   fprintf(stderr, "replay: %s%s\n", why, detail);
   exit(1);
 }
 
+// ---- The station ----
+
+typedef struct {
+  sequencer_Sequencer sequencer;
+  uint32_t slot;  // the current one
+  bool is_transmitting;
+} Station;
+
+// What the operator can do. Each of these counts as activity, and ANYTHING_ELSE does no more.
+typedef enum { PICK, CANCEL_PICK, SET_FREQUENCY, RELEASE_FREQUENCY, ANYTHING_ELSE } Action;
+
 static sequencer_Bytes bytes(const char *text) {
   return (sequencer_Bytes){(const uint8_t *)text, strlen(text)};
 }
+
+static Station open_station(const char *call, const char *square) {
+  sequencer_Settings settings = sequencer_default_settings();
+  sequencer_SequencerOrBadSetting made = sequencer_Sequencer_new(bytes(call), bytes(square), &settings);
+  if (made.kind != sequencer_SequencerOrBadSetting_ok) die("bad call sign or square", "");
+  return (Station){.sequencer = made.ok};
+}
+
+static void close_station(Station *station) { sequencer_drop_Sequencer(&station->sequencer); }
 
 // The library's texts have no zero byte after them, so they're printed with their size.
 static void write_log(const sequencer_LogEntry *entry) {
@@ -42,57 +62,102 @@ static void write_log(const sequencer_LogEntry *entry) {
   printf(", sent %+03d, received %+03d\n", (int)entry->report_sent, (int)entry->report_received);
 }
 
-static void hear(sequencer_Sequencer *station, uint32_t slot, sequencer_DecodeSlice decodes) {
-  sequencer_LogEntryListOrRefusal heard = sequencer_Sequencer_hear(station, slot, decodes);
+static void hear(Station *station, sequencer_DecodeSlice decodes) {
+  sequencer_LogEntryListOrRefusal heard = sequencer_Sequencer_hear(&station->sequencer, station->slot, decodes);
   if (heard.kind != sequencer_LogEntryListOrRefusal_ok) die("the decodes were refused", "");
   for (size_t i = 0; i < heard.ok.size; i++) write_log(&heard.ok.data[i]);
   sequencer_drop_LogEntryList(&heard.ok);
 }
 
 // Returns whether we transmitted.
-static bool begin_slot(sequencer_Sequencer *station, uint32_t slot) {
-  sequencer_Plan plan = sequencer_Sequencer_plan(station, slot);
-  if (plan.kind != sequencer_Plan_send) return false;
+static bool transmit(Station *station) {
+  sequencer_Plan plan = sequencer_Sequencer_plan(&station->sequencer, station->slot);
+  if (plan.kind != sequencer_Plan_send) return false;  // A real station shows `plan.hold` to its operator.
 
   // A real station keys its transmitter here, and calls `sent` when the message is out.
-  printf("%3" PRIu32 " TX  %4d Hz  %.*s\n", slot, plan.send.hz, (int)plan.send.text.size, plan.send.text.data);
+  printf("%3" PRIu32 " TX  %4d Hz  %.*s\n", station->slot, plan.send.hz, (int)plan.send.text.size, plan.send.text.data);
   sequencer_drop_Plan(&plan);
 
-  sequencer_LogEntryOrNoneOrRefusal sent = sequencer_Sequencer_sent(station, slot);
+  sequencer_LogEntryOrNoneOrRefusal sent = sequencer_Sequencer_sent(&station->sequencer, station->slot);
   if (sent.kind != sequencer_LogEntryOrNoneOrRefusal_ok) die("the transmission was refused", "");
   if (sent.ok.is_some) write_log(&sent.ok.value);
   sequencer_drop_LogEntryOrNone(&sent.ok);
   return true;
 }
 
-static void pick(sequencer_Sequencer *station, uint32_t slot, const char *call) {
+static void pick(Station *station, const char *call) {
   static const char *const reasons[] = {
       [sequencer_BadPick_not_a_call_sign] = "not a call sign",
       [sequencer_BadPick_logged] = "logged",
       [sequencer_BadPick_not_heard] = "not heard",
   };
-  sequencer_NothingOrBadPick picked = sequencer_Sequencer_pick(station, slot, bytes(call));
+  sequencer_NothingOrBadPick picked = sequencer_Sequencer_pick(&station->sequencer, station->slot, bytes(call));
   if (picked.kind == sequencer_NothingOrBadPick_ok) return;
-  printf("%3" PRIu32 " pick %s refused: %s\n", slot, call, reasons[picked.failed]);
+  printf("%3" PRIu32 " pick %s refused: %s\n", station->slot, call, reasons[picked.failed]);
 }
 
-// Returns the whole number in a text such as " frequency 2200", or NULL for any other text.
-static const char *frequency_in(const char *text) {
-  if (strncmp(text, " frequency ", strlen(" frequency ")) != 0) return NULL;
-  const char *number = text + strlen(" frequency ");
-  const char *digits = number + (*number == '-' || *number == '+');
-  return *digits && digits[strspn(digits, "0123456789")] == 0 ? number : NULL;
-}
-
-static void set_frequency(sequencer_Sequencer *station, uint32_t slot, const char *number) {
+static void set_frequency(Station *station, const char *number) {
   static const char *const reasons[] = {
       [sequencer_BadFrequency_too_low] = "too low",
       [sequencer_BadFrequency_too_high] = "too high",
   };
   // A number that doesn't fit is read as the nearest that does, which is refused just the same.
-  sequencer_NothingOrBadFrequency set = sequencer_Sequencer_set_frequency(station, strtoll(number, NULL, 10));
+  sequencer_NothingOrBadFrequency set = sequencer_Sequencer_set_frequency(&station->sequencer, strtoll(number, NULL, 10));
   if (set.kind == sequencer_NothingOrBadFrequency_ok) return;
-  printf("%3" PRIu32 " frequency %s refused: %s\n", slot, number, reasons[set.failed]);
+  printf("%3" PRIu32 " frequency %s refused: %s\n", station->slot, number, reasons[set.failed]);
+}
+
+// The clock calls this as each slot ends.
+static void on_next_slot(Station *station) {
+  // A slot in which nothing was heard is passed on too.
+  if (!station->is_transmitting) hear(station, (sequencer_DecodeSlice){NULL, 0});
+  station->slot++;
+  station->is_transmitting = transmit(station);
+}
+
+// The decoder calls this with each message that it finds.
+static void on_decode(Station *station, const char *text, int32_t snr, int32_t hz) {
+  if (station->is_transmitting) return;  // The receiver is off.
+  printf("%3" PRIu32 " RX  %4" PRId32 " Hz  %s\n", station->slot, hz, text);
+  sequencer_Decode decode = {.text = bytes(text), .snr = snr, .hz = hz};
+  hear(station, (sequencer_DecodeSlice){&decode, 1});
+}
+
+// The controls call this. The text is the call sign to pick, or the frequency to set.
+static void on_operator(Station *station, Action action, const char *text) {
+  sequencer_Sequencer_operator_active(&station->sequencer, station->slot);
+  switch (action) {
+    case PICK: pick(station, text); break;
+    case CANCEL_PICK: sequencer_Sequencer_cancel_pick(&station->sequencer); break;
+    case SET_FREQUENCY: set_frequency(station, text); break;
+    case RELEASE_FREQUENCY: sequencer_Sequencer_release_frequency(&station->sequencer); break;
+    case ANYTHING_ELSE: break;
+  }
+}
+
+// ---- The recording ----
+
+// The most bytes before a line's newline. It's what fitted, with that and a zero byte, in the
+// 256-byte buffer that lines were once read into, and it's kept so that the same recordings are
+// refused. The library has no such limit. A frequency's line can be longer, so that a number of any
+// size is refused and the replay goes on.
+enum { MAX_LINE = 254 };
+
+typedef struct {
+  enum { COMMENT, SLOT_ONLY, DECODE, OPERATOR, MALFORMED } kind;
+  long long slot;    // negative if the line has none
+  Action action;     // for OPERATOR
+  const char *text;  // a decode's message, or what the action is given
+  int32_t snr, hz;   // for DECODE
+} Line;
+
+// Cuts off the line's ending, and returns its size without the newline. A carriage return counts.
+static size_t trim_line(char *text, size_t size) {
+  if (memchr(text, 0, size)) die("bad line: ", "it has a zero byte");
+  if (text[size - 1] == '\n') text[--size] = 0;
+  if (size > 0 && text[size - 1] == '\r') text[size - 1] = 0;
+  if (strchr(text, '\r')) die("bad line: ", "it has a carriage return before its end");
+  return size;
 }
 
 // Reads white space and then a whole number that fits in 32 bits, and moves past them.
@@ -106,78 +171,88 @@ static bool read_number(const char **text, int32_t *number) {
   return true;
 }
 
-// Reads a text such as " -12 1450 CQ K1ABC", and returns its message, or NULL if it isn't a decode.
-static const char *read_decode(const char *text, int32_t *snr, int32_t *hz) {
-  if (!read_number(&text, snr) || !read_number(&text, hz)) return NULL;
-  if (*text && !isspace((unsigned char)*text)) return NULL;
+// Reads a text such as " -12 1450 CQ K1ABC", and returns false if it isn't a decode.
+static bool read_decode(const char *text, Line *line) {
+  if (!read_number(&text, &line->snr) || !read_number(&text, &line->hz)) return false;
+  if (*text && !isspace((unsigned char)*text)) return false;
   while (isspace((unsigned char)*text)) text++;
-  return text;
+  line->text = text;
+  return true;
 }
 
-static void replay(sequencer_Sequencer *station) {
-  bool has_begun = false, is_transmitting = false;
-  uint32_t now = 0;
-  char *line = NULL;
+// Returns the rest of the text, or NULL if it doesn't begin with this.
+static const char *after(const char *start, const char *text) {
+  return strncmp(text, start, strlen(start)) == 0 ? text + strlen(start) : NULL;
+}
+
+static bool is_whole_number(const char *text) {
+  const char *digits = text + (*text == '-' || *text == '+');
+  return *digits && digits[strspn(digits, "0123456789")] == 0;
+}
+
+// Reads a text such as " pick VK9XX", and returns false if it isn't something that an operator does.
+static bool read_action(const char *text, Line *line) {
+  if (strcmp(text, " operator") == 0) line->action = ANYTHING_ELSE;
+  else if (strcmp(text, " pick") == 0) line->action = CANCEL_PICK;
+  else if (strcmp(text, " frequency") == 0) line->action = RELEASE_FREQUENCY;
+  else if ((line->text = after(" pick ", text))) line->action = PICK;
+  else if ((line->text = after(" frequency ", text)) && is_whole_number(line->text)) line->action = SET_FREQUENCY;
+  else return false;
+  return true;
+}
+
+// An empty line counts as a comment.
+static Line parse_line(const char *text) {
+  if (text[0] == '#' || text[0] == 0) return (Line){.kind = COMMENT};
+
+  char *rest;
+  Line line = {.kind = MALFORMED, .slot = strtoll(text, &rest, 10)};
+  if (rest == text) line.slot = -1;
+
+  if (*rest == 0) line.kind = SLOT_ONLY;
+  else if (read_decode(rest, &line)) line.kind = DECODE;
+  else if (read_action(rest, &line)) line.kind = OPERATOR;
+  return line;
+}
+
+static bool is_too_long(const Line *line, size_t size) {
+  return size > MAX_LINE && !(line->kind == OPERATOR && line->action == SET_FREQUENCY);
+}
+
+// The slots before a malformed line are still played.
+static void play(Station *station, const Line *line, const char *text) {
+  while (station->slot < line->slot) on_next_slot(station);
+  if (line->kind == DECODE) on_decode(station, line->text, line->snr, line->hz);
+  if (line->kind == OPERATOR) on_operator(station, line->action, line->text);
+  if (line->kind == MALFORMED) die("bad line: ", text);
+}
+
+// The clock starts at the first line's slot.
+static void replay(Station *station) {
+  bool has_begun = false;
+  char *text = NULL;
   size_t capacity = 0;
-  ssize_t size;
-  while ((size = getline(&line, &capacity, stdin)) > 0 && !ferror(stdin)) {
-    if (memchr(line, 0, (size_t)size)) die("bad line: ", "it has a zero byte");
-    if (line[size - 1] == '\n') line[--size] = 0;
-    if (size > 0 && line[size - 1] == '\r') line[size - 1] = 0;
-    if (strchr(line, '\r')) die("bad line: ", "it has a carriage return before its end");
+  ssize_t bytes_read;
+  while ((bytes_read = getline(&text, &capacity, stdin)) > 0 && !ferror(stdin)) {
+    size_t size = trim_line(text, (size_t)bytes_read);
+    Line line = parse_line(text);
+    if (is_too_long(&line, size)) die("a line is too long", "");
+    if (line.kind == COMMENT) continue;
+    if (line.slot < station->slot || line.slot > UINT32_MAX) die("bad slot: ", text);
 
-    char *rest;
-    long long slot = strtoll(line, &rest, 10);
-    const char *frequency = frequency_in(rest);
-    if (size > MAX_LINE && !frequency) die("a line is too long", "");
-    if (line[0] == '#' || line[0] == 0) continue;
-    if (rest == line || slot < now || slot > UINT32_MAX) die("bad slot: ", line);
-    if (!has_begun) now = (uint32_t)slot;
+    if (!has_begun) station->slot = (uint32_t)line.slot;
     has_begun = true;
-
-    while (now < slot) {
-      // A slot in which nothing was heard is passed on too.
-      if (!is_transmitting) hear(station, now, (sequencer_DecodeSlice){NULL, 0});
-      is_transmitting = begin_slot(station, ++now);
-    }
-
-    int32_t snr, hz;
-    const char *text = read_decode(rest, &snr, &hz);
-    if (text) {
-      if (is_transmitting) continue;  // The receiver is off.
-      printf("%3" PRIu32 " RX  %4" PRId32 " Hz  %s\n", now, hz, text);
-      sequencer_Decode decode = {.text = bytes(text), .snr = snr, .hz = hz};
-      hear(station, now, (sequencer_DecodeSlice){&decode, 1});
-    } else if (strcmp(rest, " operator") == 0) {
-      sequencer_Sequencer_operator_active(station, now);
-    } else if (strcmp(rest, " pick") == 0) {
-      sequencer_Sequencer_operator_active(station, now);
-      sequencer_Sequencer_cancel_pick(station);
-    } else if (strncmp(rest, " pick ", strlen(" pick ")) == 0) {
-      sequencer_Sequencer_operator_active(station, now);
-      pick(station, now, rest + strlen(" pick "));
-    } else if (strcmp(rest, " frequency") == 0) {
-      sequencer_Sequencer_operator_active(station, now);
-      sequencer_Sequencer_release_frequency(station);
-    } else if (frequency) {
-      sequencer_Sequencer_operator_active(station, now);
-      set_frequency(station, now, frequency);
-    } else if (*rest) {
-      die("bad line: ", line);
-    }
+    play(station, &line, text);
   }
-  free(line);
+  free(text);
 }
 
 int main(int argc, char **argv) {
   if (argc != 3) die("usage: replay CALL SQUARE < recording", "");
 
-  sequencer_Settings settings = sequencer_default_settings();
-  sequencer_SequencerOrBadSetting made = sequencer_Sequencer_new(bytes(argv[1]), bytes(argv[2]), &settings);
-  if (made.kind != sequencer_SequencerOrBadSetting_ok) die("bad call sign or square", "");
-
-  replay(&made.ok);
-  sequencer_drop_Sequencer(&made.ok);
+  Station station = open_station(argv[1], argv[2]);
+  replay(&station);
+  close_station(&station);
   if (ferror(stdin) || !feof(stdin)) die("couldn't read the recording", "");
   if (fflush(stdout) != 0 || ferror(stdout)) die("couldn't write the log", "");
 }
