@@ -35,7 +35,7 @@ fn Sequencer.candidates(self, slot: u32) -> List<Candidate> {
   }
 }
 
-fn Sequencer.message_to(self, to: Call, payload: Payload) -> Message {
+fn Sequencer.message_to(self, take to: Call, take payload: Payload) -> Message {
   :directed(Directed { to, from: @contacts.own_call, payload })
 }
 

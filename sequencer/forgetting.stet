@@ -17,8 +17,8 @@ part of sequencer
 // A station that was last heard before the slot that this returns has been silent for too long.
 fn Sequencer.oldest_remembered(self, slot: u32) -> Int { Int(slot) - @settings.forget_after_slots }
 
-// Only `hear` may call this.
-fn Sequencer.forget_silent_stations(edit self, slot: u32, is_first_pass: Bool) {
+// Only `hear` may call this. Its sweeps are a little faster if they are inlined there.
+inline fn Sequencer.forget_silent_stations(edit self, slot: u32, is_first_pass: Bool) {
   oldest = @oldest_remembered(slot)
   @contacts.forget_before(oldest)
   @leads.forget_before(oldest)
