@@ -13,6 +13,13 @@ for recording in evening pick frequency; do
   diff "hosts/c/$recording.expected" "dist/$recording.out"
 done
 
+# The examples in README.md print just what it shows.
+awk '/^dist\/replay /, /^END$/' README.md > dist/readme.sh
+awk '/^```/ { is_output = /text/; next } is_output' README.md > dist/readme.expected
+[ -s dist/readme.expected ]
+sh -e dist/readme.sh > dist/readme.out
+diff dist/readme.expected dist/readme.out
+
 # The caller fails if it can't write its log, or can't read the recording.
 expect_failure() {
   status=0
